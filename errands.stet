@@ -1,0 +1,1 @@
+// Simulates how households combine errands and form habits across shopping centers.
