@@ -1,0 +1,69 @@
+// A town that's small enough to work out by hand.
+
+import ./town { Center, Habit, Household, Road, Shop, ShopType, Town }
+
+// Junctions, which lie along one street with these minutes between them:
+//
+//     west -5- home -10- east -10- office
+pub const west_end = 10
+pub const home = 20
+pub const east_end = 30
+pub const office = 40
+
+// Centers.
+pub const west = 0
+pub const east = 1
+
+// Shop types.
+pub const groceries = 0
+pub const medicine = 1
+pub const coffee = 2
+
+// Shops.
+pub const west_grocer = 0
+pub const west_pharmacy = 1
+pub const east_grocer = 2
+pub const east_pharmacy = 3
+pub const east_cafe = 4
+
+pub const minute = 60
+
+// It has one household, which has these errands each week, and knows these shops without preferring
+// any. Every shop is open, and no visit is wasted.
+pub fn street(errands_per_week: [u16], known: [Size]) -> Town {
+  Town {
+    roads: [
+      Road { from: west_end, to: home, seconds: 5 * minute },
+      Road { from: home, to: east_end, seconds: 10 * minute },
+      Road { from: east_end, to: office, seconds: 10 * minute },
+    ],
+    centers: [center(west_end), center(east_end)],
+    shop_types: [
+      ShopType { visit_seconds: 30 * minute, pull: 9, patience_weeks: 0 },
+      ShopType { visit_seconds: 10 * minute, pull: 5, patience_weeks: 0 },
+      ShopType { visit_seconds: 5 * minute, pull: 0, patience_weeks: 0 },
+    ],
+    shops: [
+      shop(west, groceries),
+      shop(west, medicine),
+      shop(east, groceries),
+      shop(east, medicine),
+      shop(east, coffee),
+    ],
+    households: [
+      Household {
+        home,
+        commute: none,
+        allowance_seconds: 600 * minute,
+        errands_per_year: errands_per_week.map(count => count * 52),
+        habits: known.map(id => Habit { shop: id, strength: 0 }),
+      },
+    ],
+  }
+}
+
+fn center(junction: Int) -> Center { Center { junction, parking_seconds: 2 * minute } }
+
+fn shop(center_id: Size, shop_type: Size) -> Shop {
+  Shop { center: center_id, shop_type, appeal_seconds: 0, reliability: 1000, is_open: true }
+}

@@ -1,0 +1,119 @@
+// What the caller supplies: roads, centers, shops and invented households.
+
+// A length of time, up to the week that's simulated in one step.
+pub type Seconds = Int where 0 <= it <= 7 * 24 * 3600
+
+// A chance or a share, in thousandths.
+pub type PerMille = Int where 0 <= it <= 1000
+
+// A point on the map, by whatever number the caller's map gives it.
+pub type Junction = Int
+
+// Positions in the town's lists.
+pub type CenterId = Size
+pub type ShopTypeId = Size
+pub type ShopId = Size
+pub type HouseholdId = Size
+
+pub data Road { from: Junction, to: Junction, seconds: Seconds, is_one_way: Bool = false }
+
+pub data Center {
+  junction: Junction,
+  // The time to park and walk in. It's spent once for a run of stops at this center.
+  parking_seconds: Seconds,
+}
+
+pub data ShopType {
+  // The time spent in the shop.
+  visit_seconds: Seconds,
+  // Errands with more pull are planned first. One with none is never worth a trip of its own.
+  pull: u8,
+  // How long an errand waits for a trip to join, before it's worth one of its own.
+  patience_weeks: u8,
+}
+
+pub data Shop {
+  center: CenterId,
+  shop_type: ShopTypeId,
+  // How much extra travel its range, prices or name are worth to a household.
+  appeal_seconds: Seconds,
+  // The chance that a visit satisfies its errand. Otherwise the visit is wasted.
+  reliability: PerMille,
+  // A proposed shop is listed from the start, and is closed until its opening day.
+  is_open: Bool,
+}
+
+pub type Days = Int where 0 <= it <= 7
+
+pub data Commute {
+  workplace: Junction,
+  // Days at work in a week.
+  days: Days,
+  // On how many of those days the household may run errands on the way home.
+  errand_days: Days,
+} where errand_days <= days
+
+// How a household feels about a shop: 1000 is a settled habit, 0 is indifference, and -1000 is a
+// shop that it avoids.
+pub type Strength = Int where -1000 <= it <= 1000
+
+pub data Habit { shop: ShopId, strength: Strength }
+
+pub data Household {
+  home: Junction,
+  commute: Commute?,
+  // The time that it has each week for driving, parking and shopping.
+  allowance_seconds: Seconds,
+  // How many errands it has in 52 weeks, for each of the town's shop types in turn.
+  errands_per_year: List<u16>,
+  // The shops that it knows about at the start.
+  habits: List<Habit>,
+}
+
+pub data Town {
+  roads: List<Road>,
+  centers: List<Center>,
+  shop_types: List<ShopType>,
+  shops: List<Shop>,
+  households: List<Household>,
+}
+
+// Why a town can't be simulated.
+pub type BadTown =
+  | unknown_center(shop: ShopId)
+  | unknown_shop_type(shop: ShopId)
+  | wrong_number_of_rates(household: HouseholdId)
+  | unknown_shop(household: HouseholdId, shop: ShopId)
+  | repeated_habit(household: HouseholdId, shop: ShopId)
+
+BadTown is Shown {
+  fn text(self) -> Text {
+    match self {
+      :unknown_center(shop) => "shop {shop} is in a center that the town doesn't have"
+      :unknown_shop_type(shop) => "shop {shop} is of a type that the town doesn't have"
+      :wrong_number_of_rates(household) =>
+        "household {household} needs one number in errands_per_year for each shop type"
+      :unknown_shop(household, shop) =>
+        "household {household} has a habit for shop {shop}, which the town doesn't have"
+      :repeated_habit(household, shop) => "household {household} has two habits for shop {shop}"
+    }
+  }
+}
+
+// Fails unless every id in the town refers to something.
+pub fn Town.check(self) fails BadTown {
+  for id, shop in @shops {
+    if shop.center >= @centers.size { fail :unknown_center(id) }
+    if shop.shop_type >= @shop_types.size { fail :unknown_shop_type(id) }
+  }
+
+  for id, household in @households {
+    if household.errands_per_year.size != @shop_types.size { fail :wrong_number_of_rates(id) }
+    var known = Set<ShopId>()
+    for habit in household.habits {
+      if habit.shop >= @shops.size { fail :unknown_shop(id, habit.shop) }
+      if known.has(habit.shop) { fail :repeated_habit(id, habit.shop) }
+      known.add(habit.shop)
+    }
+  }
+}

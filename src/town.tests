@@ -1,0 +1,24 @@
+import ./samples { street }
+
+test "a sound town and an empty one are accepted" {
+  street([1, 1, 1], [0, 4]).check()
+  Town { roads: [], centers: [], shop_types: [], shops: [], households: [] }.check()
+}
+
+test "a shop needs a center and a type" {
+  var town = street([1, 1, 1], [])
+  town.shops[3].shop_type = 3
+  expect town.check() fails :unknown_shop_type(3)
+  town.shops[1].center = 2
+  expect town.check() fails :unknown_center(1)
+}
+
+test "a household needs a rate for each shop type" {
+  expect street([1, 1], []).check() fails :wrong_number_of_rates(0)
+  expect street([1, 1, 1, 1], []).check() fails :wrong_number_of_rates(0)
+}
+
+test "a household's habits are for different shops that exist" {
+  expect street([1, 1, 1], [5]).check() fails :unknown_shop(0, 5)
+  expect street([1, 1, 1], [2, 0, 2]).check() fails :repeated_habit(0, 2)
+}
