@@ -85,6 +85,8 @@ pub type BadTown =
   | wrong_number_of_rates(household: HouseholdId)
   | unknown_shop(household: HouseholdId, shop: ShopId)
   | repeated_habit(household: HouseholdId, shop: ShopId)
+  // No drive of a week or less leads from one of these junctions to the other.
+  | no_route(from: Junction, to: Junction)
 
 BadTown is Shown {
   fn text(self) -> Text {
@@ -96,6 +98,7 @@ BadTown is Shown {
       :unknown_shop(household, shop) =>
         "household {household} has a habit for shop {shop}, which the town doesn't have"
       :repeated_habit(household, shop) => "household {household} has two habits for shop {shop}"
+      :no_route(from, to) => "junction {to} can't be reached from junction {from} within a week"
     }
   }
 }
