@@ -1,0 +1,33 @@
+// Every draw is a hash of who it's for, and of when and what it decides, and not the next number in
+// a sequence. So two proposals with one seed meet the same luck, and a household that a proposal
+// doesn't touch behaves exactly as it would have without it.
+
+import splitmix
+import ./town { HouseholdId, PerMille }
+
+pub type Luck { key: u64 }
+
+// What a draw decides.
+pub type Topic = first_errand
+
+pub fn Luck.new(seed: u64, household: HouseholdId) -> Luck {
+  Luck { key: splitmix.mix(seed) }.of(household)
+}
+
+// Narrows the luck to one topic.
+pub fn Luck.about(self, topic: Topic) -> Luck { @of(Int(topic)) }
+
+// Narrows the luck to one week, errand or shop.
+pub fn Luck.of(self, number: Int) -> Luck {
+  Luck { key: splitmix.mix((@key +% splitmix.increment) ^ u64.wrap(number)) }
+}
+
+// Returns a number from 0 to `limit - 1`.
+pub fn Luck.below(self, limit: u16) -> Int {
+  require limit > 0
+  claim 0 <= result < limit
+
+  Int(@key % u64(limit))
+}
+
+pub fn Luck.happens(self, chance: PerMille) -> Bool { @below(1000) < chance }

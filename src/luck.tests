@@ -1,0 +1,26 @@
+fn times_in_100_000(chance: PerMille) -> Int {
+  var times = 0
+  for household in 0..1000 {
+    for week in 0..100 {
+      times += Int(Luck.new(7, household).of(week).happens(chance))
+    }
+  }
+
+  times
+}
+
+test "a chance comes up about as often as it says" {
+  expect times_in_100_000(0) == 0 and times_in_100_000(1000) == 100_000
+  expect 24_500 < times_in_100_000(250) < 25_500
+}
+
+test "nearby seeds, households and weeks don't share their luck" {
+  var keys = Set<u64>()
+  for seed in 0..20 {
+    for household in 0..20 {
+      for week in 0..20 { keys.add(Luck.new(u64(seed), household).of(week).key) }
+    }
+  }
+
+  expect keys.size == 20 * 20 * 20
+}
