@@ -1,0 +1,72 @@
+// A trip, and the time that it takes.
+
+import ./backlog { Errand }
+import ./roads { Place, Surroundings }
+import ./town { ShopId, Town }
+
+// Where a trip begins. Every trip ends at home.
+pub type Start = home | work
+
+// Why a visit was made.
+pub type Reason =
+  // The trip was made for this visit.
+  | main_purpose
+
+// A good visit satisfies its errand, and a wasted one leaves it waiting.
+pub type Outcome = good | wasted
+
+pub data Visit { shop: ShopId, errand: Errand, reason: Reason, outcome: Outcome }
+
+pub data Trip {
+  start: Start,
+  // In the order that they're made.
+  visits: List<Visit>,
+  // Driving, parking and shopping. From work, it's only the time beyond the usual drive home.
+  seconds: Int,
+}
+
+// A trip that's still to be planned: staying at home, or driving straight home from work.
+pub fn Trip.empty(start: Start) -> Trip { Trip { start, visits: [], seconds: 0 } }
+
+pub fn Start.place(self) -> Place {
+  match self {
+    :home => :home
+    :work => :work
+  }
+}
+
+// The two ends of a leg. Leg 0 leads to the first visit, and the last leg leads home.
+pub fn Trip.leg(self, town: Town, leg: Size) -> (Place, Place) {
+  require leg <= @visits.size
+
+  from = if leg == 0 { @start.place() } else { place_of(town, @visits[leg - 1].shop) }
+  to: Place = if leg == @visits.size { :home } else { place_of(town, @visits[leg].shop) }
+  (from, to)
+}
+
+fn place_of(town: Town, shop: ShopId) -> Place { :center(town.shops[shop].center) }
+
+// The driving and parking that it adds, to stop at this shop during this leg.
+pub fn Trip.detour(self, town: Town, around: Surroundings, leg: Size, shop: ShopId) -> Int {
+  (from, to) = @leg(town, leg)
+  stop = place_of(town, shop)
+  travel(town, around, from, stop) + travel(town, around, stop, to) - travel(town, around, from, to)
+}
+
+// A household walks between the shops of one center, so it only parks on arriving from elsewhere.
+fn travel(town: Town, around: Surroundings, from: Place, to: Place) -> Int {
+  if from == to { return 0 }
+  parking = if to is :center(center) { town.centers[center].parking_seconds } else { 0 }
+  around.drive(from, to) + parking
+}
+
+// The time spent inside this shop.
+pub fn visit_seconds(town: Town, shop: ShopId) -> Int {
+  town.shop_types[town.shops[shop].shop_type].visit_seconds
+}
+
+// Adds a visit during this leg, along with its time.
+pub fn Trip.add(edit self, town: Town, around: Surroundings, leg: Size, visit: Visit) {
+  @seconds += @detour(town, around, leg, visit.shop) + visit_seconds(town, visit.shop)
+  @visits.insert(leg, visit)
+}
