@@ -3,12 +3,12 @@
 // doesn't touch behaves exactly as it would have without it.
 
 import splitmix
-import ./town { HouseholdId, PerMille }
+import ./town { HouseholdId, PerMille, Seconds }
 
 pub type Luck { key: u64 }
 
 // What a draw decides.
-pub type Topic = first_errand
+pub type Topic = first_errand | whim | outcome
 
 pub fn Luck.new(seed: u64, household: HouseholdId) -> Luck {
   Luck { key: splitmix.mix(seed) }.of(household)
@@ -31,3 +31,11 @@ pub fn Luck.below(self, limit: u16) -> Int {
 }
 
 pub fn Luck.happens(self, chance: PerMille) -> Bool { @below(1000) < chance }
+
+// A draw from the Gumbel distribution, times `scale`. Adding one to each shop's score and taking
+// the best gives the logit model of choice that transport planners use.
+pub fn Luck.whim(self, scale: Seconds) -> Int {
+  // This is strictly between 0 and 1, so both logarithms are finite.
+  uniform = (F64(@key >> 12) + 0.5) / F64(1 << 52)
+  (-(-uniform.ln()).ln() * F64(scale)).round().to_int() else panic("a whim is under 40 scales")
+}

@@ -24,3 +24,9 @@ test "nearby seeds, households and weeks don't share their luck" {
 
   expect keys.size == 20 * 20 * 20
 }
+
+test "the most extreme whims are finite" {
+  expect Luck { key: 0 }.whim(1000) == -3604
+  expect Luck { key: u64.max_value() }.whim(1000) == 36_737
+  expect Luck { key: u64.max_value() }.whim(0) == 0
+}

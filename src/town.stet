@@ -120,3 +120,13 @@ pub fn Town.check(self) fails BadTown {
     }
   }
 }
+
+// How all the households weigh their choices. Each consideration is put as a time, so that it can
+// be set against the time that a trip takes.
+pub data Behavior {
+  // How much extra travel a settled habit is worth.
+  habit_seconds: Seconds = 600,
+  // How much chance sways each choice. Of two shops, one that's better by this much is picked 73%
+  // of the time. At 0, the better one always is.
+  whim_seconds: Seconds = 120,
+}

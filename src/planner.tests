@@ -1,0 +1,110 @@
+import ./backlog { Backlog }
+import ./roads { DriveTimes }
+import ./samples {
+  east_cafe, east_grocer, east_pharmacy, minute, office, street, west_grocer, west_pharmacy,
+}
+import ./town { Commute }
+
+// The trips of the town's first household, in its first week.
+fn first_week(
+  town: Town,
+  behavior: Behavior = Behavior { whim_seconds: 0 },
+  seed: u64 = 0,
+) -> List<Trip> {
+  household = town.households[0]
+  times = DriveTimes.new(town)
+  habits = Habits.new(household.habits)
+  luck = Luck.new(seed, 0)
+  var backlog = Backlog.new()
+  backlog.build_up(town.shop_types, household.errands_per_year, 0, luck)
+  planner = Planner {
+    town,
+    behavior,
+    household,
+    around: times.around(household),
+    habits,
+    week: 0,
+    luck,
+  }
+
+  planner.make_trips(backlog.waiting)
+}
+
+fn shops_visited(town: Town) -> List<List<ShopId>> {
+  first_week(town).map(trip => trip.visits.map(visit => visit.shop))
+}
+
+test "a household goes to the nearest shop that's open and known" {
+  var town = street([1, 0, 0], [east_grocer, west_grocer])
+  expect shops_visited(town) == [[west_grocer]]
+  town.shops[west_grocer].is_open = false
+  expect shops_visited(town) == [[east_grocer]]
+  expect shops_visited(street([1, 0, 0], [east_grocer])) == [[east_grocer]]
+  expect shops_visited(street([1, 0, 0], [west_pharmacy])).is_empty()
+}
+
+test "habit and appeal together can outweigh a longer drive" {
+  var town = street([1, 0, 0], [west_grocer, east_grocer])
+  town.households[0].habits[1].strength = 500
+  town.shops[east_grocer].appeal_seconds = 5 * minute
+  expect shops_visited(town) == [[west_grocer]]  // It's a tie.
+  town.shops[east_grocer].appeal_seconds += 1
+  expect shops_visited(town) == [[east_grocer]]
+}
+
+test "a trip may use the very last second of the allowance" {
+  var town = street([2, 0, 0], [west_grocer])
+  town.households[0].allowance_seconds = 2 * 42 * minute
+  expect first_week(town).map(trip => trip.seconds) == [42 * minute, 42 * minute]
+  town.households[0].allowance_seconds -= 1
+  expect first_week(town).size == 1
+}
+
+test "a household that's short of time settles for a nearer shop" {
+  var town = street([1, 0, 0], [west_grocer, east_grocer])
+  town.shops[east_grocer].appeal_seconds = 60 * minute
+  town.households[0].allowance_seconds = 45 * minute
+  expect shops_visited(town) == [[west_grocer]]
+}
+
+test "the errand with the most pull gets the time" {
+  var town = street([1, 1, 0], [west_grocer, east_pharmacy])
+  town.households[0].allowance_seconds = 45 * minute
+  expect shops_visited(town) == [[west_grocer]]
+  town.shop_types[1].pull = 10
+  expect shops_visited(town) == [[east_pharmacy]]
+}
+
+test "an errand with no pull, or with patience left, leads no trip" {
+  var town = street([0, 1, 1], [west_pharmacy, east_cafe])
+  town.shop_types[1].patience_weeks = 1
+  expect first_week(town).is_empty()
+}
+
+test "a commuter shops on the way home, on as many days as it can" {
+  var town = street([3, 0, 0], [west_grocer, east_grocer])
+  town.households[0].commute = Commute { workplace: office, days: 5, errand_days: 2 }
+  expect shops_visited(town) == [[east_grocer], [east_grocer], [west_grocer]]
+  expect first_week(town).map(trip => trip.start) == [:work, :work, :home]
+}
+
+test "a shop that's better by one whim is picked 73% of the time" {
+  town = street([1, 0, 0], [west_grocer, east_grocer])
+  var nearer = 0
+  for seed in 0..5000 {
+    trips = first_week(town, Behavior { whim_seconds: 10 * minute }, u64(seed))
+    nearer += Int(trips[0].visits[0].shop == west_grocer)
+  }
+
+  expect 71 * 50 < nearer < 75 * 50
+}
+
+test "visits are wasted as often as a shop is unreliable" {
+  var town = street([1, 0, 0], [west_grocer]), wasted = 0
+  town.shops[west_grocer].reliability = 800
+  for seed in 0..5000 {
+    wasted += Int(first_week(town, seed: u64(seed))[0].visits[0].outcome is :wasted)
+  }
+
+  expect 18 * 50 < wasted < 22 * 50
+}
