@@ -1,1 +1,60 @@
 // Simulates how households combine errands and form habits across shopping centers.
+
+import ./src/backlog { Errand }
+import ./src/luck { Luck }
+import ./src/report { Week, sum_up }
+import ./src/resident { Resident, World }
+import ./src/roads { DriveTimes }
+import ./src/town { BadTown, Behavior, HouseholdId, ShopId, Town }
+import ./src/trips { Trip }
+
+// A town and its households, as they are between one week and the next.
+pub type Simulation { world: World, residents: List<Resident> }
+
+// Starts before week 0, with no errands waiting. The same arguments and calls always give the same
+// results.
+export fn Simulation.new(town: Town, behavior: Behavior, seed: u64) -> Simulation fails BadTown {
+  town.check()
+  drive_times = DriveTimes.new(town)
+  residents = List.filled_by(
+    town.households.size,
+    id => Resident.new(town.households[id], Luck.new(seed, id)),
+  )
+  Simulation { world: World { town, behavior, drive_times, week: 0 }, residents }
+}
+
+// Lets every household live one week, and returns the visits by shop.
+export fn Simulation.run_week(edit self) -> Week {
+  for edit resident in @residents { resident.live_week(@world) }
+  week = sum_up(@world.week, @world.town.shops.size, @residents)
+  @world.week += 1
+  week
+}
+
+// Opens a shop from the next week on. It tells nobody.
+export fn Simulation.open_shop(edit self, shop: ShopId) {
+  require shop < @world.town.shops.size, "the town has no such shop"
+
+  @world.town.shops[shop].is_open = true
+}
+
+// Closes a shop from the next week on. Its customers keep their unmet errands, and remember it.
+export fn Simulation.close_shop(edit self, shop: ShopId) {
+  require shop < @world.town.shops.size, "the town has no such shop"
+
+  @world.town.shops[shop].is_open = false
+}
+
+// A household's trips in the latest week.
+export fn Simulation.trips(self, household: HouseholdId) -> List<Trip> {
+  require household < @residents.size, "the town has no such household"
+
+  @residents[household].trips
+}
+
+// A household's unmet errands, oldest first.
+export fn Simulation.waiting_errands(self, household: HouseholdId) -> List<Errand> {
+  require household < @residents.size, "the town has no such household"
+
+  @residents[household].backlog.waiting
+}

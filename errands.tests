@@ -1,0 +1,50 @@
+import ./src/samples { east_grocer, street, west_grocer }
+
+fn without_whims(town: Town) -> Simulation { Simulation.new(town, Behavior { whim_seconds: 0 }, 1) }
+
+fn Week.visits(self) -> List<Int> { @shops.map(shop => shop.visits) }
+
+test "visits are counted by shop, over all households" {
+  var town = street([2, 0, 0], [west_grocer])
+  town.households += street([1, 0, 0], [east_grocer]).households
+  town.households += street([3, 1, 0], [west_grocer]).households
+  var simulation = without_whims(town)
+  for number in 0..2 {
+    week = simulation.run_week()
+    expect week.number == number and week.visits() == [5, 0, 1, 0, 0]
+    expect week.trips == 6 and week.waiting_errands == number + 1
+  }
+}
+
+test "a wasted visit counts, and leaves its errand waiting" {
+  var town = street([1, 0, 0], [west_grocer])
+  town.shops[west_grocer].reliability = 0
+  var simulation = without_whims(town)
+  shop = simulation.run_week().shops[west_grocer]
+  expect shop.visits == 1 and shop.wasted_visits == 1
+  expect simulation.waiting_errands(0) == [simulation.trips(0)[0].visits[0].errand]
+}
+
+test "closing a shop leaves its errands waiting, until another shop can meet them" {
+  var town = street([1, 0, 0], [west_grocer, east_grocer])
+  town.shops[east_grocer].is_open = false
+  var simulation = without_whims(town)
+  expect simulation.run_week().visits() == [1, 0, 0, 0, 0]
+
+  simulation.close_shop(west_grocer)
+  for _ in 0..20 { expect simulation.run_week().trips == 0 }
+  waiting = simulation.waiting_errands(0)
+  expect waiting.map(errand => errand.raised_week) == [1, 2]
+
+  simulation.open_shop(east_grocer)
+  expect simulation.run_week().visits() == [0, 0, 2, 0, 0]
+  expect simulation.trips(0).map(trip => trip.visits[0].errand) == waiting
+  expect simulation.waiting_errands(0).is_empty()
+}
+
+test "a bad town is refused, and an empty one has quiet weeks" {
+  expect without_whims(street([1, 1, 1], [9])) fails :unknown_shop(0, 9)
+  var empty =
+    without_whims(Town { roads: [], centers: [], shop_types: [], shops: [], households: [] })
+  expect empty.run_week() == Week { number: 0, shops: [], trips: 0, waiting_errands: 0 }
+}

@@ -1,0 +1,58 @@
+// A household as it changes from week to week.
+
+import ./backlog { Backlog, Errand, WeekNumber }
+import ./habits { Habits }
+import ./luck { Luck }
+import ./planner { Planner }
+import ./roads { DriveTimes }
+import ./town { Behavior, Household, Town }
+import ./trips { Trip }
+
+// All that a week depends on, apart from the household itself.
+pub data World { town: Town, behavior: Behavior, drive_times: DriveTimes, week: WeekNumber }
+
+pub type Resident {
+  pub readonly household: Household,
+  pub readonly backlog: Backlog,
+  pub readonly habits: Habits,
+  // The trips of the latest week.
+  pub readonly trips: List<Trip>,
+  luck: Luck,
+}
+
+pub fn Resident.new(household: Household, luck: Luck) -> Resident {
+  Resident {
+    household,
+    backlog: Backlog.new(),
+    habits: Habits.new(household.habits),
+    trips: [],
+    luck,
+  }
+}
+
+pub fn Resident.live_week(edit self, world: World) {
+  @backlog.build_up(world.town.shop_types, @household.errands_per_year, world.week, @luck)
+  planner = Planner {
+    town: world.town,
+    behavior: world.behavior,
+    household: @household,
+    around: world.drive_times.around(@household),
+    habits: @habits,
+    week: world.week,
+    luck: @luck,
+  }
+
+  @trips = planner.make_trips(@backlog.waiting)
+  @backlog.settle(satisfied_errands(@trips))
+}
+
+fn satisfied_errands(trips: [Trip]) -> List<Errand> {
+  var errands = List<Errand>()
+  for trip in trips {
+    for visit in trip.visits {
+      if visit.outcome is :good { errands.push(visit.errand) }
+    }
+  }
+
+  errands
+}
