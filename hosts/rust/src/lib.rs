@@ -1,0 +1,1 @@
+//! A site team's caller of the library.

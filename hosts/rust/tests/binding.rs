@@ -1,0 +1,77 @@
+//! What crosses between Rust and the library: data, failures and refused arguments.
+use stet_errands::{stet, BadTown, Behavior, Center, Habit, Household, Road, Shop, ShopType};
+use stet_errands::{Simulation, Town};
+
+/// One household, five minutes from a grocer that it needs once a week.
+fn village() -> Town {
+    Town {
+        roads: vec![Road::with_defaults(1, 2, 300)],
+        centers: vec![Center { junction: 2, parking_seconds: 120 }],
+        shop_types: vec![ShopType { visit_seconds: 1800, pull: 1, patience_weeks: 0 }],
+        shops: vec![Shop {
+            center: 0,
+            shop_type: 0,
+            appeal_seconds: 0,
+            reliability: 1000,
+            is_open: true,
+        }],
+        households: vec![Household {
+            home: 1,
+            commute: None,
+            allowance_seconds: 3600,
+            errands_per_year: vec![52],
+            habits: vec![Habit { shop: 0, strength: 0 }],
+        }],
+    }
+}
+
+fn start(town: &Town) -> Result<Simulation, stet::Error<BadTown>> {
+    Simulation::new(town, &Behavior::with_defaults(), 1)
+}
+
+#[test]
+fn a_week_returns_visits_and_trips() {
+    let mut simulation = start(&village()).unwrap();
+    assert_eq!(simulation.run_week().unwrap().shops[0].visits, 1);
+    assert_eq!(simulation.trips(0).unwrap()[0].seconds, 300 + 120 + 1800 + 300);
+}
+
+#[test]
+fn closing_a_shop_leaves_errands_waiting() {
+    let mut simulation = start(&village()).unwrap();
+    simulation.close_shop(0).unwrap();
+    assert_eq!(simulation.run_week().unwrap().shops[0].visits, 0);
+    assert_eq!(simulation.waiting_errands(0).unwrap().len(), 1);
+}
+
+#[test]
+fn a_bad_town_says_what_is_wrong() {
+    let mut town = village();
+    town.households[0].home = 3;
+    let Err(stet::Error::Failed(problem)) = start(&town) else { panic!("it wasn't refused") };
+    assert_eq!(problem, BadTown::NoRoute { from: 3, to: 2 });
+    assert_eq!(problem.to_string(), "junction 2 can't be reached from junction 3 within a week");
+}
+
+#[test]
+fn a_number_outside_its_range_is_refused() {
+    let mut town = village();
+    town.roads[0].seconds = -1;
+    let Err(stet::Error::Call(error)) = start(&town) else { panic!("it wasn't refused") };
+    assert_eq!(error.kind, stet::ErrorKind::InvalidArgument);
+}
+
+#[test]
+fn a_wrong_id_is_refused_and_the_simulation_goes_on() {
+    let mut simulation = start(&village()).unwrap();
+    let errors = [
+        simulation.open_shop(1).unwrap_err(),
+        simulation.close_shop(1).unwrap_err(),
+        simulation.trips(1).unwrap_err(),
+        simulation.waiting_errands(1).unwrap_err(),
+    ];
+    for error in errors {
+        assert_eq!(error.kind, stet::ErrorKind::InvalidArgument);
+    }
+    assert_eq!(simulation.run_week().unwrap().shops[0].visits, 1);
+}
