@@ -4,7 +4,7 @@ import ./backlog { Errand, WeekNumber }
 import ./habits { Habits }
 import ./luck { Luck }
 import ./roads { Surroundings }
-import ./town { Behavior, Household, ShopId, Strength, Town }
+import ./town { Behavior, Household, ShopId, ShopType, Strength, Town }
 import ./trips { Reason, Start, Trip, Visit, visit_seconds }
 
 // What a household goes by as it plans a week.
@@ -18,16 +18,20 @@ pub data Planner {
   luck: Luck,
 }
 
-// Each errand that's due leads a trip, if there's a shop for it and time to go.
+// Each errand that's due leads a trip, if there's a shop for it and time to go, and others join it.
+// An errand gets one try in a week.
 pub fn Planner.make_trips(self, waiting: [Errand]) -> List<Trip> {
-  agenda = waiting.sorted_by(errand => -Int(@town.shop_types[errand.shop_type].pull))
-  var trips = List<Trip>(), seconds_left: Int = @household.allowance_seconds
+  agenda = waiting.sorted_by(errand => (-Int(@type_of(errand).pull), errand.shop_type))
+  var trips = List<Trip>(), tried = Set<Size>(), seconds_left: Int = @household.allowance_seconds
   for errand in agenda {
-    if not errand.is_due(@town.shop_types[errand.shop_type], @week) { continue }
+    if tried.has(errand.id) or not errand.is_due(@type_of(errand), @week) { continue }
 
-    var trip = Trip.empty(@start_of(trips.size))
-    choice = @choose(trip, errand, seconds_left) else continue
+    slot = Slot { number: trips.size, seconds_left }
+    choice = @choose_alone(errand, slot) else continue
+    var trip = Trip.empty(@start_of(slot))
     trip.add(@town, @around, choice.leg, @visit(choice.shop, errand, :main_purpose))
+    tried.add(errand.id)
+    @add_side_stops(edit trip, edit tried, agenda, slot)
 
     seconds_left -= trip.seconds
     trips.push(trip)
@@ -36,9 +40,58 @@ pub fn Planner.make_trips(self, waiting: [Errand]) -> List<Trip> {
   trips
 }
 
+// A trip's place in the week: how many came before it, and the time that they left.
+data Slot { number: Size, seconds_left: Int }
+
+fn Planner.type_of(self, errand: Errand) -> ShopType { @town.shop_types[errand.shop_type] }
+
+// Offers the trip to the oldest untried errand of each other type, whether or not it's due.
+fn Planner.add_side_stops(
+  self,
+  edit trip: Trip,
+  edit tried: Set<Size>,
+  agenda: [Errand],
+  slot: Slot,
+) {
+  var offered_types = trip.visits.map(visit => visit.errand.shop_type)
+  for errand in agenda {
+    if offered_types.has(errand.shop_type) or tried.has(errand.id) { continue }
+    offered_types.push(errand.shop_type)
+
+    choice = @choose_side_stop(trip, errand, slot) else continue
+    reason = @reason_for_side_stop(choice.shop, errand, slot)
+    trip.add(@town, @around, choice.leg, @visit(choice.shop, errand, reason))
+    tried.add(errand.id)
+  }
+}
+
+// The best side stop for an errand, unless the household would rather make another trip for it, as
+// it may to stay with its usual shop.
+fn Planner.choose_side_stop(self, trip: Trip, errand: Errand, slot: Slot) -> Choice? {
+  next_slot = Slot { number: slot.number + 1, seconds_left: slot.seconds_left - trip.seconds }
+  choice = try @choose(trip, errand, next_slot.seconds_left, @behavior.detour_seconds)
+  if @choose_alone(errand, next_slot) is some(later) and later.score > choice.score { return none }
+  choice
+}
+
+// Asks where the household would have gone, had this errand taken the place of the whole trip.
+fn Planner.reason_for_side_stop(self, shop: ShopId, errand: Errand, slot: Slot) -> Reason {
+  if @choose_alone(errand, slot) is some(alone) and alone.shop == shop {
+    :own_choice
+  } else {
+    :drawn
+  }
+}
+
+// The best shop for a trip that's made for this errand alone, if it's ever worth one.
+fn Planner.choose_alone(self, errand: Errand, slot: Slot) -> Choice? {
+  if @type_of(errand).pull == 0 { return none }
+  @choose(Trip.empty(@start_of(slot)), errand, slot.seconds_left, slot.seconds_left)
+}
+
 // Going on the way home from work is never slower, so the week's first trips do.
-fn Planner.start_of(self, trip_number: Size) -> Start {
-  if @household.commute is some(commute) and trip_number < commute.errand_days {
+fn Planner.start_of(self, slot: Slot) -> Start {
+  if @household.commute is some(commute) and slot.number < commute.errand_days {
     :work
   } else {
     :home
@@ -50,7 +103,13 @@ data Choice { shop: ShopId, leg: Size, score: Int }
 
 // The best way to add an errand to a trip, in no more than `spare_seconds`. A tie goes to the shop
 // that the household has known the longest, and then to the earliest leg.
-fn Planner.choose(self, trip: Trip, errand: Errand, spare_seconds: Int) -> Choice? {
+fn Planner.choose(
+  self,
+  trip: Trip,
+  errand: Errand,
+  spare_seconds: Int,
+  max_detour: Int,
+) -> Choice? {
   var best: Choice? = none
   for id, strength in @habits.strengths {
     shop = @town.shops[id]
@@ -58,7 +117,7 @@ fn Planner.choose(self, trip: Trip, errand: Errand, spare_seconds: Int) -> Choic
 
     for leg in 0..=trip.visits.size {
       detour = trip.detour(@town, @around, leg, id)
-      if detour + visit_seconds(@town, id) > spare_seconds { continue }
+      if detour > max_detour or detour + visit_seconds(@town, id) > spare_seconds { continue }
 
       score = @attraction(id, strength, errand) - detour
       if best is some(other) and other.score >= score { continue }

@@ -108,3 +108,68 @@ test "visits are wasted as often as a shop is unreliable" {
 
   expect 18 * 50 < wasted < 22 * 50
 }
+
+// Each trip's visits, as shops and reasons.
+fn reasons(town: Town) -> List<List<(ShopId, Reason)>> {
+  first_week(town).map(trip => trip.visits.map(visit => (visit.shop, visit.reason)))
+}
+
+test "errands at one center share a trip, even one that isn't due" {
+  var town = street([1, 1, 0], [west_grocer, west_pharmacy])
+  town.shop_types[1].patience_weeks = 3
+  expect reasons(town) == [[(west_pharmacy, :own_choice), (west_grocer, :main_purpose)]]
+  expect first_week(town)[0].seconds == (5 + 2 + 10 + 30 + 5) * minute
+}
+
+test "a stop is drawn if the household would have gone elsewhere for it" {
+  town = street([1, 1, 0], [east_grocer, west_pharmacy, east_pharmacy])
+  expect reasons(town) == [[(east_pharmacy, :drawn), (east_grocer, :main_purpose)]]
+  expect reasons(street([0, 1, 0], [west_pharmacy, east_pharmacy]))
+    == [[(west_pharmacy, :main_purpose)]]
+}
+
+test "a stop is drawn if it's never worth a trip" {
+  town = street([1, 0, 1], [east_grocer, east_cafe])
+  expect reasons(town) == [[(east_cafe, :drawn), (east_grocer, :main_purpose)]]
+}
+
+test "a stop isn't drawn just because this trip used up the time for another" {
+  var town = street([1, 1, 0], [west_grocer, west_pharmacy])
+  town.households[0].allowance_seconds = 52 * minute
+  expect reasons(town) == [[(west_pharmacy, :own_choice), (west_grocer, :main_purpose)]]
+  town.households[0].allowance_seconds -= 1
+  expect reasons(town) == [[(west_grocer, :main_purpose)]]
+}
+
+test "a loyal household makes a second trip to its usual shop, if it has the time" {
+  var town = street([1, 1, 0], [east_grocer, west_pharmacy, east_pharmacy])
+  town.households[0].habits[1].strength = 1000
+  town.shops[west_pharmacy].appeal_seconds = 3 * minute
+  expect shops_visited(town) == [[east_grocer], [west_pharmacy]]
+  town.households[0].allowance_seconds = 70 * minute
+  expect reasons(town) == [[(east_pharmacy, :drawn), (east_grocer, :main_purpose)]]
+}
+
+test "a trip takes in another center, if the detour is short enough" {
+  var town = street([1, 0, 1], [west_grocer, east_cafe])
+  expect shops_visited(town) == [[west_grocer]]
+  trips = first_week(town, Behavior { whim_seconds: 0, detour_seconds: 22 * minute })
+  expect trips[0].visits.size == 2 and trips[0].seconds == (42 + 22 + 5) * minute
+}
+
+test "a side stop goes where the route passes it" {
+  var town = street([1, 0, 1], [west_grocer, east_cafe])
+  town.households[0].commute = Commute { workplace: office, days: 5, errand_days: 1 }
+  expect shops_visited(town) == [[east_cafe, west_grocer]]
+
+  town = street([1, 1, 0], [east_grocer, west_pharmacy])
+  town.households[0].commute = Commute { workplace: office, days: 5, errand_days: 1 }
+  trips = first_week(town, Behavior { whim_seconds: 0, detour_seconds: 12 * minute })
+  expect trips.map(trip => trip.visits.map(visit => visit.shop)) == [[east_grocer, west_pharmacy]]
+}
+
+test "a trip has one errand of a type, and an errand is tried once even if that's wasted" {
+  var town = street([3, 0, 2], [east_grocer, east_cafe])
+  town.shops[east_cafe].reliability = 0
+  expect shops_visited(town) == [[east_cafe, east_grocer], [east_cafe, east_grocer], [east_grocer]]
+}

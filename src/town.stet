@@ -129,4 +129,6 @@ pub data Behavior {
   // How much chance sways each choice. Of two shops, one that's better by this much is picked 73%
   // of the time. At 0, the better one always is.
   whim_seconds: Seconds = 120,
+  // The most driving and parking that a side stop may add to a trip.
+  detour_seconds: Seconds = 300,
 }

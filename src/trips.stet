@@ -11,6 +11,12 @@ pub type Start = home | work
 pub type Reason =
   // The trip was made for this visit.
   | main_purpose
+  // A side stop at the shop that the household would have picked, setting out for this errand
+  // alone.
+  | own_choice
+  // A side stop that the shop gained only because another shop drew the trip. For this errand
+  // alone, the household would have gone elsewhere, or not at all.
+  | drawn
 
 // A good visit satisfies its errand, and a wasted one leaves it waiting.
 pub type Outcome = good | wasted
