@@ -1,4 +1,4 @@
-import ./src/samples { east_grocer, street, west_grocer }
+import ./src/samples { east_cafe, east_grocer, east_pharmacy, street, west_pharmacy, west_grocer }
 
 fn without_whims(town: Town) -> Simulation { Simulation.new(town, Behavior { whim_seconds: 0 }, 1) }
 
@@ -47,4 +47,30 @@ test "a bad town is refused, and an empty one has quiet weeks" {
   var empty =
     without_whims(Town { roads: [], centers: [], shop_types: [], shops: [], households: [] })
   expect empty.run_week() == Week { number: 0, shops: [], trips: 0, waiting_errands: 0 }
+}
+
+test "a drawn visit is credited to the shop that drew the trip" {
+  var town = street([2, 0, 2], [east_grocer, east_cafe])
+  town.households += street([0, 1, 1], [east_pharmacy, east_cafe]).households
+  town.households += street([1, 1, 0], [east_grocer, east_pharmacy]).households
+  town.households += street([1, 1, 0], [east_grocer, east_pharmacy, west_pharmacy]).households
+  var simulation = without_whims(town)
+  shops = simulation.run_week().shops
+  expect shops[east_grocer].main_visits == 4 and shops[east_grocer].drawn_by.is_empty()
+  expect shops[east_cafe].drawn_by == Map.of_pairs([(east_grocer, 2), (east_pharmacy, 1)])
+
+  pharmacy = shops[east_pharmacy]
+  expect (pharmacy.main_visits, pharmacy.own_choice_visits, pharmacy.drawn_visits) == (1, 1, 1)
+  expect pharmacy.visits == 3 and pharmacy.drawn_by == Map.of_pairs([(east_grocer, 1)])
+}
+
+test "a shop loses just its drawn visits when the shop that drew them closes" {
+  var town = street([1, 1, 1], [east_grocer, east_pharmacy, west_pharmacy, east_cafe])
+  town.households += street([1, 1, 0], [east_grocer, east_pharmacy]).households
+  var with_grocer = without_whims(town), without_grocer = without_whims(town)
+  without_grocer.close_shop(east_grocer)
+  week = with_grocer.run_week()
+  expect week.visits() == [0, 0, 2, 2, 1]
+  expect week.shops.map(shop => shop.drawn_visits) == [0, 0, 0, 1, 1]
+  expect without_grocer.run_week().visits() == [0, 1, 0, 1, 0]
 }

@@ -2,12 +2,21 @@
 
 import ./backlog { WeekNumber }
 import ./resident { Resident }
+import ./town { ShopId }
 import ./trips { Trip }
 
 // One shop's week.
 pub data ShopWeek {
-  // Every visit, good or wasted.
+  // Every visit, good or wasted. It's the sum of the next three.
   visits: Int = 0,
+  // Trips that were made for this shop.
+  main_visits: Int = 0,
+  // Side stops by households that would have picked this shop anyway.
+  own_choice_visits: Int = 0,
+  // Side stops that it gained only because another shop drew the trip.
+  drawn_visits: Int = 0,
+  // The drawn visits, by the shop that drew the trip.
+  drawn_by: Map<ShopId, Int> = Map(),
   // The visits that left their errand waiting.
   wasted_visits: Int = 0,
 }
@@ -36,9 +45,18 @@ pub fn sum_up(number: WeekNumber, shop_count: Size, residents: [Resident]) -> We
 }
 
 fn count_visits(edit shops: [ShopWeek], trip: Trip) {
+  main_shop = trip.main_visit().shop
   for visit in trip.visits {
     edit shop = shops[visit.shop]
     shop.visits += 1
     if visit.outcome is :wasted { shop.wasted_visits += 1 }
+    match visit.reason {
+      :main_purpose => shop.main_visits += 1
+      :own_choice => shop.own_choice_visits += 1
+      :drawn => {
+        shop.drawn_visits += 1
+        shop.drawn_by.increment(main_shop)
+      }
+    }
   }
 }

@@ -34,6 +34,12 @@ pub data Trip {
 // A trip that's still to be planned: staying at home, or driving straight home from work.
 pub fn Trip.empty(start: Start) -> Trip { Trip { start, visits: [], seconds: 0 } }
 
+// The visit that the trip was made for.
+pub fn Trip.main_visit(self) -> Visit {
+  @visits.first_where(visit => visit.reason is :main_purpose)
+    else panic("a trip has a main purpose")
+}
+
 pub fn Start.place(self) -> Place {
   match self {
     :home => :home
