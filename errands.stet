@@ -5,7 +5,7 @@ import ./src/luck { Luck }
 import ./src/report { Week, sum_up }
 import ./src/resident { Resident, World }
 import ./src/roads { DriveTimes }
-import ./src/town { BadTown, Behavior, HouseholdId, ShopId, Town }
+import ./src/town { BadTown, Behavior, Habit, HouseholdId, ShopId, Town }
 import ./src/trips { Trip }
 
 // A town and its households, as they are between one week and the next.
@@ -57,4 +57,11 @@ export fn Simulation.waiting_errands(self, household: HouseholdId) -> List<Erran
   require household < @residents.size, "the town has no such household"
 
   @residents[household].backlog.waiting
+}
+
+// The shops that a household knows about, in the order that it learned of them.
+export fn Simulation.habits(self, household: HouseholdId) -> List<Habit> {
+  require household < @residents.size, "the town has no such household"
+
+  @residents[household].habits.list()
 }

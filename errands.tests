@@ -74,3 +74,28 @@ test "a shop loses just its drawn visits when the shop that drew them closes" {
   expect week.shops.map(shop => shop.drawn_visits) == [0, 0, 0, 1, 1]
   expect without_grocer.run_week().visits() == [0, 1, 0, 1, 0]
 }
+
+test "wasted visits break a habit, and good ones elsewhere make a new one" {
+  var town = street([1, 0, 0], [west_grocer, east_grocer])
+  town.households[0].habits[0].strength = 1000
+  town.shops[west_grocer].reliability = 0
+  town.shops[east_grocer].appeal_seconds = 600  // This makes up for the longer drive.
+  var simulation = without_whims(town)
+  expect simulation.run_week().visits() == [1, 0, 0, 0, 0]
+  expect simulation.habits(0)[0] == Habit { shop: west_grocer, strength: 700 }
+
+  for _ in 0..2 { expect simulation.run_week().visits() == [2, 0, 0, 0, 0] }
+  for _ in 0..70 { expect simulation.run_week().shops[west_grocer].visits == 0 }
+  expect simulation.habits(0).map(habit => habit.strength) == [0, 1000]
+}
+
+test "a shop that was closed for long has to win its customers back" {
+  var town = street([1, 0, 0], [west_grocer, east_grocer])
+  town.shops[east_grocer].appeal_seconds = 500  // This nearly makes up for the longer drive.
+  var simulation = without_whims(town)
+  for _ in 0..20 { expect simulation.run_week().visits() == [1, 0, 0, 0, 0] }
+  simulation.close_shop(west_grocer)
+  for _ in 0..20 { expect simulation.run_week().visits() == [0, 0, 1, 0, 0] }
+  simulation.open_shop(west_grocer)
+  expect simulation.run_week().visits() == [0, 0, 1, 0, 0]
+}

@@ -1,6 +1,7 @@
 // The shops that a household knows about, and how it feels about each.
 
-import ./town { Habit, ShopId, Strength }
+import ./town { Behavior, Habit, PerMille, Shop, ShopId, Strength }
+import ./trips { Visit }
 
 pub type Habits {
   // In the order that the household learned of the shops.
@@ -9,4 +10,31 @@ pub type Habits {
 
 pub fn Habits.new(habits: [Habit]) -> Habits {
   Habits { strengths: Map.of(habits, habit => (habit.shop, habit.strength)) }
+}
+
+pub fn Habits.list(self) -> List<Habit> {
+  @strengths.map((shop, strength) => Habit { shop, strength })
+}
+
+// A good visit builds a habit at the expense of the other shops of its type, and a wasted one wears
+// it down. Time alone changes nothing, so a yearly errand keeps its habit as a weekly one does.
+pub fn Habits.remember(edit self, visit: Visit, shops: [Shop], behavior: Behavior) {
+  match visit.outcome {
+    :good => {
+      for id, edit strength in @strengths {
+        if shops[id].shop_type != visit.errand.shop_type { continue }
+        strength =
+          moved(strength, if id == visit.shop { 1000 } else { 0 }, behavior.good_visit_gain)
+      }
+    }
+    :wasted =>
+      @strengths[visit.shop] = moved(@strengths[visit.shop], -1000, behavior.wasted_visit_loss)
+  }
+}
+
+// Goes this share of the way to the target. It rounds toward the target, so that it gets there.
+fn moved(strength: Strength, target: Strength, share: PerMille) -> Strength {
+  claim min(strength, target) <= result <= max(strength, target)
+
+  target + (strength - target) * (1000 - share) / 1000
 }

@@ -44,6 +44,9 @@ pub fn Resident.live_week(edit self, world: World) {
 
   @trips = planner.make_trips(@backlog.waiting)
   @backlog.settle(satisfied_errands(@trips))
+  for trip in @trips {
+    for visit in trip.visits { @habits.remember(visit, world.town.shops, world.behavior) }
+  }
 }
 
 fn satisfied_errands(trips: [Trip]) -> List<Errand> {

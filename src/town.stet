@@ -131,4 +131,8 @@ pub data Behavior {
   whim_seconds: Seconds = 120,
   // The most driving and parking that a side stop may add to a trip.
   detour_seconds: Seconds = 300,
+  // How far a good visit moves its shop's habit toward 1000, and those of its rivals toward 0.
+  good_visit_gain: PerMille = 100,
+  // How far a wasted visit moves its shop's habit toward -1000.
+  wasted_visit_loss: PerMille = 150,
 }

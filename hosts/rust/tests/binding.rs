@@ -69,6 +69,7 @@ fn a_wrong_id_is_refused_and_the_simulation_goes_on() {
         simulation.close_shop(1).unwrap_err(),
         simulation.trips(1).unwrap_err(),
         simulation.waiting_errands(1).unwrap_err(),
+        simulation.habits(1).unwrap_err(),
     ];
     for error in errors {
         assert_eq!(error.kind, stet::ErrorKind::InvalidArgument);
