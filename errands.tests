@@ -1,6 +1,12 @@
-import ./src/samples { east_cafe, east_grocer, east_pharmacy, street, west_pharmacy, west_grocer }
+import ./src/samples {
+  east, office, east_cafe, east_grocer, east_pharmacy, street, west_pharmacy, west_grocer,
+}
+import ./src/town { Commute }
 
-fn without_whims(town: Town) -> Simulation { Simulation.new(town, Behavior { whim_seconds: 0 }, 1) }
+// Its households always take the best shop, and notice none on foot.
+fn without_whims(town: Town) -> Simulation {
+  Simulation.new(town, Behavior { whim_seconds: 0, notice_on_foot: 0 }, 1)
+}
 
 fn Week.visits(self) -> List<Int> { @shops.map(shop => shop.visits) }
 
@@ -98,4 +104,30 @@ test "a shop that was closed for long has to win its customers back" {
   for _ in 0..20 { expect simulation.run_week().visits() == [0, 0, 1, 0, 0] }
   simulation.open_shop(west_grocer)
   expect simulation.run_week().visits() == [0, 0, 1, 0, 0]
+}
+
+test "a commuter who passes a new shop can visit it from the next week, and others never hear" {
+  var town = street([1, 0, 0], [west_grocer])
+  town.households += street([1, 0, 0], [west_grocer]).households
+  town.households[1].commute = Commute { workplace: office, days: 5, errand_days: 1 }
+  town.centers[east].notice_passing = 1000
+  town.shops[east_grocer].is_open = false
+  var simulation = without_whims(town)
+  expect simulation.run_week().shops[east_grocer].known_by == 0
+
+  simulation.open_shop(east_grocer)
+  shop = simulation.run_week().shops[east_grocer]
+  expect shop.known_by == 1 and shop.visits == 0
+  for _ in 0..20 { expect simulation.run_week().visits() == [1, 0, 1, 0, 0] }
+  expect simulation.habits(0).map(habit => habit.shop) == [west_grocer]
+}
+
+test "a household notices the neighbors of a shop that it visits" {
+  behavior = Behavior { whim_seconds: 0, notice_on_foot: 1000 }
+  var simulation = Simulation.new(street([1, 0, 1], [east_grocer]), behavior, 1)
+  week = simulation.run_week()
+  expect week.visits() == [0, 0, 1, 0, 0]
+    and week.shops.map(shop => shop.known_by) == [0, 0, 1, 1, 1]
+  expect simulation.habits(0).map(habit => habit.strength) == [100, 0, 0]
+  expect simulation.run_week().visits() == [0, 0, 1, 0, 1]
 }

@@ -12,6 +12,14 @@ pub fn Habits.new(habits: [Habit]) -> Habits {
   Habits { strengths: Map.of(habits, habit => (habit.shop, habit.strength)) }
 }
 
+pub fn Habits.knows(self, shop: ShopId) -> Bool { @strengths.has(shop) }
+
+pub fn Habits.learn_of(edit self, shop: ShopId) {
+  require not @knows(shop)
+
+  @strengths[shop] = 0
+}
+
 pub fn Habits.list(self) -> List<Habit> {
   @strengths.map((shop, strength) => Habit { shop, strength })
 }

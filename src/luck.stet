@@ -8,7 +8,7 @@ import ./town { HouseholdId, PerMille, Seconds }
 pub type Luck { key: u64 }
 
 // What a draw decides.
-pub type Topic = first_errand | whim | outcome
+pub type Topic = first_errand | whim | outcome | passing | on_foot
 
 pub fn Luck.new(seed: u64, household: HouseholdId) -> Luck {
   Luck { key: splitmix.mix(seed) }.of(household)
@@ -38,4 +38,13 @@ pub fn Luck.whim(self, scale: Seconds) -> Int {
   // This is strictly between 0 and 1, so both logarithms are finite.
   uniform = (F64(@key >> 12) + 0.5) / F64(1 << 52)
   (-(-uniform.ln()).ln() * F64(scale)).round().to_int() else panic("a whim is under 40 scales")
+}
+
+// Whether a chance comes up in any of several tries.
+pub fn Luck.happens_in(self, tries: Int, chance: PerMille) -> Bool {
+  for number in 0..tries {
+    if @of(number).happens(chance) { return true }
+  }
+
+  false
 }

@@ -19,6 +19,8 @@ pub data ShopWeek {
   drawn_by: Map<ShopId, Int> = Map(),
   // The visits that left their errand waiting.
   wasted_visits: Int = 0,
+  // The households that know about it at the end of the week.
+  known_by: Int = 0,
 }
 
 pub data Week {
@@ -34,6 +36,7 @@ pub fn sum_up(number: WeekNumber, shop_count: Size, residents: [Resident]) -> We
   var shops = List.filled(shop_count, ShopWeek {})
   for resident in residents {
     for trip in resident.trips { count_visits(edit shops, trip) }
+    for shop, _ in resident.habits.strengths { shops[shop].known_by += 1 }
   }
 
   Week {

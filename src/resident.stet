@@ -1,5 +1,6 @@
 // A household as it changes from week to week.
 
+import ./awareness { Travels }
 import ./backlog { Backlog, Errand, WeekNumber }
 import ./habits { Habits }
 import ./luck { Luck }
@@ -46,6 +47,17 @@ pub fn Resident.live_week(edit self, world: World) {
   @backlog.settle(satisfied_errands(@trips))
   for trip in @trips {
     for visit in trip.visits { @habits.remember(visit, world.town.shops, world.behavior) }
+  }
+
+  @notice_shops(world)
+}
+
+fn Resident.notice_shops(edit self, world: World) {
+  around = world.drive_times.around(@household)
+  travels = Travels.new(world.town, around, @household.commute, @trips)
+  for id in 0..world.town.shops.size {
+    if @habits.knows(id) { continue }
+    if travels.notices(world.town, world.behavior, id, world.week, @luck) { @habits.learn_of(id) }
   }
 }
 

@@ -62,7 +62,9 @@ pub fn street(errands_per_week: [u16], known: [Size]) -> Town {
   }
 }
 
-fn center(junction: Int) -> Center { Center { junction, parking_seconds: 2 * minute } }
+fn center(junction: Int) -> Center {
+  Center { junction, parking_seconds: 2 * minute, sight_seconds: 0, notice_passing: 0 }
+}
 
 fn shop(center_id: Size, shop_type: Size) -> Shop {
   Shop { center: center_id, shop_type, appeal_seconds: 0, reliability: 1000, is_open: true }

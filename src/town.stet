@@ -21,6 +21,11 @@ pub data Center {
   junction: Junction,
   // The time to park and walk in. It's spent once for a run of stops at this center.
   parking_seconds: Seconds,
+  // A drive passes this center if going by way of it would take no more than this much longer. At
+  // 0, it has to be on a quickest route.
+  sight_seconds: Seconds,
+  // The chance, on each pass, of noticing each of its open shops.
+  notice_passing: PerMille,
 }
 
 pub data ShopType {
@@ -135,4 +140,6 @@ pub data Behavior {
   good_visit_gain: PerMille = 100,
   // How far a wasted visit moves its shop's habit toward -1000.
   wasted_visit_loss: PerMille = 150,
+  // The chance, on each stop at a center, of noticing each of its other open shops.
+  notice_on_foot: PerMille = 250,
 }

@@ -6,7 +6,12 @@ use stet_errands::{Simulation, Town};
 fn village() -> Town {
     Town {
         roads: vec![Road::with_defaults(1, 2, 300)],
-        centers: vec![Center { junction: 2, parking_seconds: 120 }],
+        centers: vec![Center {
+            junction: 2,
+            parking_seconds: 120,
+            sight_seconds: 0,
+            notice_passing: 10,
+        }],
         shop_types: vec![ShopType { visit_seconds: 1800, pull: 1, patience_weeks: 0 }],
         shops: vec![Shop {
             center: 0,
