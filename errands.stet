@@ -31,6 +31,10 @@ export fn Simulation.run_week(edit self) -> Week {
   week
 }
 
+// A separate copy, for trying another proposal from the same past. Both go on to meet the same
+// luck, so any difference between them comes from the shops that were opened or closed.
+export fn Simulation.fork(self) -> Simulation { self }
+
 // Opens a shop from the next week on. It tells nobody.
 export fn Simulation.open_shop(edit self, shop: ShopId) {
   require shop < @world.town.shops.size, "the town has no such shop"

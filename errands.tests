@@ -131,3 +131,48 @@ test "a household notices the neighbors of a shop that it visits" {
   expect simulation.habits(0).map(habit => habit.strength) == [100, 0, 0]
   expect simulation.run_week().visits() == [0, 0, 1, 0, 1]
 }
+
+fn chancy_street() -> Town {
+  var town = street([2, 1, 3], [west_grocer, west_pharmacy, east_grocer, east_pharmacy])
+  for edit shop in town.shops { shop.reliability = 700 }
+  town.shops[east_cafe].is_open = false
+  town
+}
+
+fn Simulation.weeks(edit self, count: Size) -> List<Week> {
+  List.filled_by(count, _ => @run_week())
+}
+
+test "a seed repeats its weeks, and another seed doesn't" (seed: u64) {
+  var first = Simulation.new(chancy_street(), Behavior {}, seed)
+  var same = Simulation.new(chancy_street(), Behavior {}, seed)
+  var other = Simulation.new(chancy_street(), Behavior {}, seed +% 1)
+  weeks = first.weeks(30)
+  expect same.weeks(30) == weeks and other.weeks(30) != weeks
+}
+
+test "a fork has the same future, and changing it leaves the original alone" {
+  var original = Simulation.new(chancy_street(), Behavior {}, 1)
+  _ = original.weeks(5)
+  var same = original.fork(), changed = original.fork()
+  changed.close_shop(west_grocer)
+  changed_weeks = changed.weeks(10)
+  weeks = original.weeks(10)
+  expect same.weeks(10) == weeks and changed_weeks != weeks
+}
+
+test "a proposal makes no difference to a household that hasn't heard of it" {
+  var town = chancy_street()
+  town.households += chancy_street().households
+  town.households[0].habits.push(Habit { shop: east_cafe, strength: 0 })
+  var without = Simulation.new(town, Behavior { whim_seconds: 900, notice_on_foot: 0 }, 1)
+  var opened = without.fork(), cafe_visits = 0
+  opened.open_shop(east_cafe)
+  for _ in 0..30 {
+    _ = without.run_week()
+    cafe_visits += opened.run_week().shops[east_cafe].visits
+    expect opened.trips(1) == without.trips(1)
+  }
+
+  expect cafe_visits > 0
+}

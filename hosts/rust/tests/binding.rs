@@ -81,3 +81,22 @@ fn a_wrong_id_is_refused_and_the_simulation_goes_on() {
     }
     assert_eq!(simulation.run_week().unwrap().shops[0].visits, 1);
 }
+
+#[test]
+fn forks_run_side_by_side_on_their_own_threads() {
+    let original = start(&village()).unwrap();
+    let visits_in_a_year = |is_closed: bool| {
+        let mut fork = original.fork().unwrap();
+        if is_closed {
+            fork.close_shop(0).unwrap();
+        }
+        (0..52).map(|_| fork.run_week().unwrap().shops[0].visits).sum::<i64>()
+    };
+    let visits = std::thread::scope(|scope| {
+        [false, true, false, true]
+            .map(|is_closed| scope.spawn(move || visits_in_a_year(is_closed)))
+            .map(|thread| thread.join().unwrap())
+    });
+    assert_eq!(visits, [52, 0, 52, 0]);
+    assert!(original.trips(0).unwrap().is_empty());
+}
