@@ -1,0 +1,240 @@
+// A slow, plain version of a household's week, which tries every route and times each from scratch.
+// It shares only the data types and the dice with the library.
+
+import /src/backlog { Errand }
+import /src/luck { Luck }
+import /src/town { Behavior, Habit, Household, Town }
+import /src/trips { Reason, Start, Trip, Visit }
+
+pub const junction_count = 7
+
+// Floyd and Warshall's quickest drives, between junctions that are numbered from 0.
+pub fn all_drives(town: Town) -> List<List<Int>> {
+  var drives = List.filled(junction_count, List.filled(junction_count, 1_000_000_000))
+  for at in 0..junction_count { drives[at][at] = 0 }
+  for road in town.roads {
+    drives[road.from][road.to] = min(drives[road.from][road.to], road.seconds)
+    if road.is_one_way { continue }
+    drives[road.to][road.from] = min(drives[road.to][road.from], road.seconds)
+  }
+
+  for via in 0..junction_count {
+    for from in 0..junction_count {
+      for to in 0..junction_count {
+        drives[from][to] = min(drives[from][to], drives[from][via] + drives[via][to])
+      }
+    }
+  }
+
+  drives
+}
+
+pub data Model {
+  town: Town,
+  behavior: Behavior,
+  drives: List<List<Int>>,
+  household: Household,
+  luck: Luck,
+  habits: List<Habit>,
+  week: Size = 0,
+  next_id: Size = 0,
+  waiting: List<Errand> = [],
+  trips: List<Trip> = [],
+}
+
+pub fn Model.live_week(edit self) {
+  @raise_errands()
+  @trips = []
+  var untried = @waiting.sorted_by(
+    errand => (255 - @town.shop_types[errand.shop_type].pull, errand.shop_type, errand.id)
+  )
+  while untried.first_where(errand => @can_lead(errand)) is some(main) {
+    @trips.push(@chain(main, untried))
+    untried = untried.filter(errand => not @visits().any(visit => visit.errand == errand))
+  }
+
+  for visit in @visits() {
+    if visit.outcome is :good { @waiting.retain(errand => errand != visit.errand) }
+    @update_habits(visit)
+  }
+
+  @notice_shops()
+  @week += 1
+}
+
+fn Model.visits(self) -> List<Visit> { @trips.flat_map(trip => trip.visits) }
+
+fn Model.raise_errands(edit self) {
+  for shop_type in 0..@town.shop_types.size {
+    rate = Int(@household.errands_per_year[shop_type])
+    head_start = @luck.about(:first_errand).of(shop_type).below(52)
+    pile_weeks = Int(@town.shop_types[shop_type].patience_weeks) + 2
+    for _ in (head_start + @week * rate) / 52..(head_start + (@week + 1) * rate) / 52 {
+      if @waiting.count(errand => errand.shop_type == shop_type) * 52 < pile_weeks * rate {
+        @waiting.push(Errand { id: @next_id, shop_type, raised_week: @week })
+      }
+
+      @next_id += 1
+    }
+  }
+}
+
+fn Model.can_lead(self, errand: Errand) -> Bool {
+  errand.raised_week + @town.shop_types[errand.shop_type].patience_weeks <= @week
+    and @alone(errand, @trips) is not none
+}
+
+fn Model.chain(self, main: Errand, untried: [Errand]) -> Trip {
+  first = @alone(main, @trips) else panic("it can lead a trip")
+  var trip = @extended(@next_trip(@trips), first.leg, first.shop, main, :main_purpose)
+  for errand in untried {
+    is_oldest =
+      not untried.any(other => other.shop_type == errand.shop_type and other.id < errand.id)
+    if errand.shop_type == main.shop_type or not is_oldest { continue }
+
+    near =
+      @options(trip, errand, @trips).filter(option => option.detour <= @behavior.detour_seconds)
+    side = best(near) else continue
+    if @alone(errand, @trips + [trip]) is some(later) and later.score > side.score { continue }
+    reason: Reason = if @alone(errand, @trips)?.shop == side.shop { :own_choice } else { :drawn }
+    trip = @extended(trip, side.leg, side.shop, errand, reason)
+  }
+
+  trip
+}
+
+data Option { shop: Size, leg: Size, detour: Int, score: Int }
+
+fn best(options: [Option]) -> Option? { options.sorted_by(option => -option.score).first() }
+
+fn Model.alone(self, errand: Errand, earlier: [Trip]) -> Option? {
+  if @town.shop_types[errand.shop_type].pull == 0 { return none }
+  best(@options(@next_trip(earlier), errand, earlier))
+}
+
+fn Model.next_trip(self, earlier: [Trip]) -> Trip {
+  start: Start = if earlier.size < (@household.commute?.errand_days else 0) { :work } else { :home }
+  Trip { start, visits: [], seconds: 0 }
+}
+
+fn Model.options(self, trip: Trip, errand: Errand, earlier: [Trip]) -> List<Option> {
+  var options = List<Option>()
+  for habit in @habits {
+    shop = @town.shops[habit.shop]
+    if not shop.is_open or shop.shop_type != errand.shop_type { continue }
+    whim = @luck.about(:whim).of(@week).of(errand.id).of(habit.shop).whim(@behavior.whim_seconds)
+    worth = shop.appeal_seconds + @behavior.habit_seconds * habit.strength / 1000 + whim
+    for leg in 0..=trip.visits.size {
+      seconds = @extended(trip, leg, habit.shop, errand, :drawn).seconds
+      if earlier.sum(each => each.seconds) + seconds > @household.allowance_seconds { continue }
+      detour = seconds - trip.seconds - @town.shop_types[shop.shop_type].visit_seconds
+      options.push(Option { shop: habit.shop, leg, detour, score: worth - detour })
+    }
+  }
+
+  options
+}
+
+fn Model.extended(
+  self,
+  take trip: Trip,
+  leg: Size,
+  shop: Size,
+  errand: Errand,
+  reason: Reason,
+) -> Trip {
+  roll = @luck.about(:outcome).of(@week).of(errand.id).of(shop).below(1000)
+  is_wasted = roll >= @town.shops[shop].reliability
+  trip.visits.insert(leg, Visit {
+    shop,
+    errand,
+    reason,
+    outcome: if is_wasted { :wasted } else { :good },
+  })
+
+  trip.seconds =
+    trip.visits.sum(visit => Int(@town.shop_types[visit.errand.shop_type].visit_seconds))
+  for drive in @drives_of(trip) {
+    trip.seconds += @drives[drive.from][drive.to]
+    if drive.parks is some(center) { trip.seconds += @town.centers[center].parking_seconds }
+  }
+
+  trip.seconds -= @drives[@origin(trip)][@household.home]
+  trip
+}
+
+fn Model.origin(self, trip: Trip) -> Int {
+  if trip.start is :work and @household.commute is some(commute) {
+    commute.workplace
+  } else {
+    @household.home
+  }
+}
+
+// A drive between junctions, with the centers that it leaves and parks at.
+data Drive { from: Int, to: Int, leaves: Size? = none, parks: Size? = none }
+
+fn Model.drives_of(self, trip: Trip) -> List<Drive> {
+  var centers = trip.visits.map(visit => @town.shops[visit.shop].center)
+  centers.dedup()
+  var drives = List<Drive>(), from = @origin(trip), leaves: Size? = none
+  for center in centers {
+    drives.push(Drive { from, to: @town.centers[center].junction, leaves, parks: center })
+    from = @town.centers[center].junction
+    leaves = center
+  }
+
+  drives + [Drive { from, to: @household.home, leaves }]
+}
+
+fn Model.update_habits(edit self, visit: Visit) {
+  kept = 1000 - @behavior.good_visit_gain
+  for edit habit in @habits {
+    if habit.shop == visit.shop and visit.outcome is :good {
+      habit.strength = 1000 - (1000 - habit.strength) * kept / 1000
+    } else if habit.shop == visit.shop {
+      habit.strength = (1000 + habit.strength) * (1000 - @behavior.wasted_visit_loss) / 1000 - 1000
+    } else if visit.outcome is :good
+        and @town.shops[habit.shop].shop_type == visit.errand.shop_type {
+      habit.strength = habit.strength * kept / 1000
+    }
+  }
+}
+
+fn Model.notice_shops(edit self) {
+  var drives = @trips.flat_map(trip => @drives_of(trip))
+  if @household.commute is some(commute) {
+    for day in 0..commute.days {
+      drives.push(Drive { from: @household.home, to: commute.workplace })
+      if day < commute.errand_days and day < @trips.size { continue }
+      drives.push(Drive { from: commute.workplace, to: @household.home })
+    }
+  }
+
+  for id, shop in @town.shops {
+    if not shop.is_open or @habits.any(habit => habit.shop == id) { continue }
+    center = @town.centers[shop.center]
+    var is_noticed = false
+    for stop in 0..drives.count(drive => drive.parks == shop.center) {
+      is_noticed |= @luck.about(:on_foot)
+        .of(@week)
+        .of(id)
+        .of(stop)
+        .happens(@behavior.notice_on_foot)
+    }
+
+    for pass in 0..drives.count(drive => @passes(drive, shop.center)) {
+      is_noticed |= @luck.about(:passing).of(@week).of(id).of(pass).happens(center.notice_passing)
+    }
+
+    if is_noticed { @habits.push(Habit { shop: id, strength: 0 }) }
+  }
+}
+
+fn Model.passes(self, drive: Drive, id: Size) -> Bool {
+  center = @town.centers[id]
+  by_way_of = @drives[drive.from][center.junction] + @drives[center.junction][drive.to]
+  drive.leaves != id
+    and drive.parks != id
+    and by_way_of <= @drives[drive.from][drive.to] + center.sight_seconds
+}

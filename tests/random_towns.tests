@@ -1,0 +1,150 @@
+// Runs random towns through the library and the model, with shops opening and closing as they go.
+
+import random { Rng }
+import /errands { Simulation }
+import /src/luck { Luck }
+import /src/report { ShopWeek }
+import /src/town { Behavior, Center, Commute, Habit, Household, Road, Shop, ShopType, Town }
+import /src/trips { Trip }
+import ./model { Model, all_drives, junction_count }
+
+// Times are a few whole minutes, including none, so that ties and exact fits are common.
+fn minutes(edit rng: Rng, most: Int) -> Int { 60 * rng.between(0, most) }
+
+fn chance(edit rng: Rng) -> Int { [0, 50, 300, 800, 1000, 1000][rng.below(6)] }
+
+fn random_town(edit rng: Rng) -> Town {
+  // The first roads make a ring, so every junction can be reached.
+  roads = List.filled_by(junction_count + rng.below(5), at => Road {
+    from: at % junction_count,
+    to: if at < junction_count { (at + 1) % junction_count } else { rng.below(junction_count) },
+    seconds: minutes(edit rng, 5),
+    is_one_way: rng.chance(0.3),
+  })
+
+  centers = List.filled_by(rng.between(1, 4), _ => Center {
+    junction: rng.below(junction_count),
+    parking_seconds: minutes(edit rng, 3),
+    sight_seconds: minutes(edit rng, 2),
+    notice_passing: chance(edit rng),
+  })
+
+  shop_types = List.filled_by(rng.between(1, 5), _ => ShopType {
+    visit_seconds: minutes(edit rng, 10),
+    pull: u8(rng.below(4)),
+    patience_weeks: u8(rng.below(3)),
+  })
+
+  shops = List.filled_by(rng.between(1, 14), _ => Shop {
+    center: rng.below(centers.size),
+    shop_type: rng.below(shop_types.size),
+    appeal_seconds: minutes(edit rng, 4),
+    reliability: chance(edit rng),
+    is_open: rng.chance(0.8),
+  })
+
+  households = List.filled_by(3, _ => random_household(edit rng, shop_types.size, shops.size))
+  Town { roads, centers, shop_types, shops, households }
+}
+
+fn random_household(edit rng: Rng, type_count: Size, shop_count: Size) -> Household {
+  days = rng.between(0, 7)
+  commute = Commute {
+    workplace: rng.below(junction_count),
+    days,
+    errand_days: rng.between(0, days),
+  }
+
+  known = rng.sample(List.filled_by(shop_count, id => id), rng.between(0, shop_count))
+  Household {
+    home: rng.below(junction_count),
+    commute: if rng.chance(0.6) { commute } else { none },
+    allowance_seconds: minutes(edit rng, 120),
+    errands_per_year: List.filled_by(type_count, _ => u16(rng.below(160))),
+    habits: known.map(shop => Habit { shop, strength: 500 * rng.between(-2, 2) }),
+  }
+}
+
+fn random_behavior(edit rng: Rng) -> Behavior {
+  Behavior {
+    habit_seconds: minutes(edit rng, 10),
+    whim_seconds: minutes(edit rng, 2),
+    detour_seconds: minutes(edit rng, 12),
+    good_visit_gain: chance(edit rng),
+    wasted_visit_loss: chance(edit rng),
+    notice_on_foot: chance(edit rng),
+  }
+}
+
+fn expected_week(shop: Size, models: [Model]) -> ShopWeek {
+  trips = models.flat_map(model => model.trips)
+  visits = trips.flat_map(trip => trip.visits).filter(visit => visit.shop == shop)
+  var drawn_by = Map<Size, Int>()
+  for trip in trips.filter(
+    each => each.visits.any(visit => visit.shop == shop and visit.reason is :drawn)
+  ) {
+    for main in trip.visits.filter(visit => visit.reason is :main_purpose) {
+      drawn_by.increment(main.shop)
+    }
+  }
+
+  ShopWeek {
+    visits: visits.size,
+    main_visits: visits.count(visit => visit.reason is :main_purpose),
+    own_choice_visits: visits.count(visit => visit.reason is :own_choice),
+    drawn_visits: visits.count(visit => visit.reason is :drawn),
+    drawn_by,
+    wasted_visits: visits.count(visit => visit.outcome is :wasted),
+    known_by: models.count(model => model.habits.any(habit => habit.shop == shop)),
+  }
+}
+
+// Compares ten weeks, and returns all their trips.
+fn compare_with_model(seed: u64) -> List<Trip> {
+  var rng = random.new(seed), trips = List<Trip>()
+  town = random_town(edit rng)
+  behavior = random_behavior(edit rng)
+  var simulation = Simulation.new(town, behavior, seed)
+  var models = List.filled_by(town.households.size, id => Model {
+    town,
+    behavior,
+    drives: all_drives(town),
+    household: town.households[id],
+    luck: Luck.new(seed, id),
+    habits: town.households[id].habits,
+  })
+
+  for _ in 0..10 {
+    shop = rng.below(town.shops.size)
+    is_open = rng.chance(0.5)
+    if is_open { simulation.open_shop(shop) } else { simulation.close_shop(shop) }
+    week = simulation.run_week()
+    for id, edit model in models {
+      model.town.shops[shop].is_open = is_open
+      model.live_week()
+      expect simulation.trips(id) == model.trips
+      expect simulation.waiting_errands(id) == model.waiting
+      expect simulation.habits(id) == model.habits
+      trips += model.trips
+    }
+
+    expect week.shops == List.filled_by(town.shops.size, id => expected_week(id, models))
+    expect week.trips == models.sum(model => model.trips.size)
+    expect week.waiting_errands == models.sum(model => model.waiting.size)
+  }
+
+  trips
+}
+
+test "the library agrees with the model" (seed: u64) { _ = compare_with_model(seed) }
+
+test "the towns that are compared have every kind of trip" {
+  var trips = List<Trip>()
+  for seed in 0..200 { trips += compare_with_model(u64(seed)) }
+  visits = trips.flat_map(trip => trip.visits)
+  expect trips.count(trip => trip.start is :work) > 500
+  expect trips.count(trip => trip.visits.size >= 3) > 500
+  expect visits.count(visit => visit.reason is :own_choice) > 500
+  expect visits.count(visit => visit.reason is :drawn) > 500
+  expect visits.count(visit => visit.outcome is :wasted) > 500
+}
