@@ -4,8 +4,10 @@
 SPEC.md is a brief, so these were decided here. The owner may want them otherwise.
 
 - **When is a visit "gained only because another shop drew the trip"?** Not every side stop is. One
-  counts only if the household, setting out for that errand alone, would have gone to another shop
-  or made no trip. A side stop at the shop that it would have picked anyway is counted apart.
+  counts if the household wouldn't have picked that shop for that errand alone, or wouldn't have
+  taken the errand there had the trip's main shop been closed that week. Other side stops are counted
+  apart. This takes the household's habits as they are, though the neighbor may have built those
+  too. To see that longer effect, fork the simulation and close the neighbor.
 - **Do errands pile up without end?** No errand is ever dropped, but a household stops raising new
   ones of a type once it's more than a week behind with them. Otherwise a year without a barber
   would give a new one a year's haircuts in its first week.
@@ -20,6 +22,6 @@ SPEC.md is a brief, so these were decided here. The owner may want them otherwis
 3. No errand is satisfied twice.
 4. Every trip has exactly one main purpose.
 5. An errand waits until a good visit satisfies it, even if its shop closes.
-6. Every visit is counted once, at the shop where it was made, and is credited to another shop only
-   if it wouldn't have happened without that shop's trip.
+6. Every visit is counted once, at the shop where it was made, and a drawn one is credited to the
+   shop that drew its trip.
 7. The same town, seed and calls always give the same results, so proposals can be compared.

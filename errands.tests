@@ -176,3 +176,23 @@ test "a proposal makes no difference to a household that hasn't heard of it" {
 
   expect cafe_visits > 0
 }
+
+test "a stop at the nearest shop is drawn, if it would follow the main errand elsewhere" {
+  var simulation =
+    without_whims(street([1, 1, 0], [west_grocer, west_pharmacy, east_grocer, east_pharmacy]))
+  var without_grocer = simulation.fork()
+  without_grocer.close_shop(west_grocer)
+  expect simulation.run_week().shops[west_pharmacy].drawn_by == Map.of_pairs([(west_grocer, 1)])
+  expect without_grocer.run_week().visits() == [0, 0, 1, 1, 0]
+}
+
+test "a stop is drawn if a longer main trip would leave no time for it, unless it could wait" {
+  var town = street([1, 1, 0], [west_grocer, west_pharmacy, east_grocer])
+  town.households[0].allowance_seconds = 60 * 60
+  var simulation = without_whims(town)
+  expect simulation.run_week().shops[west_pharmacy].drawn_visits == 1
+
+  town.shop_types[1].patience_weeks = 1
+  simulation = without_whims(town)
+  expect simulation.run_week().shops[west_pharmacy].own_choice_visits == 1
+}

@@ -16,6 +16,8 @@ pub data Planner {
   habits: read Habits,
   week: WeekNumber,
   luck: Luck,
+  // A shop to plan without, as if it were closed.
+  avoided: ShopId? = none,
 }
 
 // Each errand that's due leads a trip, if there's a shop for it and time to go, and others join it.
@@ -24,7 +26,7 @@ pub fn Planner.make_trips(self, waiting: [Errand]) -> List<Trip> {
   agenda = waiting.sorted_by(errand => (-Int(@type_of(errand).pull), errand.shop_type))
   var trips = List<Trip>(), tried = Set<Size>(), seconds_left: Int = @household.allowance_seconds
   for errand in agenda {
-    if tried.has(errand.id) or not errand.is_due(@type_of(errand), @week) { continue }
+    if tried.has(errand.id) or not @is_due(errand) { continue }
 
     slot = Slot { number: trips.size, seconds_left }
     choice = @choose_alone(errand, slot) else continue
@@ -44,6 +46,8 @@ pub fn Planner.make_trips(self, waiting: [Errand]) -> List<Trip> {
 data Slot { number: Size, seconds_left: Int }
 
 fn Planner.type_of(self, errand: Errand) -> ShopType { @town.shop_types[errand.shop_type] }
+
+pub fn Planner.is_due(self, errand: Errand) -> Bool { errand.is_due(@type_of(errand), @week) }
 
 // Offers the trip to the oldest untried errand of each other type, whether or not it's due.
 fn Planner.add_side_stops(
@@ -113,7 +117,7 @@ fn Planner.choose(
   var best: Choice? = none
   for id, strength in @habits.strengths {
     shop = @town.shops[id]
-    if shop.shop_type != errand.shop_type or not shop.is_open { continue }
+    if shop.shop_type != errand.shop_type or not shop.is_open or id == @avoided { continue }
 
     for leg in 0..=trip.visits.size {
       detour = trip.detour(@town, @around, leg, id)

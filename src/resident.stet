@@ -1,5 +1,6 @@
 // A household as it changes from week to week.
 
+import ./attribution { mark_drawn_visits }
 import ./awareness { Travels }
 import ./backlog { Backlog, Errand, WeekNumber }
 import ./habits { Habits }
@@ -44,6 +45,7 @@ pub fn Resident.live_week(edit self, world: World) {
   }
 
   @trips = planner.make_trips(@backlog.waiting)
+  mark_drawn_visits(edit @trips, planner, @backlog.waiting)
   @backlog.settle(satisfied_errands(@trips))
   for trip in @trips {
     for visit in trip.visits { @habits.remember(visit, world.town.shops, world.behavior) }

@@ -11,11 +11,10 @@ pub type Start = home | work
 pub type Reason =
   // The trip was made for this visit.
   | main_purpose
-  // A side stop at the shop that the household would have picked, setting out for this errand
-  // alone.
+  // A side stop that the shop would have had anyway.
   | own_choice
-  // A side stop that the shop gained only because another shop drew the trip. For this errand
-  // alone, the household would have gone elsewhere, or not at all.
+  // A side stop that the shop gained only because another shop drew the trip. Either the household
+  // wouldn't have come for this errand alone, or it wouldn't have with the main shop closed.
   | drawn
 
 // A good visit satisfies its errand, and a wasted one leaves it waiting.

@@ -44,6 +44,18 @@ pub data Model {
 
 pub fn Model.live_week(edit self) {
   @raise_errands()
+  @plan_trips()
+  @trips = @trips.map(trip => @credited(trip))
+  for visit in @visits() {
+    if visit.outcome is :good { @waiting.retain(errand => errand != visit.errand) }
+    @update_habits(visit)
+  }
+
+  @notice_shops()
+  @week += 1
+}
+
+fn Model.plan_trips(edit self) {
   @trips = []
   var untried = @waiting.sorted_by(
     errand => (255 - @town.shop_types[errand.shop_type].pull, errand.shop_type, errand.id)
@@ -52,14 +64,25 @@ pub fn Model.live_week(edit self) {
     @trips.push(@chain(main, untried))
     untried = untried.filter(errand => not @visits().any(visit => visit.errand == errand))
   }
+}
 
-  for visit in @visits() {
-    if visit.outcome is :good { @waiting.retain(errand => errand != visit.errand) }
-    @update_habits(visit)
+// Closes the main shop in a copy of the household's world, and sees which side stops survive.
+fn Model.credited(self, take trip: Trip) -> Trip {
+  var other = copy self
+  for visit in trip.visits {
+    if visit.reason is :main_purpose { other.town.shops[visit.shop].is_open = false }
   }
 
-  @notice_shops()
-  @week += 1
+  other.plan_trips()
+  for edit visit in trip.visits {
+    shops = other.visits().filter(each => each.errand == visit.errand).map(each => each.shop)
+    can_wait =
+      visit.errand.raised_week + @town.shop_types[visit.errand.shop_type].patience_weeks > @week
+    survives = shops.has(visit.shop) or (shops.is_empty() and can_wait)
+    if visit.reason is :own_choice and not survives { visit.reason = :drawn }
+  }
+
+  trip
 }
 
 fn Model.visits(self) -> List<Visit> { @trips.flat_map(trip => trip.visits) }
