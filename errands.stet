@@ -3,7 +3,7 @@
 import ./src/backlog { Errand }
 import ./src/luck { Luck }
 import ./src/report { Week, sum_up }
-import ./src/resident { Resident, World }
+import ./src/resident { Resident, World, keeps_rules }
 import ./src/roads { DriveTimes }
 import ./src/town { BadTown, Behavior, Habit, HouseholdId, ShopId, Town }
 import ./src/trips { Trip }
@@ -14,6 +14,15 @@ pub type Simulation { world: World, residents: List<Resident> }
 // Starts before week 0, with no errands waiting. The same arguments and calls always give the same
 // results.
 export fn Simulation.new(town: Town, behavior: Behavior, seed: u64) -> Simulation fails BadTown {
+  claim if succeeds {
+    result.world.town == town
+      and result.residents.size == town.households.size
+      and every id, resident in result.residents {
+        resident.household == town.households[id]
+          and resident.habits.are_from(town.households[id].habits)
+      }
+  }
+
   town.check()
   drive_times = DriveTimes.new(town)
   residents = List.filled_by(
@@ -25,6 +34,11 @@ export fn Simulation.new(town: Town, behavior: Behavior, seed: u64) -> Simulatio
 
 // Lets every household live one week, and returns the visits by shop.
 export fn Simulation.run_week(edit self) -> Week {
+  claim @residents.size == (old @residents).size and @world.town == old @world.town
+  claim every id, resident in @residents {
+    keeps_rules(@world.town, (old @residents)[id], resident)
+  }
+
   for edit resident in @residents { resident.live_week(@world) }
   week = sum_up(@world.week, @world.town.shops.size, @residents)
   @world.week += 1
@@ -38,6 +52,10 @@ export fn Simulation.fork(self) -> Simulation { self }
 // Opens a shop from the next week on. It tells nobody.
 export fn Simulation.open_shop(edit self, shop: ShopId) {
   require shop < @world.town.shops.size, "the town has no such shop"
+  claim @world.town.shops[shop].is_open and identical(@residents, old @residents)
+  claim every other, each in old @world.town.shops {
+    other == shop or @world.town.shops[other] == each
+  }
 
   @world.town.shops[shop].is_open = true
 }
@@ -45,6 +63,10 @@ export fn Simulation.open_shop(edit self, shop: ShopId) {
 // Closes a shop from the next week on. Its customers keep their unmet errands, and remember it.
 export fn Simulation.close_shop(edit self, shop: ShopId) {
   require shop < @world.town.shops.size, "the town has no such shop"
+  claim not @world.town.shops[shop].is_open and identical(@residents, old @residents)
+  claim every other, each in old @world.town.shops {
+    other == shop or @world.town.shops[other] == each
+  }
 
   @world.town.shops[shop].is_open = false
 }

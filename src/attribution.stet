@@ -14,6 +14,9 @@ type Destinations = Map<Size, ShopId>
 
 // Plans the week again without each trip's main shop, and marks the side stops that are then lost.
 pub fn mark_drawn_visits(edit trips: List<Trip>, planner: Planner, waiting: [Errand]) {
+  claim trips.size == (old trips).size
+  claim every at, trip in trips { differs_only_in_credit((old trips)[at], trip) }
+
   var weeks_without = Map<ShopId, Destinations>()
   for edit trip in trips {
     if not trip.visits.any(visit => visit.reason is :own_choice) { continue }
@@ -25,6 +28,16 @@ pub fn mark_drawn_visits(edit trips: List<Trip>, planner: Planner, waiting: [Err
       if visit.reason is :own_choice and is_lost(visit, instead, planner) { visit.reason = :drawn }
     }
   }
+}
+
+pub spec fn differs_only_in_credit(before: Trip, after: Trip) -> Bool {
+  after.start == before.start
+    and after.seconds == before.seconds
+    and after.visits.size == before.visits.size
+    and every at, visit in before.visits {
+      after.visits[at] == visit
+        or (visit.reason is :own_choice and after.visits[at] == Visit { ..visit, reason: :drawn })
+    }
 }
 
 fn week_without(shop: ShopId, planner: Planner, waiting: [Errand]) -> Destinations {

@@ -23,6 +23,21 @@ pub type Backlog {
   pub readonly waiting: List<Errand>,
   pub readonly next_id: Size,
 }
+  claim every errand in @waiting { errand.id < @next_id }
+  claim every later in 0..@waiting.size {
+    every earlier in 0..later { @waiting[earlier].id < @waiting[later].id }
+  }
+  // An errand that's over never comes back.
+  claim every method {
+    every id: Int {
+      if (old self).is_over(id) { @is_over(id) }
+    }
+  }
+
+// An errand is over once it has come up and is no longer waiting.
+pub spec fn Backlog.is_over(self, id: Int) -> Bool {
+  id < @next_id and every errand in @waiting { errand.id != id }
+}
 
 pub fn Backlog.new() -> Backlog { Backlog { waiting: [], next_id: 0 } }
 
@@ -37,6 +52,8 @@ pub fn Backlog.build_up(
   week: WeekNumber,
   luck: Luck,
 ) {
+  claim every errand in old @waiting { @waiting.has(errand) }
+
   for type_id, per_year in errands_per_year {
     head_start = luck.about(:first_errand).of(type_id).below(weeks_per_year)
     count = (head_start + week % weeks_per_year * per_year) % weeks_per_year + per_year
@@ -63,5 +80,9 @@ fn Backlog.raise(edit self, shop_type: ShopTypeId, week: WeekNumber, count: Size
 
 // Removes the errands that have been satisfied.
 pub fn Backlog.settle(edit self, satisfied: [Errand]) {
+  claim every errand in old @waiting {
+    if satisfied.has(errand) { @is_over(errand.id) } else { @waiting.has(errand) }
+  }
+
   @waiting.retain(errand => not satisfied.has(errand))
 }

@@ -12,6 +12,13 @@ pub fn Habits.new(habits: [Habit]) -> Habits {
   Habits { strengths: Map.of(habits, habit => (habit.shop, habit.strength)) }
 }
 
+// The household knows no shops but these.
+pub spec fn Habits.are_from(self, habits: [Habit]) -> Bool {
+  every shop, _ in @strengths {
+    any habit in habits { habit.shop == shop }
+  }
+}
+
 pub fn Habits.knows(self, shop: ShopId) -> Bool { @strengths.has(shop) }
 
 pub fn Habits.learn_of(edit self, shop: ShopId) {

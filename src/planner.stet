@@ -4,6 +4,7 @@ import ./backlog { Errand, WeekNumber }
 import ./habits { Habits }
 import ./luck { Luck }
 import ./roads { Surroundings }
+import ./rules
 import ./town { Behavior, Household, ShopId, ShopType, Strength, Town }
 import ./trips { Reason, Start, Trip, Visit, visit_seconds }
 
@@ -23,9 +24,22 @@ pub data Planner {
 // Each errand that's due leads a trip, if there's a shop for it and time to go, and others join it.
 // An errand gets one try in a week.
 pub fn Planner.make_trips(self, waiting: [Errand]) -> List<Trip> {
+  claim every trip in result { rules.is_to_open_known_shops(trip, @town, @habits) }
+  claim every trip in result { rules.has_one_main_purpose(trip) }
+  claim every trip in result {
+    every visit in trip.visits { waiting.has(visit.errand) }
+  }
+
+  claim rules.total_seconds(result) <= @household.allowance_seconds
+  claim every id: Size { rules.tries(result, id) <= 1 }
+
   agenda = waiting.sorted_by(errand => (-Int(@type_of(errand).pull), errand.shop_type))
   var trips = List<Trip>(), tried = Set<Size>(), seconds_left: Int = @household.allowance_seconds
   for errand in agenda {
+    invariant seconds_left >= 0
+      and rules.total_seconds(trips) + seconds_left == @household.allowance_seconds
+    invariant every id: Size { rules.tries(trips, id) == Int(tried.has(id)) }
+
     if tried.has(errand.id) or not @is_due(errand) { continue }
 
     slot = Slot { number: trips.size, seconds_left }
@@ -57,6 +71,18 @@ fn Planner.add_side_stops(
   agenda: [Errand],
   slot: Slot,
 ) {
+  proved require rules.is_to_open_known_shops(trip, @town, @habits),
+    rules.has_one_main_purpose(trip)
+  proved require trip.seconds <= slot.seconds_left
+  proved require every visit in trip.visits { agenda.has(visit.errand) }
+  claim rules.is_to_open_known_shops(trip, @town, @habits), rules.has_one_main_purpose(trip)
+  claim trip.seconds <= slot.seconds_left
+  claim every visit in trip.visits { agenda.has(visit.errand) }
+  claim every id: Size {
+    rules.visits_for(trip, id) - rules.visits_for(old trip, id)
+      == Int(tried.has(id)) - Int((old tried).has(id))
+  }
+
   var offered_types = trip.visits.map(visit => visit.errand.shop_type)
   for errand in agenda {
     if offered_types.has(errand.shop_type) or tried.has(errand.id) { continue }
@@ -114,6 +140,8 @@ fn Planner.choose(
   spare_seconds: Int,
   max_detour: Int,
 ) -> Choice? {
+  claim if result is some(choice) { @allows(trip, errand, choice, spare_seconds) }
+
   var best: Choice? = none
   for id, strength in @habits.strengths {
     shop = @town.shops[id]
@@ -130,6 +158,22 @@ fn Planner.choose(
   }
 
   best
+}
+
+spec fn Planner.allows(
+  self,
+  trip: Trip,
+  errand: Errand,
+  choice: Choice,
+  spare_seconds: Int,
+) -> Bool {
+  choice.shop < @town.shops.size
+    and @town.shops[choice.shop].is_open
+    and @town.shops[choice.shop].shop_type == errand.shop_type
+    and @habits.strengths.has(choice.shop)
+    and choice.leg <= trip.visits.size
+    and trip.detour(@town, @around, choice.leg, choice.shop) + visit_seconds(@town, choice.shop)
+      <= spare_seconds
 }
 
 // How much travel this shop is worth for this errand, this week.

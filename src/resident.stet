@@ -7,6 +7,7 @@ import ./habits { Habits }
 import ./luck { Luck }
 import ./planner { Planner }
 import ./roads { DriveTimes }
+import ./rules
 import ./town { Behavior, Household, Town }
 import ./trips { Trip }
 
@@ -32,7 +33,20 @@ pub fn Resident.new(household: Household, luck: Luck) -> Resident {
   }
 }
 
+// A week that took the household from `before` to `after` kept the rules.
+pub spec fn keeps_rules(town: Town, before: Resident, after: Resident) -> Bool {
+  (every trip in after.trips {
+    rules.is_to_open_known_shops(trip, town, before.habits) and rules.has_one_main_purpose(trip)
+  })
+    and rules.total_seconds(after.trips) <= before.household.allowance_seconds
+    and rules.satisfies_errands_once(before.backlog, after.trips, after.backlog)
+    and rules.keeps_unmet_errands(before.backlog, after.trips, after.backlog)
+    and after.household == before.household
+}
+
 pub fn Resident.live_week(edit self, world: World) {
+  claim keeps_rules(world.town, old self, self)
+
   @backlog.build_up(world.town.shop_types, @household.errands_per_year, world.week, @luck)
   planner = Planner {
     town: world.town,
@@ -64,6 +78,8 @@ fn Resident.notice_shops(edit self, world: World) {
 }
 
 fn satisfied_errands(trips: [Trip]) -> List<Errand> {
+  claim every errand: Errand { result.has(errand) == rules.is_satisfied(errand, trips) }
+
   var errands = List<Errand>()
   for trip in trips {
     for visit in trip.visits {

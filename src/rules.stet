@@ -1,0 +1,57 @@
+// The terms in which the library's claims state its rules. None of this runs.
+
+import ./backlog { Backlog, Errand }
+import ./habits { Habits }
+import ./town { Town }
+import ./trips { Trip }
+
+// Each visit is to a shop that's open, that the household knows, and that's right for the errand.
+pub spec fn is_to_open_known_shops(trip: Trip, town: Town, habits: Habits) -> Bool {
+  every visit in trip.visits {
+    visit.shop < town.shops.size
+      and town.shops[visit.shop].is_open
+      and town.shops[visit.shop].shop_type == visit.errand.shop_type
+      and habits.strengths.has(visit.shop)
+  }
+}
+
+pub spec fn has_one_main_purpose(trip: Trip) -> Bool {
+  trip.visits.count(visit => visit.reason is :main_purpose) == 1
+}
+
+pub spec fn total_seconds(trips: [Trip]) -> Int { trips.sum(trip => trip.seconds) }
+
+pub spec fn visits_for(trip: Trip, errand_id: Int) -> Int {
+  trip.visits.count(visit => visit.errand.id == errand_id)
+}
+
+// How many visits these trips make for one errand.
+pub spec fn tries(trips: [Trip], errand_id: Int) -> Int {
+  trips.sum(trip => visits_for(trip, errand_id))
+}
+
+// Over a week with these trips, no errand is satisfied twice, or satisfied after it's over. One
+// that's satisfied is over, and stays so.
+pub spec fn satisfies_errands_once(before: Backlog, trips: [Trip], after: Backlog) -> Bool {
+  (every id: Size { tries(trips, id) <= 1 })
+    and (every id: Int {
+      if before.is_over(id) { after.is_over(id) }
+    })
+    and every trip in trips {
+      every visit in trip.visits {
+        not before.is_over(visit.errand.id)
+          and if visit.outcome is :good { after.is_over(visit.errand.id) }
+      }
+    }
+}
+
+// An errand only stops waiting by a good visit that was made for it.
+pub spec fn keeps_unmet_errands(before: Backlog, trips: [Trip], after: Backlog) -> Bool {
+  every errand in before.waiting { after.waiting.has(errand) or is_satisfied(errand, trips) }
+}
+
+pub spec fn is_satisfied(errand: Errand, trips: [Trip]) -> Bool {
+  any trip in trips {
+    any visit in trip.visits { visit.errand == errand and visit.outcome is :good }
+  }
+}
