@@ -2,7 +2,7 @@
 
 import ./src/backlog { Errand }
 import ./src/luck { Luck }
-import ./src/report { Week, sum_up }
+import ./src/report { Week, counts_visits, sum_up }
 import ./src/resident { Resident, World, keeps_rules }
 import ./src/roads { DriveTimes }
 import ./src/town { BadTown, Behavior, Habit, HouseholdId, ShopId, Town }
@@ -38,6 +38,8 @@ export fn Simulation.run_week(edit self) -> Week {
   claim every id, resident in @residents {
     keeps_rules(@world.town, (old @residents)[id], resident)
   }
+
+  claim result.shops.size == @world.town.shops.size and counts_visits(result.shops, @residents)
 
   for edit resident in @residents { resident.live_week(@world) }
   week = sum_up(@world.week, @world.town.shops.size, @residents)

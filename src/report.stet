@@ -3,7 +3,7 @@
 import ./backlog { WeekNumber }
 import ./resident { Resident }
 import ./town { ShopId }
-import ./trips { Trip }
+import ./trips { Reason, Trip, Visit }
 
 // One shop's week.
 pub data ShopWeek {
@@ -32,10 +32,59 @@ pub data Week {
   waiting_errands: Int,
 }
 
+spec fn visits_to(visits: [Visit], shop: Int, reason: Reason) -> Int {
+  visits.count(visit => visit.shop == shop and visit.reason == reason)
+}
+
+spec fn household_visits(trips: [Trip], shop: Int, reason: Reason) -> Int {
+  trips.sum(trip => visits_to(trip.visits, shop, reason))
+}
+
+spec fn town_visits(residents: [Resident], shop: Int, reason: Reason) -> Int {
+  residents.sum(resident => household_visits(resident.trips, shop, reason))
+}
+
+spec fn ShopWeek.counted(self, reason: Reason) -> Int {
+  match reason {
+    :main_purpose => @main_visits
+    :own_choice => @own_choice_visits
+    :drawn => @drawn_visits
+  }
+}
+
+spec fn ShopWeek.adds_up(self) -> Bool {
+  @visits == @main_visits + @own_choice_visits + @drawn_visits
+    and @drawn_by.values().sum() == @drawn_visits
+}
+
+// Each shop has exactly the visits that the households made to it, for each reason.
+pub spec fn counts_visits(shops: [ShopWeek], residents: [Resident]) -> Bool {
+  every id, shop in shops {
+    shop.adds_up()
+      and every reason: Reason { shop.counted(reason) == town_visits(residents, id, reason) }
+  }
+}
+
 pub fn sum_up(number: WeekNumber, shop_count: Size, residents: [Resident]) -> Week {
+  claim result.shops.size == shop_count and counts_visits(result.shops, residents)
+
   var shops = List.filled(shop_count, ShopWeek {})
-  for resident in residents {
-    for trip in resident.trips { count_visits(edit shops, trip) }
+  for at, resident in residents {
+    invariant shops.size == shop_count and counts_visits(shops, residents[..at])
+
+    for done, trip in resident.trips {
+      invariant shops.size == shop_count
+      invariant every id, shop in shops {
+        shop.adds_up() and every reason: Reason {
+          shop.counted(reason)
+            == town_visits(residents[..at], id, reason)
+              + household_visits(resident.trips[..done], id, reason)
+        }
+      }
+
+      count_visits(edit shops, trip)
+    }
+
     for shop, _ in resident.habits.strengths { shops[shop].known_by += 1 }
   }
 
@@ -48,18 +97,38 @@ pub fn sum_up(number: WeekNumber, shop_count: Size, residents: [Resident]) -> We
 }
 
 fn count_visits(edit shops: [ShopWeek], trip: Trip) {
+  claim adds_visits(old shops, trip.visits, shops)
+
   main_shop = trip.main_visit().shop
-  for visit in trip.visits {
-    edit shop = shops[visit.shop]
-    shop.visits += 1
-    if visit.outcome is :wasted { shop.wasted_visits += 1 }
-    match visit.reason {
-      :main_purpose => shop.main_visits += 1
-      :own_choice => shop.own_choice_visits += 1
-      :drawn => {
-        shop.drawn_visits += 1
-        shop.drawn_by.increment(main_shop)
-      }
+  for at, visit in trip.visits {
+    invariant adds_visits(old shops, trip.visits[..at], shops)
+
+    shops[visit.shop].count(visit, main_shop)
+  }
+}
+
+spec fn adds_visits(before: [ShopWeek], visits: [Visit], after: [ShopWeek]) -> Bool {
+  after.size == before.size and every id, shop in after {
+    (if before[id].adds_up() { shop.adds_up() }) and every reason: Reason {
+      shop.counted(reason) == before[id].counted(reason) + visits_to(visits, id, reason)
+    }
+  }
+}
+
+fn ShopWeek.count(edit self, visit: Visit, main_shop: ShopId) {
+  claim if (old self).adds_up() { @adds_up() }
+  claim every reason: Reason {
+    @counted(reason) == (old self).counted(reason) + Int(reason == visit.reason)
+  }
+
+  @visits += 1
+  if visit.outcome is :wasted { @wasted_visits += 1 }
+  match visit.reason {
+    :main_purpose => @main_visits += 1
+    :own_choice => @own_choice_visits += 1
+    :drawn => {
+      @drawn_visits += 1
+      @drawn_by[main_shop] = (@drawn_by.get(main_shop) else 0) + 1
     }
   }
 }
