@@ -39,6 +39,12 @@ export fn Simulation.run_week(edit self) -> Week {
     keeps_rules(@world.town, (old @residents)[id], resident)
   }
 
+  claim every resident in @residents {
+    every trip in resident.trips {
+      trip.is_timed(@world.town, @world.drive_times.around(resident.household))
+    }
+  }
+
   claim result.shops.size == @world.town.shops.size and counts_visits(result.shops, @residents)
 
   for edit resident in @residents { resident.live_week(@world) }

@@ -7,7 +7,7 @@
 import ./backlog { Errand }
 import ./planner { Planner }
 import ./town { ShopId }
-import ./trips { Trip, Visit }
+import ./trips { Trip, Visit, same_shops }
 
 // Where each errand is taken in some week, by its id.
 type Destinations = Map<Size, ShopId>
@@ -16,6 +16,19 @@ type Destinations = Map<Size, ShopId>
 pub fn mark_drawn_visits(edit trips: List<Trip>, planner: Planner, waiting: [Errand]) {
   claim trips.size == (old trips).size
   claim every at, trip in trips { differs_only_in_credit((old trips)[at], trip) }
+  claim every at, trip in trips {
+    if (old trips)[at].is_timed(planner.town, planner.around) {
+      trip.is_timed(planner.town, planner.around)
+    }
+  } by {
+    same_shops(
+      planner.town,
+      planner.around,
+      trip.start.place(),
+      (old trips)[at].visits,
+      trip.visits,
+    )
+  }
 
   var weeks_without = Map<ShopId, Destinations>()
   for edit trip in trips {

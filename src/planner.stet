@@ -30,6 +30,7 @@ pub fn Planner.make_trips(self, waiting: [Errand]) -> List<Trip> {
     every visit in trip.visits { waiting.has(visit.errand) }
   }
 
+  claim every trip in result { trip.is_timed(@town, @around) }
   claim rules.total_seconds(result) <= @household.allowance_seconds
   claim every id: Size { rules.tries(result, id) <= 1 }
 
@@ -73,10 +74,10 @@ fn Planner.add_side_stops(
 ) {
   proved require rules.is_to_open_known_shops(trip, @town, @habits),
     rules.has_one_main_purpose(trip)
-  proved require trip.seconds <= slot.seconds_left
+  proved require trip.is_timed(@town, @around), trip.seconds <= slot.seconds_left
   proved require every visit in trip.visits { agenda.has(visit.errand) }
   claim rules.is_to_open_known_shops(trip, @town, @habits), rules.has_one_main_purpose(trip)
-  claim trip.seconds <= slot.seconds_left
+  claim trip.is_timed(@town, @around), trip.seconds <= slot.seconds_left
   claim every visit in trip.visits { agenda.has(visit.errand) }
   claim every id: Size {
     rules.visits_for(trip, id) - rules.visits_for(old trip, id)

@@ -46,6 +46,9 @@ pub spec fn keeps_rules(town: Town, before: Resident, after: Resident) -> Bool {
 
 pub fn Resident.live_week(edit self, world: World) {
   claim keeps_rules(world.town, old self, self)
+  claim every trip in @trips {
+    trip.is_timed(world.town, world.drive_times.around(@household))
+  }
 
   @backlog.build_up(world.town.shop_types, @household.errands_per_year, world.week, @luck)
   planner = Planner {

@@ -126,14 +126,18 @@ pub fn DriveTimes.around(self, household: Household) -> Surroundings {
 
 // The time that the quickest drive takes.
 pub fn Surroundings.drive(self, from: Place, to: Place) -> Seconds {
+  @find_drive(from, to) else panic("the town has no such center")
+}
+
+pub fn Surroundings.find_drive(self, from: Place, to: Place) -> Seconds? {
   match (from, to) {
     (:home, :home) | (:work, :work) => 0
     (:home, :work) => @commute.there
     (:work, :home) => @commute.back
-    (:home, :center(center)) => @from_home[center].there
-    (:center(center), :home) => @from_home[center].back
-    (:work, :center(center)) => @from_work[center].there
-    (:center(center), :work) => @from_work[center].back
-    (:center(first), :center(second)) => @from_center[first][second].there
+    (:home, :center(center)) => @from_home.get(center)?.there
+    (:center(center), :home) => @from_home.get(center)?.back
+    (:work, :center(center)) => @from_work.get(center)?.there
+    (:center(center), :work) => @from_work.get(center)?.back
+    (:center(first), :center(second)) => (try @from_center.get(first)).get(second)?.there
   }
 }

@@ -78,6 +78,86 @@ pub fn visit_seconds(town: Town, shop: ShopId) -> Int {
 
 // Adds a visit during this leg, along with its time.
 pub fn Trip.add(edit self, town: Town, around: Surroundings, leg: Size, visit: Visit) {
+  require leg <= @visits.size
+  claim if (old self).is_timed(town, around) { @is_timed(town, around) }
+
+  proof adding_a_visit(town, around, @start.place(), @visits, leg, visit)
   @seconds += @detour(town, around, leg, visit.shop) + visit_seconds(town, visit.shop)
   @visits.insert(leg, visit)
+}
+
+// The trip's time is that of its whole route, less the drive home that it takes the place of.
+pub spec fn Trip.is_timed(self, town: Town, around: Surroundings) -> Bool {
+  start = @start.place()
+  @seconds == route_seconds(town, around, start, @visits) - leg_seconds(town, around, start, :home)
+}
+
+// The time from a place, through these visits, to home. An id that the town lacks counts for
+// nothing here, since the code would panic.
+spec fn route_seconds(town: Town, around: Surroundings, from: Place, visits: [Visit]) -> Int {
+  visit = visits.first() else return leg_seconds(town, around, from, :home)
+  stop = stop_of(town, visit)
+  leg_seconds(town, around, from, stop)
+    + seconds_inside(town, visit)
+    + route_seconds(town, around, stop, visits[1..])
+}
+
+spec fn stop_of(town: Town, visit: Visit) -> Place {
+  :center(town.shops.get(visit.shop)?.center else 0)
+}
+
+spec fn seconds_inside(town: Town, visit: Visit) -> Int {
+  shop = town.shops.get(visit.shop) else return 0
+  town.shop_types.get(shop.shop_type)?.visit_seconds else 0
+}
+
+spec fn leg_seconds(town: Town, around: Surroundings, from: Place, to: Place) -> Int {
+  drive = around.find_drive(from, to) else 0
+  match to {
+    _ if to == from => 0
+    :center(center) => drive + (town.centers.get(center)?.parking_seconds else 0)
+    :home | :work => drive
+  }
+}
+
+// A new visit only changes the leg that it's put in.
+proof fn adding_a_visit(
+  town: Town,
+  around: Surroundings,
+  start: Place,
+  visits: [Visit],
+  leg: Int,
+  visit: Visit,
+) {
+  require 0 <= leg <= visits.size
+
+  spec from = if leg == 0 { start } else { stop_of(town, visits[leg - 1]) }
+  spec to = if leg == visits.size { Place.home } else { stop_of(town, visits[leg]) }
+  spec stop = stop_of(town, visit)
+  claim route_seconds(town, around, start, visits[..leg] + [visit] + visits[leg..])
+    == route_seconds(town, around, start, visits)
+      + seconds_inside(town, visit)
+      + leg_seconds(town, around, from, stop)
+      + leg_seconds(town, around, stop, to)
+      - leg_seconds(town, around, from, to)
+
+  if leg > 0 {
+    adding_a_visit(town, around, stop_of(town, visits[0]), visits[1..], leg - 1, visit)
+  }
+}
+
+// A route's time depends only on its shops.
+pub proof fn same_shops(
+  town: Town,
+  around: Surroundings,
+  from: Place,
+  first: [Visit],
+  second: [Visit],
+) {
+  require first.size == second.size, every at, visit in first { second[at].shop == visit.shop }
+  claim route_seconds(town, around, from, first) == route_seconds(town, around, from, second)
+
+  if first.first() is some(visit) {
+    same_shops(town, around, stop_of(town, visit), first[1..], second[1..])
+  }
 }
