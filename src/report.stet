@@ -73,7 +73,6 @@ pub fn sum_up(number: WeekNumber, shop_count: Size, residents: [Resident]) -> We
     invariant shops.size == shop_count and counts_visits(shops, residents[..at])
 
     for done, trip in resident.trips {
-      invariant shops.size == shop_count
       invariant every id, shop in shops {
         shop.adds_up() and every reason: Reason {
           shop.counted(reason)
