@@ -55,7 +55,11 @@ export fn Simulation.run_week(edit self) -> Week {
 
 // A separate copy, for trying another proposal from the same past. Both go on to meet the same
 // luck, so any difference between them comes from the shops that were opened or closed.
-export fn Simulation.fork(self) -> Simulation { self }
+export fn Simulation.fork(self) -> Simulation {
+  claim identical(result, self)
+
+  self
+}
 
 // Opens a shop from the next week on. It tells nobody.
 export fn Simulation.open_shop(edit self, shop: ShopId) {
@@ -82,6 +86,7 @@ export fn Simulation.close_shop(edit self, shop: ShopId) {
 // A household's trips in the latest week.
 export fn Simulation.trips(self, household: HouseholdId) -> List<Trip> {
   require household < @residents.size, "the town has no such household"
+  claim result == @residents[household].trips
 
   @residents[household].trips
 }
@@ -89,6 +94,7 @@ export fn Simulation.trips(self, household: HouseholdId) -> List<Trip> {
 // A household's unmet errands, oldest first.
 export fn Simulation.waiting_errands(self, household: HouseholdId) -> List<Errand> {
   require household < @residents.size, "the town has no such household"
+  claim result == @residents[household].backlog.waiting
 
   @residents[household].backlog.waiting
 }

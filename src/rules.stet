@@ -45,9 +45,15 @@ pub spec fn satisfies_errands_once(before: Backlog, trips: [Trip], after: Backlo
     }
 }
 
-// An errand only stops waiting by a good visit that was made for it.
+// An errand only stops waiting by a good visit that was made for it. That covers those that were
+// waiting as the week began, and those that were tried during it.
 pub spec fn keeps_unmet_errands(before: Backlog, trips: [Trip], after: Backlog) -> Bool {
-  every errand in before.waiting { after.waiting.has(errand) or is_satisfied(errand, trips) }
+  (every errand in before.waiting { after.waiting.has(errand) or is_satisfied(errand, trips) })
+    and every trip in trips {
+      every visit in trip.visits {
+        after.waiting.has(visit.errand) or is_satisfied(visit.errand, trips)
+      }
+    }
 }
 
 pub spec fn is_satisfied(errand: Errand, trips: [Trip]) -> Bool {
