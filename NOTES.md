@@ -25,3 +25,20 @@ SPEC.md is a brief, so these were decided here. The owner may want them otherwis
 6. Every visit is counted once, at the shop where it was made, and a drawn one is credited to the
    shop that drew its trip.
 7. The same town, seed and calls always give the same results, so proposals can be compared.
+
+## Other rules
+- A town is refused if a center can't be reached from, or can't reach, some home, workplace or other
+  center within a week's drive. So is one with an impossible commute. Other roads may be cut off.
+- A commuter's first trips of the week start from work, up to its `errand_days`. All trips end at
+  home.
+- The main shop is chosen for its own errand, without regard to what else its center offers.
+- A trip has at most one errand of a type, and takes the oldest. An errand gets one try in a week.
+- Between equally good shops, the one known longest wins. Between errands of equal pull, the earlier
+  shop type goes first. Between equally quick orders of stops, the newer stop comes first.
+- A side stop whose errand would only be put off until it's due, were the main shop closed, isn't
+  counted as drawn for that reason.
+- A drawn visit is credited to its trip's main shop, even if the visit to either was wasted.
+- Habits and awareness change at the end of a week, so a new shop has no visits in its first, except
+  from households whose starting `habits` list it.
+- Nobody forgets a shop. A habit fades only by wasted visits, or by good ones to a rival.
+- A closed shop isn't noticed.

@@ -1,3 +1,119 @@
 # errands
-A library for Rust programs that simulates how households combine errands and form habits across
-shopping centers. SPEC.md has the brief, and NOTES.md the rules.
+A library for Rust programs. It lets invented households combine errands and form habits across
+shopping centers, to show how slowly a new site wins visits, and which shops depend on their
+neighbors. The default behavior is plausible, but isn't fitted to any survey.
+
+## Build it and run the caller
+```sh
+stet release --lib rust errands.stet -o dist/rust
+cargo run --release --manifest-path hosts/rust/Cargo.toml
+```
+The caller in hosts/rust opens a fourth center in a town of 5,000 households, and prints:
+```text
+week  know of it  visits
+   1          3%       0
+   2          6%     102
+   4         12%     266  ##
+   8         20%     751  #######
+  13         26%    1321  ############
+  26         34%    2479  #######################
+  39         36%    3086  #############################
+  52         37%    3529  #################################
+  78         38%    3922  #####################################
+ 104         39%    4209  #######################################
+
+second year            visits  drawn  if no anchor  mostly drawn by
+Millbrook supermarket   81473     0%         -100%  -
+Millbrook hardware      13861     4%           -5%  Millbrook supermarket
+Millbrook barber         9102    43%          -91%  Millbrook supermarket
+Millbrook pharmacy      18541    23%          -98%  Millbrook supermarket
+Millbrook bakery        41900    13%          -90%  Millbrook supermarket
+Millbrook cafe          37182   100%          -97%  Millbrook supermarket
+```
+`drawn` is the share of visits that the shop gained only because another shop drew the trip, with
+households' habits as they are. `if no anchor` is the change in a fork where the supermarket never
+opens. It can be far larger, since the supermarket's trips also made its neighbors known, and built
+their habits. The hardware shop draws trips of its own, and hardly needs it.
+
+## Call it
+Add `stet_errands = { path = "dist/rust" }` to your dependencies.
+```rust
+use stet_errands::*;
+
+fn main() -> Result<(), Box<dyn std::error::Error>> {
+    let shop = |shop_type, is_open| Shop {
+        center: 0, shop_type, appeal_seconds: 0, reliability: 950, is_open,
+    };
+    let household = Household {
+        home: 1,
+        commute: None,
+        allowance_seconds: 2 * 3600,
+        errands_per_year: vec![52, 26], // One number for each shop type.
+        habits: vec![Habit { shop: 0, strength: 800 }], // The shops that it knows.
+    };
+    let town = Town {
+        roads: vec![Road { from: 1, to: 2, seconds: 300, is_one_way: false }],
+        centers: vec![Center { junction: 2, parking_seconds: 120, sight_seconds: 0, notice_passing: 10 }],
+        shop_types: vec![
+            ShopType { visit_seconds: 1800, pull: 9, patience_weeks: 0 }, // Groceries.
+            ShopType { visit_seconds: 600, pull: 0, patience_weeks: 0 },  // Coffee, never worth a trip.
+        ],
+        shops: vec![shop(0, true), shop(1, false)], // A grocer, and a proposed cafe.
+        households: vec![household; 100],
+    };
+
+    let mut simulation = Simulation::new(&town, &Behavior::with_defaults(), 1)?;
+    simulation.open_shop(1)?;
+    for _ in 0..8 {
+        let cafe = &simulation.run_week()?.shops[1];
+        println!("{} visits, drawn by {:?}", cafe.visits, cafe.drawn_by);
+    }
+    Ok(())
+}
+```
+Times are in seconds, and chances in thousandths. Junctions are any numbers that you like, and other
+ids are positions in the town's lists. src/town.stet explains each field, as does `cargo doc`.
+
+| Call | What it does |
+|-|-|
+| `Simulation::new(town, behavior, seed)` | Starts a simulation, or says what's wrong with the town |
+| `run_week()` | Returns each shop's visits: main, own choice and drawn, and who drew them |
+| `open_shop(id)`, `close_shop(id)` | Take effect from the next week |
+| `fork()` | Makes a copy that meets the same luck, for comparing proposals |
+| `trips(id)`, `waiting_errands(id)`, `habits(id)` | Show one household |
+
+## A household's week
+1. **Errands build up** at their yearly rates. One is due when its type's patience runs out.
+2. **Each due errand leads a trip,** those with most pull first. It goes to the best open, known shop
+   that there's time for, going by appeal, habit, travel and a random whim.
+3. **Other errands join it,** at that center or within a short detour, unless a separate trip to
+   another shop would suit the household better.
+4. **Habits change.** A good visit satisfies its errand and builds a habit. A wasted one leaves the
+   errand waiting, and wears the habit down.
+5. **Awareness spreads.** Each time that a commute or a trip passes a center or stops there, the
+   household may notice its open shops.
+
+On one core, a week of 100,000 households takes about 3 seconds and 1 GB, with 400 shops of 12 types
+in 40 centers on 10,000 junctions. Forks can run on separate threads.
+
+## What's proved
+For every town and every week that runs to its end:
+- A household visits only shops that are open, that it knew about when the week began, and that are
+  of the errand's type.
+- Its trips add up to no more than its allowance, and each trip's time is all of its driving, parking
+  and shopping, less any commute that it replaces. Finding the drive times is only tested.
+- No errand is satisfied twice, in one week or in different ones.
+- Every trip has exactly one main purpose.
+- Closing a shop changes no household. An errand that was waiting when a week began, or was tried in
+  it, is still waiting at its end unless a good visit satisfied it.
+- Each shop's main, own-choice and drawn counts are exactly the visits of those kinds in the
+  households' trips, and add up to its total. Its `drawn_by` adds up to its drawn count.
+
+## What's only tested
+That households make trips at all, and the best ones; which visits count as drawn, and which shop is
+credited; the report's other counts; errand rates, habits and awareness; that a seed repeats; and the
+Rust caller. Worked examples cover these, and random towns are compared week by week with a plain
+model in tests/, which shares only the library's types and random draws.
+
+Ranges and ids are checked as they come in. Indexes and sums inside are checked at run time where
+they aren't proved, so a bug there would fail the call, and might close the simulation.
