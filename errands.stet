@@ -10,10 +10,12 @@ import ./src/trips { Trip }
 
 // A town and its households, as they are between one week and the next.
 pub type Simulation { world: World, residents: List<Resident> }
+  claim @world.town.is_sound()
 
 // Starts before week 0, with no errands waiting. The same arguments and calls always give the same
 // results.
 export fn Simulation.new(town: Town, behavior: Behavior, seed: u64) -> Simulation fails BadTown {
+  claim if town.is_sound() { succeeds or fails :no_route(_, _) } else { fails }
   claim if succeeds {
     result.world.town == town
       and result.residents.size == town.households.size

@@ -108,8 +108,24 @@ BadTown is Shown {
   }
 }
 
+// Every id in the town refers to something, even in a shop that's closed.
+pub spec fn Town.is_sound(self) -> Bool {
+  (every shop in @shops {
+    shop.center < @centers.size and shop.shop_type < @shop_types.size
+  }) and every household in @households { @suits(household) }
+}
+
+spec fn Town.suits(self, household: Household) -> Bool {
+  household.errands_per_year.size == @shop_types.size and every at, habit in household.habits {
+    habit.shop < @shops.size
+      and every earlier in 0..at { household.habits[earlier].shop != habit.shop }
+  }
+}
+
 // Fails unless every id in the town refers to something.
 pub fn Town.check(self) fails BadTown {
+  claim succeeds == @is_sound()
+
   for id, shop in @shops {
     if shop.center >= @centers.size { fail :unknown_center(id) }
     if shop.shop_type >= @shop_types.size { fail :unknown_shop_type(id) }
@@ -118,7 +134,11 @@ pub fn Town.check(self) fails BadTown {
   for id, household in @households {
     if household.errands_per_year.size != @shop_types.size { fail :wrong_number_of_rates(id) }
     var known = Set<ShopId>()
-    for habit in household.habits {
+    for at, habit in household.habits {
+      invariant every shop in known {
+        any earlier in 0..at { household.habits[earlier].shop == shop }
+      }
+
       if habit.shop >= @shops.size { fail :unknown_shop(id, habit.shop) }
       if known.has(habit.shop) { fail :repeated_habit(id, habit.shop) }
       known.add(habit.shop)
