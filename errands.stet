@@ -5,7 +5,7 @@ import ./src/luck { Luck }
 import ./src/report { Week, counts_visits, sum_up }
 import ./src/resident { Resident, World, keeps_rules }
 import ./src/roads { DriveTimes }
-import ./src/town { BadTown, Behavior, Habit, HouseholdId, ShopId, Town }
+import ./src/town { BadTown, Behavior, Habit, HouseholdId, Shop, ShopId, Town }
 import ./src/trips { Trip }
 
 // A town and its households, as they are between one week and the next.
@@ -36,7 +36,9 @@ export fn Simulation.new(town: Town, behavior: Behavior, seed: u64) -> Simulatio
 
 // Lets every household live one week, and returns the visits by shop.
 export fn Simulation.run_week(edit self) -> Week {
-  claim @residents.size == (old @residents).size and @world.town == old @world.town
+  claim @residents.size == (old @residents).size
+  claim @world.week == old @world.week + 1 and result.number == old @world.week
+  claim identical(@world, World { ..old @world, week: @world.week })
   claim every id, resident in @residents {
     keeps_rules(@world.town, (old @residents)[id], resident)
   }
@@ -66,10 +68,7 @@ export fn Simulation.fork(self) -> Simulation {
 // Opens a shop from the next week on. It tells nobody.
 export fn Simulation.open_shop(edit self, shop: ShopId) {
   require shop < @world.town.shops.size, "the town has no such shop"
-  claim @world.town.shops[shop].is_open and identical(@residents, old @residents)
-  claim every other, each in old @world.town.shops {
-    other == shop or @world.town.shops[other] == each
-  }
+  claim only_sets_open(old self, self, shop, true)
 
   @world.town.shops[shop].is_open = true
 }
@@ -77,12 +76,21 @@ export fn Simulation.open_shop(edit self, shop: ShopId) {
 // Closes a shop from the next week on. Its customers keep their unmet errands, and remember it.
 export fn Simulation.close_shop(edit self, shop: ShopId) {
   require shop < @world.town.shops.size, "the town has no such shop"
-  claim not @world.town.shops[shop].is_open and identical(@residents, old @residents)
-  claim every other, each in old @world.town.shops {
-    other == shop or @world.town.shops[other] == each
-  }
+  claim only_sets_open(old self, self, shop, false)
 
   @world.town.shops[shop].is_open = false
+}
+
+// The shop is now open, or closed, and all else is as it was, including the rest of that shop.
+spec fn only_sets_open(before: Simulation, after: Simulation, shop: ShopId, is_open: Bool) -> Bool {
+  shops = after.world.town.shops
+  world = World { ..before.world, town: Town { ..before.world.town, shops } }
+  identical(after.world, world)
+    and identical(after.residents, before.residents)
+    and shops.size == before.world.town.shops.size
+    and every id, was in before.world.town.shops {
+      shops[id] == if id == shop { Shop { ..was, is_open } } else { was }
+    }
 }
 
 // A household's trips in the latest week.

@@ -161,6 +161,18 @@ test "a fork has the same future, and changing it leaves the original alone" {
   expect same.weeks(10) == weeks and changed_weeks != weeks
 }
 
+test "closing a shop and opening it again within a week changes nothing" {
+  var town = chancy_street()
+  for edit shop in town.shops { shop.appeal_seconds = 200 }
+  var original = Simulation.new(town, Behavior { whim_seconds: 600 }, 1)
+  _ = original.weeks(5)
+  var reopened = original.fork()
+  shop = each(west_grocer, west_pharmacy, east_grocer, east_pharmacy)
+  reopened.close_shop(shop)
+  reopened.open_shop(shop)
+  expect reopened.weeks(30) == original.weeks(30)
+}
+
 test "a proposal makes no difference to a household that hasn't heard of it" {
   var town = chancy_street()
   town.households += chancy_street().households
