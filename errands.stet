@@ -13,15 +13,17 @@ pub type Simulation { world: World, residents: List<Resident> }
   claim @world.town.is_sound()
 
 // Starts before week 0, with no errands waiting. The same arguments and calls always give the same
-// results.
-export fn Simulation.new(town: Town, behavior: Behavior, seed: u64) -> Simulation fails BadTown {
+// results, which is why this and `run_week` may use no clock, file or other port.
+export fn Simulation.new(town: Town, behavior: Behavior, seed: u64) -> Simulation fails BadTown
+    uses nothing {
   claim if town.is_sound() { succeeds or fails :no_route(_, _) } else { fails }
   claim if succeeds {
     result.world.town == town
+      and result.world.behavior == behavior
+      and result.world.week == 0
       and result.residents.size == town.households.size
       and every id, resident in result.residents {
-        resident.household == town.households[id]
-          and resident.habits.are_from(town.households[id].habits)
+        resident.is_new(town.households[id], Luck.new(seed, id))
       }
   }
 
@@ -35,7 +37,7 @@ export fn Simulation.new(town: Town, behavior: Behavior, seed: u64) -> Simulatio
 }
 
 // Lets every household live one week, and returns the visits by shop.
-export fn Simulation.run_week(edit self) -> Week {
+export fn Simulation.run_week(edit self) -> Week uses nothing {
   claim @residents.size == (old @residents).size
   claim @world.week == old @world.week + 1 and result.number == old @world.week
   claim identical(@world, World { ..old @world, week: @world.week })
@@ -112,6 +114,7 @@ export fn Simulation.waiting_errands(self, household: HouseholdId) -> List<Erran
 // The shops that a household knows about, in the order that it learned of them.
 export fn Simulation.habits(self, household: HouseholdId) -> List<Habit> {
   require household < @residents.size, "the town has no such household"
+  claim @residents[household].habits.are(result)
 
   @residents[household].habits.list()
 }

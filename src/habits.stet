@@ -12,10 +12,10 @@ pub fn Habits.new(habits: [Habit]) -> Habits {
   Habits { strengths: Map.of(habits, habit => (habit.shop, habit.strength)) }
 }
 
-// The household knows no shops but these.
-pub spec fn Habits.are_from(self, habits: [Habit]) -> Bool {
-  every shop, _ in @strengths {
-    any habit in habits { habit.shop == shop }
+// The household has just these habits, in this order, and knows no other shops.
+pub spec fn Habits.are(self, habits: [Habit]) -> Bool {
+  @strengths.size == habits.size and every at, entry in @strengths.entry_list() {
+    entry.key == habits[at].shop and entry.value == habits[at].strength
   }
 }
 

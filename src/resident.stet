@@ -33,6 +33,16 @@ pub fn Resident.new(household: Household, luck: Luck) -> Resident {
   }
 }
 
+// It's as the caller described it, and has had no errands or trips yet.
+pub spec fn Resident.is_new(self, household: Household, luck: Luck) -> Bool {
+  @household == household
+    and @habits.are(household.habits)
+    and @backlog.waiting.is_empty()
+    and @backlog.next_id == 0
+    and @trips.is_empty()
+    and @luck == luck
+}
+
 // A week that took the household from `before` to `after` kept the rules.
 pub spec fn keeps_rules(town: Town, before: Resident, after: Resident) -> Bool {
   (every trip in after.trips {
@@ -42,6 +52,7 @@ pub spec fn keeps_rules(town: Town, before: Resident, after: Resident) -> Bool {
     and rules.satisfies_errands_once(before.backlog, after.trips, after.backlog)
     and rules.keeps_unmet_errands(before.backlog, after.trips, after.backlog)
     and after.household == before.household
+    and after.luck == before.luck
 }
 
 pub fn Resident.live_week(edit self, world: World) {
