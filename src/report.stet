@@ -2,6 +2,7 @@
 
 import ./backlog { WeekNumber }
 import ./resident { Resident }
+import ./rules { has_one_main_purpose }
 import ./town { ShopId }
 import ./trips { Reason, Trip, Visit }
 
@@ -32,23 +33,38 @@ pub data Week {
   waiting_errands: Int,
 }
 
-spec fn visits_to(visits: [Visit], shop: Int, reason: Reason) -> Int {
-  visits.count(visit => visit.shop == shop and visit.reason == reason)
+// A kind of visit that a shop's week has a count of.
+spec type Kind = made_for(Reason) | wasted | drawn_by(ShopId)
+
+spec fn is_of_kind(visit: Visit, trip: Trip, kind: Kind) -> Bool {
+  match kind {
+    :made_for(reason) => visit.reason == reason
+    :wasted => visit.outcome is :wasted
+    :drawn_by(shop) => visit.reason is :drawn
+      and any main in trip.visits { main.reason is :main_purpose and main.shop == shop }
+  }
 }
 
-spec fn household_visits(trips: [Trip], shop: Int, reason: Reason) -> Int {
-  trips.sum(trip => visits_to(trip.visits, shop, reason))
+// How many of these visits, which belong to this trip, are to this shop and of this kind.
+spec fn visits_to(visits: [Visit], trip: Trip, shop: Int, kind: Kind) -> Int {
+  visits.count(visit => visit.shop == shop and is_of_kind(visit, trip, kind))
 }
 
-spec fn town_visits(residents: [Resident], shop: Int, reason: Reason) -> Int {
-  residents.sum(resident => household_visits(resident.trips, shop, reason))
+spec fn household_visits(trips: [Trip], shop: Int, kind: Kind) -> Int {
+  trips.sum(trip => visits_to(trip.visits, trip, shop, kind))
 }
 
-spec fn ShopWeek.counted(self, reason: Reason) -> Int {
-  match reason {
-    :main_purpose => @main_visits
-    :own_choice => @own_choice_visits
-    :drawn => @drawn_visits
+spec fn town_visits(residents: [Resident], shop: Int, kind: Kind) -> Int {
+  residents.sum(resident => household_visits(resident.trips, shop, kind))
+}
+
+spec fn ShopWeek.counted(self, kind: Kind) -> Int {
+  match kind {
+    :made_for(:main_purpose) => @main_visits
+    :made_for(:own_choice) => @own_choice_visits
+    :made_for(:drawn) => @drawn_visits
+    :wasted => @wasted_visits
+    :drawn_by(shop) => @drawn_by.get(shop) else 0
   }
 }
 
@@ -57,15 +73,18 @@ spec fn ShopWeek.adds_up(self) -> Bool {
     and @drawn_by.values().sum() == @drawn_visits
 }
 
-// Each shop has exactly the visits that the households made to it, for each reason.
+// Each shop has exactly the visits that the households made to it, of each kind.
 pub spec fn counts_visits(shops: [ShopWeek], residents: [Resident]) -> Bool {
   every id, shop in shops {
-    shop.adds_up()
-      and every reason: Reason { shop.counted(reason) == town_visits(residents, id, reason) }
+    shop.adds_up() and every kind: Kind { shop.counted(kind) == town_visits(residents, id, kind) }
   }
 }
 
 pub fn sum_up(number: WeekNumber, shop_count: Size, residents: [Resident]) -> Week {
+  proved require every resident in residents {
+    every trip in resident.trips { has_one_main_purpose(trip) }
+  }
+
   claim result.shops.size == shop_count and counts_visits(result.shops, residents)
 
   var shops = List.filled(shop_count, ShopWeek {})
@@ -74,10 +93,10 @@ pub fn sum_up(number: WeekNumber, shop_count: Size, residents: [Resident]) -> We
 
     for done, trip in resident.trips {
       invariant every id, shop in shops {
-        shop.adds_up() and every reason: Reason {
-          shop.counted(reason)
-            == town_visits(residents[..at], id, reason)
-              + household_visits(resident.trips[..done], id, reason)
+        shop.adds_up() and every kind: Kind {
+          shop.counted(kind)
+            == town_visits(residents[..at], id, kind)
+              + household_visits(resident.trips[..done], id, kind)
         }
       }
 
@@ -96,28 +115,33 @@ pub fn sum_up(number: WeekNumber, shop_count: Size, residents: [Resident]) -> We
 }
 
 fn count_visits(edit shops: [ShopWeek], trip: Trip) {
-  claim adds_visits(old shops, trip.visits, shops)
+  proved require has_one_main_purpose(trip)
+  claim adds_visits(old shops, trip.visits, trip, shops)
 
   main_shop = trip.main_visit().shop
   for at, visit in trip.visits {
-    invariant adds_visits(old shops, trip.visits[..at], shops)
+    invariant adds_visits(old shops, trip.visits[..at], trip, shops)
 
     shops[visit.shop].count(visit, main_shop)
   }
 }
 
-spec fn adds_visits(before: [ShopWeek], visits: [Visit], after: [ShopWeek]) -> Bool {
+spec fn adds_visits(before: [ShopWeek], visits: [Visit], trip: Trip, after: [ShopWeek]) -> Bool {
   after.size == before.size and every id, shop in after {
-    (if before[id].adds_up() { shop.adds_up() }) and every reason: Reason {
-      shop.counted(reason) == before[id].counted(reason) + visits_to(visits, id, reason)
+    (if before[id].adds_up() { shop.adds_up() }) and every kind: Kind {
+      shop.counted(kind) == before[id].counted(kind) + visits_to(visits, trip, id, kind)
     }
   }
 }
 
 fn ShopWeek.count(edit self, visit: Visit, main_shop: ShopId) {
   claim if (old self).adds_up() { @adds_up() }
-  claim every reason: Reason {
-    @counted(reason) == (old self).counted(reason) + Int(reason == visit.reason)
+  claim every kind: Kind {
+    @counted(kind) - (old self).counted(kind) == Int(match kind {
+      :made_for(reason) => visit.reason == reason
+      :wasted => visit.outcome is :wasted
+      :drawn_by(shop) => visit.reason is :drawn and shop == main_shop
+    })
   }
 
   @visits += 1

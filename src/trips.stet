@@ -35,6 +35,13 @@ pub fn Trip.empty(start: Start) -> Trip { Trip { start, visits: [], seconds: 0 }
 
 // The visit that the trip was made for.
 pub fn Trip.main_visit(self) -> Visit {
+  claim result.reason is :main_purpose and @visits.has(result)
+  claim if @visits.count(visit => visit.reason is :main_purpose) == 1 {
+    every visit in @visits {
+      if visit.reason is :main_purpose { visit == result }
+    }
+  }
+
   @visits.first_where(visit => visit.reason is :main_purpose)
     else panic("a trip has a main purpose")
 }
