@@ -2,7 +2,7 @@
 
 import ./src/backlog { Errand }
 import ./src/luck { Luck }
-import ./src/report { Week, counts_visits, sum_up }
+import ./src/report { Week, counts_households, counts_visits, sum_up }
 import ./src/resident { Resident, World, keeps_rules }
 import ./src/roads { DriveTimes }
 import ./src/town { BadTown, Behavior, Habit, HouseholdId, Shop, ShopId, Town }
@@ -52,6 +52,7 @@ export fn Simulation.run_week(edit self) -> Week uses nothing {
   }
 
   claim result.shops.size == @world.town.shops.size and counts_visits(result.shops, @residents)
+  claim counts_households(result, @residents)
 
   for edit resident in @residents { resident.live_week(@world) }
   week = sum_up(@world.week, @world.town.shops.size, @residents)

@@ -1,6 +1,7 @@
 // Adds up a week for the caller.
 
 import ./backlog { WeekNumber }
+import ./habits { Habits }
 import ./resident { Resident }
 import ./rules { has_one_main_purpose }
 import ./town { ShopId }
@@ -80,16 +81,31 @@ pub spec fn counts_visits(shops: [ShopWeek], residents: [Resident]) -> Bool {
   }
 }
 
+// The rest of the week's numbers are those of the households, as the week left them.
+pub spec fn counts_households(week: Week, residents: [Resident]) -> Bool {
+  week.trips == residents.sum(resident => resident.trips.size)
+    and week.waiting_errands == residents.sum(resident => resident.backlog.waiting.size)
+    and counts_knowers(week.shops, residents)
+}
+
+spec fn counts_knowers(shops: [ShopWeek], residents: [Resident]) -> Bool {
+  every id, shop in shops {
+    shop.known_by == residents.count(resident => resident.habits.strengths.has(id))
+  }
+}
+
 pub fn sum_up(number: WeekNumber, shop_count: Size, residents: [Resident]) -> Week {
   proved require every resident in residents {
     every trip in resident.trips { has_one_main_purpose(trip) }
   }
 
   claim result.shops.size == shop_count and counts_visits(result.shops, residents)
+  claim counts_households(result, residents)
 
   var shops = List.filled(shop_count, ShopWeek {})
   for at, resident in residents {
     invariant shops.size == shop_count and counts_visits(shops, residents[..at])
+    invariant counts_knowers(shops, residents[..at])
 
     for done, trip in resident.trips {
       invariant every id, shop in shops {
@@ -103,7 +119,7 @@ pub fn sum_up(number: WeekNumber, shop_count: Size, residents: [Resident]) -> We
       count_visits(edit shops, trip)
     }
 
-    for shop, _ in resident.habits.strengths { shops[shop].known_by += 1 }
+    count_known_shops(edit shops, resident.habits)
   }
 
   Week {
@@ -111,6 +127,21 @@ pub fn sum_up(number: WeekNumber, shop_count: Size, residents: [Resident]) -> We
     shops,
     trips: residents.sum(resident => resident.trips.size),
     waiting_errands: residents.sum(resident => resident.backlog.waiting.size),
+  }
+}
+
+fn count_known_shops(edit shops: [ShopWeek], habits: Habits) {
+  claim every id, shop in shops {
+    shop.known_by == (old shops)[id].known_by + Int(habits.strengths.has(id))
+  }
+
+  for known, _ in habits.strengths {
+    invariant every id, shop in shops {
+      shop.known_by
+        == (old shops)[id].known_by + Int(habits.strengths.has(id) and not _rest.has(id))
+    }
+
+    shops[known].known_by += 1
   }
 }
 
