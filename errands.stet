@@ -3,7 +3,7 @@
 import ./src/backlog { Errand }
 import ./src/luck { Luck }
 import ./src/report { Week, counts_households, counts_visits, sum_up }
-import ./src/resident { Resident, World, keeps_rules }
+import ./src/resident { Resident, World, accounts_for_errands, keeps_rules }
 import ./src/roads { DriveTimes }
 import ./src/town { BadTown, Behavior, Habit, HouseholdId, Shop, ShopId, Town }
 import ./src/trips { Trip }
@@ -43,6 +43,10 @@ export fn Simulation.run_week(edit self) -> Week uses nothing {
   claim identical(@world, World { ..old @world, week: @world.week })
   claim every id, resident in @residents {
     keeps_rules(@world.town, (old @residents)[id], resident)
+  }
+
+  claim every id, resident in @residents {
+    accounts_for_errands(old @world, (old @residents)[id], resident)
   }
 
   claim every resident in @residents {

@@ -43,6 +43,84 @@ pub fn Backlog.new() -> Backlog { Backlog { waiting: [], next_id: 0 } }
 
 const weeks_per_year = 52
 
+// How many errands of one type have fallen to a household in its first `weeks` weeks.
+spec fn errands_in_first(weeks: Int, per_year: Int, head_start: Int) -> Int {
+  (head_start + weeks * per_year) / 52
+}
+
+// How many fall in this week, whether or not there's room for them.
+pub spec fn errands_in(week: Int, shop_type: ShopTypeId, per_year: Int, luck: Luck) -> Int {
+  head_start = luck.about(:first_errand).of(shop_type).below(52)
+  errands_in_first(week + 1, per_year, head_start) - errands_in_first(week, per_year, head_start)
+}
+
+// Any 52 weeks in a row have exactly the yearly number, so the rate never drifts in a long study.
+pub proof fn a_year_has_its_errands(
+  first_week: Size,
+  shop_type: ShopTypeId,
+  per_year: u16,
+  luck: Luck,
+) {
+  claim range_list(first_week, first_week + 52)
+      .sum(week => errands_in(week, shop_type, per_year, luck))
+    == per_year
+
+  errands_add_up(first_week, first_week + 52, shop_type, per_year, luck)
+}
+
+proof fn errands_add_up(from: Int, to: Int, shop_type: ShopTypeId, per_year: u16, luck: Luck) {
+  require 0 <= from <= to
+  decreases to - from
+
+  spec head_start = luck.about(:first_errand).of(shop_type).below(52)
+  claim range_list(from, to).sum(week => errands_in(week, shop_type, per_year, luck))
+    == errands_in_first(to, per_year, head_start) - errands_in_first(from, per_year, head_start)
+
+  if from < to { errands_add_up(from, to - 1, shop_type, per_year, luck) }
+}
+
+pub spec fn Backlog.waiting_for(self, shop_type: Int) -> Int {
+  @waiting.count(errand => errand.shop_type == shop_type)
+}
+
+// Each errand that falls in this week has come up, unless the household already had as many of its
+// type as fall in its patience and two weeks more. No shop has any say in that.
+pub spec fn builds_up(
+  before: Backlog,
+  after: Backlog,
+  shop_types: [ShopType],
+  errands_per_year: [u16],
+  week: Int,
+  luck: Luck,
+) -> Bool {
+  only_adds(before, after, errands_per_year.size, week)
+    and after.next_id
+      == before.next_id + range_list(0, errands_per_year.size)
+        .sum(id => errands_in(week, id, errands_per_year[id], luck))
+    and every id, per_year in errands_per_year {
+      id < shop_types.size
+        and after.waiting_for(id) == topped_up(
+          before.waiting_for(id),
+          errands_in(week, id, per_year, luck),
+          shop_types[id].patience_weeks,
+          per_year,
+        )
+    }
+}
+
+spec fn topped_up(waiting: Int, falling: Int, patience_weeks: Int, per_year: Int) -> Int {
+  most = ((patience_weeks + 2) * per_year + 51) / 52
+  max(waiting, min(waiting + falling, most))
+}
+
+// The errands that were waiting still are, and any after them are this week's, and of these types.
+spec fn only_adds(before: Backlog, after: Backlog, type_count: Int, week: Int) -> Bool {
+  before.waiting.is_prefix_of(after.waiting)
+    and every errand in after.waiting[before.waiting.size..] {
+      errand.raised_week == week and errand.shop_type < type_count
+    }
+}
+
 // Adds the errands that come up this week. They come at even intervals, which start at a different
 // point for each household and type.
 pub fn Backlog.build_up(
@@ -53,10 +131,17 @@ pub fn Backlog.build_up(
   luck: Luck,
 ) {
   claim every errand in old @waiting { @waiting.has(errand) }
+  claim builds_up(old self, self, shop_types, errands_per_year, week, luck)
 
   for type_id, per_year in errands_per_year {
+    invariant builds_up(old self, self, shop_types, errands_per_year[..type_id], week, luck)
+    invariant every later: Size {
+      if later >= type_id { @waiting_for(later) == (old self).waiting_for(later) }
+    }
+
     head_start = luck.about(:first_errand).of(type_id).below(weeks_per_year)
     count = (head_start + week % weeks_per_year * per_year) % weeks_per_year + per_year
+    prove count / weeks_per_year == errands_in(week, type_id, per_year, luck)
     @raise(type_id, week, count / weeks_per_year, most_waiting(shop_types[type_id], per_year))
   }
 }
@@ -68,6 +153,17 @@ fn most_waiting(shop_type: ShopType, per_year: u16) -> Int {
 }
 
 fn Backlog.raise(edit self, shop_type: ShopTypeId, week: WeekNumber, count: Size, limit: Int) {
+  claim @next_id == old @next_id + count
+  claim (old @waiting).is_prefix_of(@waiting)
+  claim every errand in @waiting[(old @waiting).size..] {
+    errand.raised_week == week and errand.shop_type == shop_type
+  }
+
+  claim every id: Size {
+    was = (old self).waiting_for(id)
+    @waiting_for(id) == if id == shop_type { max(was, min(was + count, limit)) } else { was }
+  }
+
   room = limit - @waiting.count(errand => errand.shop_type == shop_type)
   for offset in 0..min(count, room) {
     @waiting.push(Errand { id: @next_id + offset, shop_type, raised_week: week })

@@ -2,7 +2,7 @@
 
 import ./attribution { mark_drawn_visits }
 import ./awareness { Travels }
-import ./backlog { Backlog, Errand, WeekNumber }
+import ./backlog { Backlog, Errand, WeekNumber, builds_up }
 import ./habits { Habits }
 import ./luck { Luck }
 import ./planner { Planner }
@@ -21,6 +21,8 @@ pub type Resident {
   // The trips of the latest week.
   pub readonly trips: List<Trip>,
   luck: Luck,
+  // What those trips were planned for: the backlog once that week's errands had come up.
+  planned_for: ProofOnly<Backlog>,
 }
 
 pub fn Resident.new(household: Household, luck: Luck) -> Resident {
@@ -30,6 +32,7 @@ pub fn Resident.new(household: Household, luck: Luck) -> Resident {
     habits: Habits.new(household.habits),
     trips: [],
     luck,
+    planned_for: proof_only(Backlog.new()),
   }
 }
 
@@ -55,13 +58,23 @@ pub spec fn keeps_rules(town: Town, before: Resident, after: Resident) -> Bool {
     and after.luck == before.luck
 }
 
+// The week's errands came up, whichever shops were open, and each waits unless it was satisfied.
+pub spec fn accounts_for_errands(world: World, before: Resident, after: Resident) -> Bool {
+  builds_up(
+    before.backlog, after.planned_for, world.town.shop_types, before.household.errands_per_year,
+    world.week, before.luck,
+  ) and rules.leaves_the_rest_waiting(after.planned_for, after.trips, after.backlog)
+}
+
 pub fn Resident.live_week(edit self, world: World) {
   claim keeps_rules(world.town, old self, self)
+  claim accounts_for_errands(world, old self, self)
   claim every trip in @trips {
     trip.is_timed(world.town, world.drive_times.around(@household))
   }
 
   @backlog.build_up(world.town.shop_types, @household.errands_per_year, world.week, @luck)
+  @planned_for = proof_only(@backlog)
   planner = Planner {
     town: world.town,
     behavior: world.behavior,

@@ -56,6 +56,15 @@ pub spec fn keeps_unmet_errands(before: Backlog, trips: [Trip], after: Backlog) 
     }
 }
 
+// The trips were for errands in `planned_for`, and just those that they didn't satisfy are left.
+pub spec fn leaves_the_rest_waiting(planned_for: Backlog, trips: [Trip], after: Backlog) -> Bool {
+  after.waiting == planned_for.waiting.filter(errand => not is_satisfied(errand, trips))
+    and after.next_id == planned_for.next_id
+    and every trip in trips {
+      every visit in trip.visits { planned_for.waiting.has(visit.errand) }
+    }
+}
+
 pub spec fn is_satisfied(errand: Errand, trips: [Trip]) -> Bool {
   any trip in trips {
     any visit in trip.visits { visit.errand == errand and visit.outcome is :good }
