@@ -49,12 +49,7 @@ export fn Simulation.run_week(edit self) -> Week uses nothing {
     accounts_for_errands(old @world, (old @residents)[id], resident)
   }
 
-  claim every resident in @residents {
-    every trip in resident.trips {
-      trip.is_timed(@world.town, @world.drive_times.around(resident.household))
-    }
-  }
-
+  claim every resident in @residents { resident.has_timed_trips(old @world) }
   claim result.shops.size == @world.town.shops.size and counts_visits(result.shops, @residents)
   claim counts_households(result, @residents)
 

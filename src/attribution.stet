@@ -21,13 +21,7 @@ pub fn mark_drawn_visits(edit trips: List<Trip>, planner: Planner, waiting: [Err
       trip.is_timed(planner.town, planner.around)
     }
   } by {
-    same_shops(
-      planner.town,
-      planner.around,
-      trip.start.place(),
-      (old trips)[at].visits,
-      trip.visits,
-    )
+    same_shops(planner.town, planner.around, trip.origin(), (old trips)[at].visits, trip.visits)
   }
 
   var weeks_without = Map<ShopId, Destinations>()

@@ -173,8 +173,7 @@ spec fn Planner.allows(
     and @town.shops[choice.shop].shop_type == errand.shop_type
     and @habits.strengths.has(choice.shop)
     and choice.leg <= trip.visits.size
-    and trip.detour(@town, @around, choice.leg, choice.shop) + visit_seconds(@town, choice.shop)
-      <= spare_seconds
+    and trip.added_seconds(@town, @around, choice.leg, choice.shop) <= spare_seconds
 }
 
 // How much travel this shop is worth for this errand, this week.

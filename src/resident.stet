@@ -66,12 +66,16 @@ pub spec fn accounts_for_errands(world: World, before: Resident, after: Resident
   ) and rules.leaves_the_rest_waiting(after.planned_for, after.trips, after.backlog)
 }
 
+// Each trip's time is that of its whole route.
+pub spec fn Resident.has_timed_trips(self, world: World) -> Bool {
+  world.drive_times.find_around(@household) is some(around)
+    and every trip in @trips { trip.is_timed(world.town, around) }
+}
+
 pub fn Resident.live_week(edit self, world: World) {
   claim keeps_rules(world.town, old self, self)
   claim accounts_for_errands(world, old self, self)
-  claim every trip in @trips {
-    trip.is_timed(world.town, world.drive_times.around(@household))
-  }
+  claim @has_timed_trips(world)
 
   @backlog.build_up(world.town.shop_types, @household.errands_per_year, world.week, @luck)
   @planned_for = proof_only(@backlog)

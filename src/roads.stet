@@ -108,18 +108,22 @@ pub type Surroundings {
   commute: Drive,
 }
 
-// A household that doesn't commute is taken to work at home.
 pub fn DriveTimes.around(self, household: Household) -> Surroundings {
+  @find_around(household) else panic("the town has no such household")
+}
+
+// A household that doesn't commute is taken to work at home.
+pub fn DriveTimes.find_around(self, household: Household) -> Surroundings? {
   home = household.home
   workplace = household.commute?.workplace else home
   Surroundings {
-    from_home: @from_junction[home],
-    from_work: @from_junction[workplace],
+    from_home: try @from_junction.get(home),
+    from_work: try @from_junction.get(workplace),
     from_center: @from_center,
     commute: if workplace == home {
       Drive { there: 0, back: 0 }
     } else {
-      @commutes[(home, workplace)]
+      try @commutes.get((home, workplace))
     },
   }
 }

@@ -66,6 +66,8 @@ fn place_of(town: Town, shop: ShopId) -> Place { :center(town.shops[shop].center
 
 // The driving and parking that it adds, to stop at this shop during this leg.
 pub fn Trip.detour(self, town: Town, around: Surroundings, leg: Size, shop: ShopId) -> Int {
+  claim result == @added_travel(town, around, leg, shop)
+
   (from, to) = @leg(town, leg)
   stop = place_of(town, shop)
   travel(town, around, from, stop) + travel(town, around, stop, to) - travel(town, around, from, to)
@@ -88,14 +90,14 @@ pub fn Trip.add(edit self, town: Town, around: Surroundings, leg: Size, visit: V
   require leg <= @visits.size
   claim if (old self).is_timed(town, around) { @is_timed(town, around) }
 
-  proof adding_a_visit(town, around, @start.place(), @visits, leg, visit)
+  proof adding_a_visit(town, around, @origin(), @visits, leg, visit)
   @seconds += @detour(town, around, leg, visit.shop) + visit_seconds(town, visit.shop)
   @visits.insert(leg, visit)
 }
 
 // The trip's time is that of its whole route, less the drive home that it takes the place of.
 pub spec fn Trip.is_timed(self, town: Town, around: Surroundings) -> Bool {
-  start = @start.place()
+  start = @origin()
   @seconds == route_seconds(town, around, start, @visits) - leg_seconds(town, around, start, :home)
 }
 
@@ -103,18 +105,42 @@ pub spec fn Trip.is_timed(self, town: Town, around: Surroundings) -> Bool {
 // nothing here, since the code would panic.
 spec fn route_seconds(town: Town, around: Surroundings, from: Place, visits: [Visit]) -> Int {
   visit = visits.first() else return leg_seconds(town, around, from, :home)
-  stop = stop_of(town, visit)
+  stop = stop_of(town, visit.shop)
   leg_seconds(town, around, from, stop)
-    + seconds_inside(town, visit)
+    + seconds_inside(town, visit.shop)
     + route_seconds(town, around, stop, visits[1..])
 }
 
-spec fn stop_of(town: Town, visit: Visit) -> Place {
-  :center(town.shops.get(visit.shop)?.center else 0)
+// All the time that it adds, to stop at this shop during this leg.
+pub spec fn Trip.added_seconds(self, town: Town, around: Surroundings, leg: Int, shop: Int) -> Int {
+  @added_travel(town, around, leg, shop) + seconds_inside(town, shop)
 }
 
-spec fn seconds_inside(town: Town, visit: Visit) -> Int {
-  shop = town.shops.get(visit.shop) else return 0
+pub spec fn Trip.added_travel(self, town: Town, around: Surroundings, leg: Int, shop: Int) -> Int {
+  from = @place_before(town, leg)
+  to = @place_after(town, leg)
+  stop = stop_of(town, shop)
+  leg_seconds(town, around, from, stop)
+    + leg_seconds(town, around, stop, to)
+    - leg_seconds(town, around, from, to)
+}
+
+pub spec fn Trip.place_before(self, town: Town, leg: Int) -> Place {
+  if @visits.get(leg - 1) is some(visit) { stop_of(town, visit.shop) } else { @origin() }
+}
+
+pub spec fn Trip.place_after(self, town: Town, leg: Int) -> Place {
+  if @visits.get(leg) is some(visit) { stop_of(town, visit.shop) } else { :home }
+}
+
+pub spec fn Trip.origin(self) -> Place {
+  if @start is :work { :work } else { :home }
+}
+
+spec fn stop_of(town: Town, shop: Int) -> Place { :center(town.shops.get(shop)?.center else 0) }
+
+spec fn seconds_inside(town: Town, id: Int) -> Int {
+  shop = town.shops.get(id) else return 0
   town.shop_types.get(shop.shop_type)?.visit_seconds else 0
 }
 
@@ -138,18 +164,18 @@ proof fn adding_a_visit(
 ) {
   require 0 <= leg <= visits.size
 
-  spec from = if leg == 0 { start } else { stop_of(town, visits[leg - 1]) }
-  spec to = if leg == visits.size { Place.home } else { stop_of(town, visits[leg]) }
-  spec stop = stop_of(town, visit)
+  spec from = if leg == 0 { start } else { stop_of(town, visits[leg - 1].shop) }
+  spec to = if leg == visits.size { Place.home } else { stop_of(town, visits[leg].shop) }
+  spec stop = stop_of(town, visit.shop)
   claim route_seconds(town, around, start, visits[..leg] + [visit] + visits[leg..])
     == route_seconds(town, around, start, visits)
-      + seconds_inside(town, visit)
+      + seconds_inside(town, visit.shop)
       + leg_seconds(town, around, from, stop)
       + leg_seconds(town, around, stop, to)
       - leg_seconds(town, around, from, to)
 
   if leg > 0 {
-    adding_a_visit(town, around, stop_of(town, visits[0]), visits[1..], leg - 1, visit)
+    adding_a_visit(town, around, stop_of(town, visits[0].shop), visits[1..], leg - 1, visit)
   }
 }
 
@@ -165,6 +191,6 @@ pub proof fn same_shops(
   claim route_seconds(town, around, from, first) == route_seconds(town, around, from, second)
 
   if first.first() is some(visit) {
-    same_shops(town, around, stop_of(town, visit), first[1..], second[1..])
+    same_shops(town, around, stop_of(town, visit.shop), first[1..], second[1..])
   }
 }
