@@ -1,6 +1,7 @@
 // How a household learns of shops: by driving past their center, or by stopping there.
 
 import ./backlog { WeekNumber }
+import ./contacts { Contact, Lookout }
 import ./luck { Luck }
 import ./roads { Place, Surroundings }
 import ./town { Behavior, Commute, ShopId, Town }
@@ -9,10 +10,31 @@ import ./trips { Trip }
 // How often a household came by one center in a week.
 data Exposure { passes: Int = 0, stops: Int = 0 }
 
+spec fn Exposure.count(self, contact: Contact) -> Int {
+  if contact is :pass { @passes } else { @stops }
+}
+
 // A household's week on the roads, with an entry for each center.
 pub type Travels { centers: List<Exposure> }
 
+// Every pass and every stop of the week's commute and trips is here, and no others.
+pub spec fn Travels.records(
+  self,
+  town: Town,
+  around: Surroundings,
+  commute: Commute?,
+  trips: [Trip],
+) -> Bool {
+  @centers.size == town.centers.size and every center, exposure in @centers {
+    every contact: Contact {
+      exposure.count(contact) == (Lookout { town, around, center, contact }).in_week(commute, trips)
+    }
+  }
+}
+
 pub fn Travels.new(town: Town, around: Surroundings, commute: Commute?, trips: [Trip]) -> Travels {
+  claim result.records(town, around, commute, trips)
+
   var travels = Travels { centers: List.filled(town.centers.size, Exposure {}) }
 
   // A trip from work takes the place of that day's drive home.
@@ -21,17 +43,59 @@ pub fn Travels.new(town: Town, around: Surroundings, commute: Commute?, trips: [
     travels.drive(town, around, :work, :home, days - trips.count(trip => trip.start is :work))
   }
 
-  for trip in trips {
-    for leg in 0..=trip.visits.size {
-      (from, to) = trip.leg(town, leg)
-      if from != to { travels.drive(town, around, from, to, 1) }
-    }
+  for at, trip in trips {
+    invariant travels.centers.size == town.centers.size
+      and every center, exposure in travels.centers {
+        every contact: Contact {
+          lookout = Lookout { town, around, center, contact }
+          exposure.count(contact)
+            == lookout.on_commute(commute, trips) + trips[..at].sum(done => lookout.on_trip(done))
+        }
+      }
+
+    travels.make_trip(town, around, trip)
   }
 
   travels
 }
 
+fn Travels.make_trip(edit self, town: Town, around: Surroundings, trip: Trip) {
+  proved require @centers.size == town.centers.size
+  claim adds_legs(old self, self, town, around, trip, trip.visits.size + 1)
+
+  for leg in 0..trip.visits.size + 1 {
+    invariant adds_legs(old self, self, town, around, trip, leg)
+
+    (from, to) = trip.leg(town, leg)
+    if from != to { @drive(town, around, from, to, 1) }
+  }
+}
+
+spec fn adds_legs(
+  before: Travels,
+  after: Travels,
+  town: Town,
+  around: Surroundings,
+  trip: Trip,
+  legs: Int,
+) -> Bool {
+  after.centers.size == before.centers.size and every center, exposure in after.centers {
+    every contact: Contact {
+      added = (Lookout { town, around, center, contact }).on_first_legs(trip, legs)
+      exposure.count(contact) == before.centers[center].count(contact) + added
+    }
+  }
+}
+
 fn Travels.drive(edit self, town: Town, around: Surroundings, from: Place, to: Place, times: Int) {
+  proved require @centers.size == town.centers.size
+  claim @centers.size == town.centers.size and every center, exposure in @centers {
+    every contact: Contact {
+      added = if (Lookout { town, around, center, contact }).sees(from, to) { times } else { 0 }
+      exposure.count(contact) == (old @centers)[center].count(contact) + added
+    }
+  }
+
   direct = around.drive(from, to)
   for id, center in town.centers {
     place: Place = :center(id)
