@@ -1,7 +1,9 @@
 // The terms in which claims say how a household may come to know a shop. None of this runs.
 
+import ./backlog { WeekNumber }
+import ./luck { Luck }
 import ./roads { Place, Surroundings }
-import ./town { Commute, Town }
+import ./town { Behavior, Commute, ShopId, Town }
 import ./trips { Trip }
 
 // The two ways to come by a center.
@@ -44,4 +46,52 @@ pub spec fn Lookout.on_commute(self, commute: Commute?, trips: [Trip]) -> Int {
 
 pub spec fn Lookout.in_week(self, commute: Commute?, trips: [Trip]) -> Int {
   @on_commute(commute, trips) + trips.sum(trip => @on_trip(trip))
+}
+
+// One household's week on the roads.
+pub spec data Outings { town: Town, around: Surroundings, commute: Commute?, trips: List<Trip> }
+
+spec fn Outings.count(self, center: Int, contact: Contact) -> Int {
+  (Lookout { town: @town, around: @around, center, contact }).in_week(@commute, @trips)
+}
+
+// An open shop is noticed if one of this week's draws for it comes up. There's one for each pass of
+// its center, and one for each stop there.
+pub spec fn Outings.show_shop(
+  self,
+  id: ShopId,
+  behavior: Behavior,
+  week: WeekNumber,
+  luck: Luck,
+) -> Bool {
+  shop = @town.shops.get(id) else return false
+  center = @town.centers.get(shop.center) else return false
+  passing = luck.about(:passing).of(week).of(id)
+  on_foot = luck.about(:on_foot).of(week).of(id)
+  shop.is_open
+    and (passing.comes_up(@count(shop.center, :pass), center.notice_passing)
+      or on_foot.comes_up(@count(shop.center, :stop), behavior.notice_on_foot))
+}
+
+// Some drive of the week, on a day at work or on a trip, came by the center in this way.
+spec fn Outings.come_by(self, center: Int, contact: Contact) -> Bool {
+  lookout = Lookout { town: @town, around: @around, center, contact }
+  commutes = @commute is some(commute) and commute.days > 0
+  (commutes and (lookout.sees(:home, :work) or lookout.sees(:work, :home))) or any trip in @trips {
+    any leg in 0..=trip.visits.size { lookout.sees_leg(trip, leg) }
+  }
+}
+
+// Whatever its luck, nobody hears of a shop that's closed, or whose center it never came by.
+pub proof fn nobody_hears_from_afar(
+  outings: Outings,
+  id: ShopId,
+  behavior: Behavior,
+  week: WeekNumber,
+  luck: Luck,
+) {
+  require outings.show_shop(id, behavior, week, luck)
+  claim outings.town.shops.get(id) is some(shop)
+    and shop.is_open
+    and (outings.come_by(shop.center, :pass) or outings.come_by(shop.center, :stop))
 }

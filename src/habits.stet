@@ -1,7 +1,7 @@
 // The shops that a household knows about, and how it feels about each.
 
 import ./town { Behavior, Habit, PerMille, Shop, ShopId, Strength }
-import ./trips { Visit }
+import ./trips { Trip, Visit }
 
 pub type Habits {
   // In the order that the household learned of the shops.
@@ -31,9 +31,19 @@ pub fn Habits.list(self) -> List<Habit> {
   @strengths.map((shop, strength) => Habit { shop, strength })
 }
 
+pub fn Habits.remember_trips(edit self, trips: [Trip], shops: [Shop], behavior: Behavior) {
+  claim every shop: ShopId { @strengths.has(shop) == (old @strengths).has(shop) }
+
+  for trip in trips {
+    for visit in trip.visits { @remember(visit, shops, behavior) }
+  }
+}
+
 // A good visit builds a habit at the expense of the other shops of its type, and a wasted one wears
 // it down. Time alone changes nothing, so a yearly errand keeps its habit as a weekly one does.
-pub fn Habits.remember(edit self, visit: Visit, shops: [Shop], behavior: Behavior) {
+fn Habits.remember(edit self, visit: Visit, shops: [Shop], behavior: Behavior) {
+  claim every shop: ShopId { @strengths.has(shop) == (old @strengths).has(shop) }
+
   match visit.outcome {
     :good => {
       for id, edit strength in @strengths {

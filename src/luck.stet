@@ -30,7 +30,12 @@ pub fn Luck.below(self, limit: u16) -> Int {
   Int(@key % u64(limit))
 }
 
-pub fn Luck.happens(self, chance: PerMille) -> Bool { @below(1000) < chance }
+pub fn Luck.happens(self, chance: PerMille) -> Bool {
+  claim if chance == 0 { not result }
+  claim if chance == 1000 { result }
+
+  @below(1000) < chance
+}
 
 // A draw from the Gumbel distribution, times `scale`. Adding one to each shop's score and taking
 // the best gives the logit model of choice that transport planners use.
@@ -42,9 +47,15 @@ pub fn Luck.whim(self, scale: Seconds) -> Int {
 
 // Whether a chance comes up in any of several tries.
 pub fn Luck.happens_in(self, tries: Int, chance: PerMille) -> Bool {
+  claim result == @comes_up(tries, chance)
+
   for number in 0..tries {
     if @of(number).happens(chance) { return true }
   }
 
   false
+}
+
+pub spec fn Luck.comes_up(self, tries: Int, chance: PerMille) -> Bool {
+  any number: Int { 0 <= number < tries and @of(number).happens(chance) }
 }

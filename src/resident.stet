@@ -3,12 +3,13 @@
 import ./attribution { mark_drawn_visits }
 import ./awareness { Travels }
 import ./backlog { Backlog, Errand, WeekNumber, builds_up }
+import ./contacts { Outings }
 import ./habits { Habits }
 import ./luck { Luck }
 import ./planner { Planner }
 import ./roads { DriveTimes }
 import ./rules
-import ./town { Behavior, Household, Town }
+import ./town { Behavior, Household, ShopId, Town }
 import ./trips { Trip }
 
 // All that a week depends on, apart from the household itself.
@@ -72,9 +73,28 @@ pub spec fn Resident.has_timed_trips(self, world: World) -> Bool {
     and every trip in @trips { trip.is_timed(world.town, around) }
 }
 
+// It knows the shops that it knew, those that this week's commute and trips showed it, and no
+// others.
+pub spec fn learns_by_travel(world: World, before: Resident, after: Resident) -> Bool {
+  around = world.drive_times.find_around(after.household) else return false
+  outings = Outings {
+    town: world.town,
+    around,
+    commute: after.household.commute,
+    trips: after.trips,
+  }
+
+  every shop: ShopId {
+    after.habits.strengths.has(shop)
+      == (before.habits.strengths.has(shop)
+        or outings.show_shop(shop, world.behavior, world.week, after.luck))
+  }
+}
+
 pub fn Resident.live_week(edit self, world: World) {
   claim keeps_rules(world.town, old self, self)
   claim accounts_for_errands(world, old self, self)
+  claim learns_by_travel(world, old self, self)
   claim @has_timed_trips(world)
 
   @backlog.build_up(world.town.shop_types, @household.errands_per_year, world.week, @luck)
@@ -92,17 +112,23 @@ pub fn Resident.live_week(edit self, world: World) {
   @trips = planner.make_trips(@backlog.waiting)
   mark_drawn_visits(edit @trips, planner, @backlog.waiting)
   @backlog.settle(satisfied_errands(@trips))
-  for trip in @trips {
-    for visit in trip.visits { @habits.remember(visit, world.town.shops, world.behavior) }
-  }
-
+  @habits.remember_trips(@trips, world.town.shops, world.behavior)
   @notice_shops(world)
 }
 
 fn Resident.notice_shops(edit self, world: World) {
+  claim learns_by_travel(world, old self, self)
+
   around = world.drive_times.around(@household)
   travels = Travels.new(world.town, around, @household.commute, @trips)
+  spec outings = Outings { town: world.town, around, commute: @household.commute, trips: @trips }
   for id in 0..world.town.shops.size {
+    invariant every shop: ShopId {
+      @habits.strengths.has(shop)
+        == ((old @habits).strengths.has(shop)
+          or (shop < id and outings.show_shop(shop, world.behavior, world.week, @luck)))
+    }
+
     if @habits.knows(id) { continue }
     if travels.notices(world.town, world.behavior, id, world.week, @luck) { @habits.learn_of(id) }
   }
