@@ -31,11 +31,42 @@ pub fn Habits.list(self) -> List<Habit> {
   @strengths.map((shop, strength) => Habit { shop, strength })
 }
 
+// A shop that the household doesn't know counts as one that it's indifferent to.
+pub spec fn Habits.toward(self, shop: Int) -> Int { @strengths.get(shop) else 0 }
+
+// A habit only grows by a good visit to a shop of its type. It only fades by a wasted visit to its
+// own shop, or by a good one to a rival.
+pub spec fn follow_visits(before: Habits, after: Habits, trips: [Trip], shops: [Shop]) -> Bool {
+  every id: ShopId {
+    (after.toward(id) <= before.toward(id) or any trip in trips {
+      any visit in trip.visits { is_good_for_type(visit, id, shops) }
+    })
+      and (after.toward(id) >= before.toward(id) or any trip in trips {
+        any visit in trip.visits { counts_against(visit, id, shops) }
+      })
+  }
+}
+
+spec fn is_good_for_type(visit: Visit, id: Int, shops: [Shop]) -> Bool {
+  visit.outcome is :good and shops.get(id)?.shop_type == visit.errand.shop_type
+}
+
+spec fn counts_against(visit: Visit, id: Int, shops: [Shop]) -> Bool {
+  if visit.shop == id { visit.outcome is :wasted } else { is_good_for_type(visit, id, shops) }
+}
+
 pub fn Habits.remember_trips(edit self, trips: [Trip], shops: [Shop], behavior: Behavior) {
   claim every shop: ShopId { @strengths.has(shop) == (old @strengths).has(shop) }
+  claim follow_visits(old self, self, trips, shops)
 
   for trip in trips {
-    for visit in trip.visits { @remember(visit, shops, behavior) }
+    invariant follow_visits(old self, self, trips, shops)
+
+    for visit in trip.visits {
+      invariant follow_visits(old self, self, trips, shops)
+
+      @remember(visit, shops, behavior)
+    }
   }
 }
 
@@ -43,6 +74,10 @@ pub fn Habits.remember_trips(edit self, trips: [Trip], shops: [Shop], behavior: 
 // it down. Time alone changes nothing, so a yearly errand keeps its habit as a weekly one does.
 fn Habits.remember(edit self, visit: Visit, shops: [Shop], behavior: Behavior) {
   claim every shop: ShopId { @strengths.has(shop) == (old @strengths).has(shop) }
+  claim every id: ShopId {
+    (@toward(id) <= (old self).toward(id) or is_good_for_type(visit, id, shops))
+      and (@toward(id) >= (old self).toward(id) or counts_against(visit, id, shops))
+  }
 
   match visit.outcome {
     :good => {

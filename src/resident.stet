@@ -4,7 +4,7 @@ import ./attribution { mark_drawn_visits }
 import ./awareness { Travels }
 import ./backlog { Backlog, Errand, WeekNumber, builds_up }
 import ./contacts { Outings }
-import ./habits { Habits }
+import ./habits { Habits, follow_visits }
 import ./luck { Luck }
 import ./planner { Planner }
 import ./roads { DriveTimes }
@@ -55,6 +55,7 @@ pub spec fn keeps_rules(town: Town, before: Resident, after: Resident) -> Bool {
     and rules.total_seconds(after.trips) <= before.household.allowance_seconds
     and rules.satisfies_errands_once(before.backlog, after.trips, after.backlog)
     and rules.keeps_unmet_errands(before.backlog, after.trips, after.backlog)
+    and follow_visits(before.habits, after.habits, after.trips, town.shops)
     and after.household == before.household
     and after.luck == before.luck
 }
@@ -118,6 +119,7 @@ pub fn Resident.live_week(edit self, world: World) {
 
 fn Resident.notice_shops(edit self, world: World) {
   claim learns_by_travel(world, old self, self)
+  claim every shop: ShopId { @habits.toward(shop) == (old @habits).toward(shop) }
 
   around = world.drive_times.around(@household)
   travels = Travels.new(world.town, around, @household.commute, @trips)
