@@ -40,9 +40,13 @@ pub fn Luck.happens(self, chance: PerMille) -> Bool {
 // A draw from the Gumbel distribution, times `scale`. Adding one to each shop's score and taking
 // the best gives the logit model of choice that transport planners use.
 pub fn Luck.whim(self, scale: Seconds) -> Int {
+  @find_whim(scale) else panic("a whim is under 40 scales")
+}
+
+pub fn Luck.find_whim(self, scale: Seconds) -> Int? {
   // This is strictly between 0 and 1, so both logarithms are finite.
   uniform = (F64(@key >> 12) + 0.5) / F64(1 << 52)
-  (-(-uniform.ln()).ln() * F64(scale)).round().to_int() else panic("a whim is under 40 scales")
+  (-(-uniform.ln()).ln() * F64(scale)).round().to_int()
 }
 
 // Whether a chance comes up in any of several tries.

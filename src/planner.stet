@@ -141,14 +141,28 @@ fn Planner.choose(
   spare_seconds: Int,
   max_detour: Int,
 ) -> Choice? {
-  claim if result is some(choice) { @allows(trip, errand, choice, spare_seconds) }
+  spec search = Search { trip, errand, spare_seconds, max_detour }
+  claim @is_option_or_none(search, result)
+  claim every id: ShopId {
+    every leg: Size { @is_no_worse(search, result, id, leg) }
+  }
 
   var best: Choice? = none
   for id, strength in @habits.strengths {
+    invariant @is_option_or_none(search, best)
+    invariant every done: ShopId {
+      every leg: Size { _rest.has(done) or @is_no_worse(search, best, done, leg) }
+    }
+
     shop = @town.shops[id]
     if shop.shop_type != errand.shop_type or not shop.is_open or id == @avoided { continue }
 
-    for leg in 0..=trip.visits.size {
+    spec earlier = best
+    for leg in 0..trip.visits.size + 1 {
+      invariant @is_option_or_none(search, best)
+      invariant if earlier is some(first) { best is some(choice) and choice.score >= first.score }
+      invariant every done in 0..leg { @is_no_worse(search, best, id, done) }
+
       detour = trip.detour(@town, @around, leg, id)
       if detour > max_detour or detour + visit_seconds(@town, id) > spare_seconds { continue }
 
@@ -161,19 +175,41 @@ fn Planner.choose(
   best
 }
 
-spec fn Planner.allows(
-  self,
-  trip: Trip,
-  errand: Errand,
-  choice: Choice,
-  spare_seconds: Int,
-) -> Bool {
-  choice.shop < @town.shops.size
-    and @town.shops[choice.shop].is_open
-    and @town.shops[choice.shop].shop_type == errand.shop_type
-    and @habits.strengths.has(choice.shop)
-    and choice.leg <= trip.visits.size
-    and trip.added_seconds(@town, @around, choice.leg, choice.shop) <= spare_seconds
+// An errand that's to be added to a trip, and the limits on the time that it may add.
+spec data Search { trip: Trip, errand: Errand, spare_seconds: Int, max_detour: Int }
+
+spec fn Planner.allows(self, search: Search, id: Int, leg: Int) -> Bool {
+  shop = @town.shops.get(id) else return false
+  shop.is_open
+    and id != @avoided
+    and shop.shop_type == search.errand.shop_type
+    and @habits.strengths.has(id)
+    and 0 <= leg <= search.trip.visits.size
+    and search.trip.added_travel(@town, @around, leg, id) <= search.max_detour
+    and search.trip.added_seconds(@town, @around, leg, id) <= search.spare_seconds
+}
+
+// Appeal, habit and a whim that's drawn for this very week, less the travel that the stop adds.
+spec fn Planner.score(self, search: Search, id: ShopId, leg: Int) -> Int {
+  luck = @luck.about(:whim).of(@week).of(search.errand.id).of(id)
+  whim = luck.find_whim(@behavior.whim_seconds) else 0
+  (@town.shops.get(id)?.appeal_seconds else 0)
+    + @habits.toward(id) * @behavior.habit_seconds / 1000
+    + whim
+    - search.trip.added_travel(@town, @around, leg, id)
+}
+
+spec fn Planner.is_option_or_none(self, search: Search, best: Choice?) -> Bool {
+  choice = best else return true
+  @allows(search, choice.shop, choice.leg)
+    and choice.score == @score(search, choice.shop, choice.leg)
+}
+
+// If this shop and leg are an option, then something was found that's at least as good.
+spec fn Planner.is_no_worse(self, search: Search, best: Choice?, id: ShopId, leg: Int) -> Bool {
+  if @allows(search, id, leg) {
+    best is some(choice) and choice.score >= @score(search, id, leg)
+  }
 }
 
 // How much travel this shop is worth for this errand, this week.
