@@ -3,7 +3,9 @@
 import ./src/backlog { Errand }
 import ./src/luck { Luck }
 import ./src/report { Week, counts_households, counts_visits, sum_up }
-import ./src/resident { Resident, World, accounts_for_errands, keeps_rules, learns_by_travel }
+import ./src/resident {
+  Resident, World, accounts_for_errands, keeps_rules, learns_by_travel, plans_well,
+}
 import ./src/roads { DriveTimes }
 import ./src/town { BadTown, Behavior, Habit, HouseholdId, Shop, ShopId, Town }
 import ./src/trips { Trip }
@@ -52,6 +54,8 @@ export fn Simulation.run_week(edit self) -> Week uses nothing {
   claim every id, resident in @residents {
     learns_by_travel(old @world, (old @residents)[id], resident)
   }
+
+  claim every id, resident in @residents { plans_well(old @world, (old @residents)[id], resident) }
 
   claim every resident in @residents { resident.has_timed_trips(old @world) }
   claim result.shops.size == @world.town.shops.size and counts_visits(result.shops, @residents)

@@ -6,6 +6,7 @@
 
 import ./backlog { Errand }
 import ./planner { Planner }
+import ./rules { differs_only_in_credit }
 import ./town { ShopId }
 import ./trips { Trip, Visit, same_shops }
 
@@ -35,16 +36,6 @@ pub fn mark_drawn_visits(edit trips: List<Trip>, planner: Planner, waiting: [Err
       if visit.reason is :own_choice and is_lost(visit, instead, planner) { visit.reason = :drawn }
     }
   }
-}
-
-pub spec fn differs_only_in_credit(before: Trip, after: Trip) -> Bool {
-  after.start == before.start
-    and after.seconds == before.seconds
-    and after.visits.size == before.visits.size
-    and every at, visit in before.visits {
-      after.visits[at] == visit
-        or (visit.reason is :own_choice and after.visits[at] == Visit { ..visit, reason: :drawn })
-    }
 }
 
 fn week_without(shop: ShopId, planner: Planner, waiting: [Errand]) -> Destinations {

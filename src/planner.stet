@@ -1,5 +1,7 @@
 // Turns one household's waiting errands into a week's trips.
 
+part good_plans
+
 import ./backlog { Errand, WeekNumber }
 import ./habits { Habits }
 import ./luck { Luck }
@@ -33,23 +35,30 @@ pub fn Planner.make_trips(self, waiting: [Errand]) -> List<Trip> {
   claim every trip in result { trip.is_timed(@town, @around) }
   claim rules.total_seconds(result) <= @household.allowance_seconds
   claim every id: Size { rules.tries(result, id) <= 1 }
+  claim @leads_well(result), @tries_due_errands(waiting, result)
 
   agenda = waiting.sorted_by(errand => (-Int(@type_of(errand).pull), errand.shop_type))
   var trips = List<Trip>(), tried = Set<Size>(), seconds_left: Int = @household.allowance_seconds
-  for errand in agenda {
+  for at, errand in agenda {
     invariant seconds_left >= 0
       and rules.total_seconds(trips) + seconds_left == @household.allowance_seconds
     invariant every id: Size { rules.tries(trips, id) == Int(tried.has(id)) }
+    invariant @leads_well(trips)
+    invariant @tries_due_errands(agenda[..at], trips)
 
     if tried.has(errand.id) or not @is_due(errand) { continue }
 
     slot = Slot { number: trips.size, seconds_left }
+    prove trips[..trips.size] == trips
     choice = @choose_alone(errand, slot) else continue
     var trip = Trip.empty(@start_of(slot))
     trip.add(@town, @around, choice.leg, @visit(choice.shop, errand, :main_purpose))
     tried.add(errand.id)
     @add_side_stops(edit trip, edit tried, agenda, slot)
 
+    prove @is_well_led(trip, trips.size, seconds_left)
+    prove @is_seen_to(errand, trips + [trip])
+    proof one_more_trip(self, trips, trip)
     seconds_left -= trip.seconds
     trips.push(trip)
   }
@@ -79,6 +88,11 @@ fn Planner.add_side_stops(
   claim rules.is_to_open_known_shops(trip, @town, @habits), rules.has_one_main_purpose(trip)
   claim trip.is_timed(@town, @around), trip.seconds <= slot.seconds_left
   claim every visit in trip.visits { agenda.has(visit.errand) }
+  claim every visit in trip.visits {
+    if visit.reason is :main_purpose { (old trip).visits.has(visit) }
+  }
+
+  claim every id in old tried { tried.has(id) }
   claim every id: Size {
     rules.visits_for(trip, id) - rules.visits_for(old trip, id)
       == Int(tried.has(id)) - Int((old tried).has(id))
@@ -116,6 +130,14 @@ fn Planner.reason_for_side_stop(self, shop: ShopId, errand: Errand, slot: Slot) 
 
 // The best shop for a trip that's made for this errand alone, if it's ever worth one.
 fn Planner.choose_alone(self, errand: Errand, slot: Slot) -> Choice? {
+  claim if result is some(choice) {
+    @is_best_alone(errand, choice.shop, slot.number, slot.seconds_left)
+  }
+
+  claim if result is none and @calls_for_a_trip(errand) {
+    @has_nowhere_to_go(errand, slot.number, slot.seconds_left)
+  }
+
   if @type_of(errand).pull == 0 { return none }
   @choose(Trip.empty(@start_of(slot)), errand, slot.seconds_left, slot.seconds_left)
 }
@@ -173,43 +195,6 @@ fn Planner.choose(
   }
 
   best
-}
-
-// An errand that's to be added to a trip, and the limits on the time that it may add.
-spec data Search { trip: Trip, errand: Errand, spare_seconds: Int, max_detour: Int }
-
-spec fn Planner.allows(self, search: Search, id: Int, leg: Int) -> Bool {
-  shop = @town.shops.get(id) else return false
-  shop.is_open
-    and id != @avoided
-    and shop.shop_type == search.errand.shop_type
-    and @habits.strengths.has(id)
-    and 0 <= leg <= search.trip.visits.size
-    and search.trip.added_travel(@town, @around, leg, id) <= search.max_detour
-    and search.trip.added_seconds(@town, @around, leg, id) <= search.spare_seconds
-}
-
-// Appeal, habit and a whim that's drawn for this very week, less the travel that the stop adds.
-spec fn Planner.score(self, search: Search, id: ShopId, leg: Int) -> Int {
-  luck = @luck.about(:whim).of(@week).of(search.errand.id).of(id)
-  whim = luck.find_whim(@behavior.whim_seconds) else 0
-  (@town.shops.get(id)?.appeal_seconds else 0)
-    + @habits.toward(id) * @behavior.habit_seconds / 1000
-    + whim
-    - search.trip.added_travel(@town, @around, leg, id)
-}
-
-spec fn Planner.is_option_or_none(self, search: Search, best: Choice?) -> Bool {
-  choice = best else return true
-  @allows(search, choice.shop, choice.leg)
-    and choice.score == @score(search, choice.shop, choice.leg)
-}
-
-// If this shop and leg are an option, then something was found that's at least as good.
-spec fn Planner.is_no_worse(self, search: Search, best: Choice?, id: ShopId, leg: Int) -> Bool {
-  if @allows(search, id, leg) {
-    best is some(choice) and choice.score >= @score(search, id, leg)
-  }
 }
 
 // How much travel this shop is worth for this errand, this week.

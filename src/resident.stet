@@ -6,7 +6,7 @@ import ./backlog { Backlog, Errand, WeekNumber, builds_up }
 import ./contacts { Outings }
 import ./habits { Habits, follow_visits }
 import ./luck { Luck }
-import ./planner { Planner }
+import ./planner { Planner, credit_changes_no_plan }
 import ./roads { DriveTimes }
 import ./rules
 import ./town { Behavior, Household, ShopId, Town }
@@ -92,10 +92,28 @@ pub spec fn learns_by_travel(world: World, before: Resident, after: Resident) ->
   }
 }
 
+// It went out for the errands that were due, while it had the time, each time to its best shop.
+pub spec fn plans_well(world: World, before: Resident, after: Resident) -> Bool {
+  around = world.drive_times.find_around(before.household) else return false
+  planner = Planner {
+    town: world.town,
+    behavior: world.behavior,
+    household: before.household,
+    around,
+    habits: before.habits,
+    week: world.week,
+    luck: before.luck,
+  }
+
+  planner.leads_well(after.trips)
+    and planner.tries_due_errands(after.planned_for.waiting, after.trips)
+}
+
 pub fn Resident.live_week(edit self, world: World) {
   claim keeps_rules(world.town, old self, self)
   claim accounts_for_errands(world, old self, self)
   claim learns_by_travel(world, old self, self)
+  claim plans_well(world, old self, self)
   claim @has_timed_trips(world)
 
   @backlog.build_up(world.town.shop_types, @household.errands_per_year, world.week, @luck)
@@ -111,7 +129,9 @@ pub fn Resident.live_week(edit self, world: World) {
   }
 
   @trips = planner.make_trips(@backlog.waiting)
+  spec planned = @trips
   mark_drawn_visits(edit @trips, planner, @backlog.waiting)
+  proof credit_changes_no_plan(planner, planned, @trips)
   @backlog.settle(satisfied_errands(@trips))
   @habits.remember_trips(@trips, world.town.shops, world.behavior)
   @notice_shops(world)

@@ -3,7 +3,7 @@
 import ./backlog { Backlog, Errand }
 import ./habits { Habits }
 import ./town { Town }
-import ./trips { Trip }
+import ./trips { Trip, Visit }
 
 // Each visit is to a shop that's open, that the household knows, and that's right for the errand.
 pub spec fn is_to_open_known_shops(trip: Trip, town: Town, habits: Habits) -> Bool {
@@ -69,4 +69,14 @@ pub spec fn is_satisfied(errand: Errand, trips: [Trip]) -> Bool {
   any trip in trips {
     any visit in trip.visits { visit.errand == errand and visit.outcome is :good }
   }
+}
+
+pub spec fn differs_only_in_credit(before: Trip, after: Trip) -> Bool {
+  after.start == before.start
+    and after.seconds == before.seconds
+    and after.visits.size == before.visits.size
+    and every at, visit in before.visits {
+      after.visits[at] == visit
+        or (visit.reason is :own_choice and after.visits[at] == Visit { ..visit, reason: :drawn })
+    }
 }

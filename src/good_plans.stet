@@ -1,0 +1,141 @@
+// The terms in which the planner's claims say that it chooses well. None of this runs.
+
+part of planner
+
+// Each trip is made for an errand that's due, to the best shop that there was still time for.
+pub spec fn Planner.leads_well(self, trips: [Trip]) -> Bool {
+  opaque
+
+  every at, trip in trips { @is_well_led(trip, at, @left_after(trips[..at])) }
+}
+
+spec fn Planner.is_well_led(self, trip: Trip, number: Int, seconds_left: Int) -> Bool {
+  every visit in trip.visits {
+    if visit.reason is :main_purpose {
+      @calls_for_a_trip(visit.errand)
+        and @is_best_alone(visit.errand, visit.shop, number, seconds_left)
+    }
+  }
+}
+
+// An errand that's due is tried, unless at some point no open, known shop fit in the time left.
+pub spec fn Planner.tries_due_errands(self, waiting: [Errand], trips: [Trip]) -> Bool {
+  every errand in waiting { @is_seen_to(errand, trips) }
+}
+
+spec fn Planner.is_seen_to(self, errand: Errand, trips: [Trip]) -> Bool {
+  opaque
+
+  not @calls_for_a_trip(errand)
+    or rules.tries(trips, errand.id) > 0
+    or any at in 0..=trips.size { @has_nowhere_to_go(errand, at, @left_after(trips[..at])) }
+}
+
+spec fn Planner.left_after(self, trips: [Trip]) -> Int {
+  @household.allowance_seconds - rules.total_seconds(trips)
+}
+
+spec fn Planner.calls_for_a_trip(self, errand: Errand) -> Bool {
+  shop_type = @town.shop_types.get(errand.shop_type) else return false
+  shop_type.pull > 0 and errand.raised_week + shop_type.patience_weeks <= @week
+}
+
+spec fn Planner.is_best_alone(
+  self,
+  errand: Errand,
+  shop: ShopId,
+  number: Int,
+  seconds_left: Int,
+) -> Bool {
+  opaque
+
+  search = @search_alone(errand, number, seconds_left)
+  @allows(search, shop, 0) and every other: ShopId {
+    if @allows(search, other, 0) { @score(search, other, 0) <= @score(search, shop, 0) }
+  }
+}
+
+spec fn Planner.has_nowhere_to_go(self, errand: Errand, number: Int, seconds_left: Int) -> Bool {
+  opaque
+
+  every shop: ShopId {
+    not @allows(@search_alone(errand, number, seconds_left), shop, 0)
+  }
+}
+
+spec fn Planner.search_alone(self, errand: Errand, number: Int, seconds_left: Int) -> Search {
+  start: Start = if number < (@household.commute?.errand_days else 0) { :work } else { :home }
+  Search {
+    trip: Trip { start, visits: [], seconds: 0 },
+    errand,
+    spare_seconds: seconds_left,
+    max_detour: seconds_left,
+  }
+}
+
+// An errand that's to be added to a trip, and the limits on the time that it may add.
+spec data Search { trip: Trip, errand: Errand, spare_seconds: Int, max_detour: Int }
+
+spec fn Planner.allows(self, search: Search, id: Int, leg: Int) -> Bool {
+  shop = @town.shops.get(id) else return false
+  shop.is_open
+    and id != @avoided
+    and shop.shop_type == search.errand.shop_type
+    and @habits.strengths.has(id)
+    and 0 <= leg <= search.trip.visits.size
+    and search.trip.added_travel(@town, @around, leg, id) <= search.max_detour
+    and search.trip.added_seconds(@town, @around, leg, id) <= search.spare_seconds
+}
+
+// Appeal, habit and a whim that's drawn for this very week, less the travel that the stop adds.
+spec fn Planner.score(self, search: Search, id: ShopId, leg: Int) -> Int {
+  luck = @luck.about(:whim).of(@week).of(search.errand.id).of(id)
+  whim = luck.find_whim(@behavior.whim_seconds) else 0
+  (@town.shops.get(id)?.appeal_seconds else 0)
+    + @habits.toward(id) * @behavior.habit_seconds / 1000
+    + whim
+    - search.trip.added_travel(@town, @around, leg, id)
+}
+
+spec fn Planner.is_option_or_none(self, search: Search, best: Choice?) -> Bool {
+  choice = best else return true
+  @allows(search, choice.shop, choice.leg)
+    and choice.score == @score(search, choice.shop, choice.leg)
+}
+
+// If this shop and leg are an option, then something was found that's at least as good.
+spec fn Planner.is_no_worse(self, search: Search, best: Choice?, id: ShopId, leg: Int) -> Bool {
+  if @allows(search, id, leg) {
+    best is some(choice) and choice.score >= @score(search, id, leg)
+  }
+}
+
+// One more trip doesn't change what was true of the week before it.
+proof fn one_more_trip(planner: Planner, trips: [Trip], trip: Trip) {
+  claim if planner.leads_well(trips)
+      and planner.is_well_led(trip, trips.size, planner.left_after(trips)) {
+    planner.leads_well(trips + [trip])
+  }
+
+  claim every errand: Errand {
+    if planner.is_seen_to(errand, trips) { planner.is_seen_to(errand, trips + [trip]) }
+  }
+
+  prove every at in 0..=trips.size { (trips + [trip])[..at] == trips[..at] }
+}
+
+// Marking a side stop as drawn leaves a good plan good.
+pub proof fn credit_changes_no_plan(planner: Planner, before: [Trip], after: [Trip]) {
+  require after.size == before.size,
+    every at, trip in after { rules.differs_only_in_credit(before[at], trip) }
+  claim if planner.leads_well(before) { planner.leads_well(after) }
+  claim every errand: Errand {
+    if planner.is_seen_to(errand, before) { planner.is_seen_to(errand, after) }
+  }
+
+  prove every at in 0..=before.size {
+    planner.left_after(after[..at]) == planner.left_after(before[..at])
+  }
+
+  prove every id: Size { rules.tries(after, id) == rules.tries(before, id) }
+}
