@@ -10,7 +10,7 @@ pub spec fn Planner.leads_well(self, trips: [Trip]) -> Bool {
 }
 
 spec fn Planner.is_well_led(self, trip: Trip, number: Int, seconds_left: Int) -> Bool {
-  every visit in trip.visits {
+  trip.start == @start_of_trip(number) and every visit in trip.visits {
     if visit.reason is :main_purpose {
       @calls_for_a_trip(visit.errand)
         and @is_best_alone(visit.errand, visit.shop, number, seconds_left)
@@ -29,6 +29,11 @@ spec fn Planner.is_seen_to(self, errand: Errand, trips: [Trip]) -> Bool {
   not @calls_for_a_trip(errand)
     or rules.tries(trips, errand.id) > 0
     or any at in 0..=trips.size { @has_nowhere_to_go(errand, at, @left_after(trips[..at])) }
+}
+
+// A trip from work is timed net of a drive home, so too many of them would stretch the allowance.
+spec fn Planner.start_of_trip(self, number: Int) -> Start {
+  if number < (@household.commute?.errand_days else 0) { :work } else { :home }
 }
 
 spec fn Planner.left_after(self, trips: [Trip]) -> Int {
@@ -64,9 +69,8 @@ spec fn Planner.has_nowhere_to_go(self, errand: Errand, number: Int, seconds_lef
 }
 
 spec fn Planner.search_alone(self, errand: Errand, number: Int, seconds_left: Int) -> Search {
-  start: Start = if number < (@household.commute?.errand_days else 0) { :work } else { :home }
   Search {
-    trip: Trip { start, visits: [], seconds: 0 },
+    trip: Trip { start: @start_of_trip(number), visits: [], seconds: 0 },
     errand,
     spare_seconds: seconds_left,
     max_detour: seconds_left,

@@ -92,6 +92,7 @@ fn Planner.add_side_stops(
     if visit.reason is :main_purpose { (old trip).visits.has(visit) }
   }
 
+  claim trip.start == old trip.start
   claim every id in old tried { tried.has(id) }
   claim every id: Size {
     rules.visits_for(trip, id) - rules.visits_for(old trip, id)
