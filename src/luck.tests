@@ -30,3 +30,12 @@ test "the most extreme whims are finite" {
   expect Luck { key: u64.max_value() }.whim(1000) == 36_737
   expect Luck { key: u64.max_value() }.whim(0) == 0
 }
+
+test "no week or errand of a century has the luck of another" (seed: u64) {
+  luck = Luck.new(seed, 0).about(:whim)
+  expect Set.of(List.filled_by(5200, number => luck.of(number).key)).size == 5200
+}
+
+test "each topic has luck of its own" (seed: u64) {
+  expect Set.of(Topic.all.map(topic => Luck.new(seed, 0).about(topic).key)).size == Topic.all.size
+}

@@ -99,8 +99,9 @@ fn expected_week(shop: Size, models: [Model]) -> ShopWeek {
   }
 }
 
-// Compares ten weeks, and returns all their trips.
-fn compare_with_model(seed: u64) -> List<Trip> {
+// Compares this many weeks, and returns all their trips. One shop is opened or closed at the start,
+// and again each time that `weeks_between_changes` have passed.
+fn compare_with_model(seed: u64, weeks: Size = 10, weeks_between_changes: Size = 1) -> List<Trip> {
   var rng = random.new(seed), trips = List<Trip>()
   town = random_town(edit rng)
   behavior = random_behavior(edit rng)
@@ -114,13 +115,17 @@ fn compare_with_model(seed: u64) -> List<Trip> {
     habits: town.households[id].habits,
   })
 
-  for _ in 0..10 {
-    shop = rng.below(town.shops.size)
-    is_open = rng.chance(0.5)
-    if is_open { simulation.open_shop(shop) } else { simulation.close_shop(shop) }
+  for number in 0..weeks {
+    if number % weeks_between_changes == 0 {
+      shop = rng.below(town.shops.size)
+      is_open = rng.chance(0.5)
+      if is_open { simulation.open_shop(shop) } else { simulation.close_shop(shop) }
+      for edit model in models { model.town.shops[shop].is_open = is_open }
+    }
+
     week = simulation.run_week()
+    expect week.number == number
     for id, edit model in models {
-      model.town.shops[shop].is_open = is_open
       model.live_week()
       expect simulation.trips(id) == model.trips
       expect simulation.waiting_errands(id) == model.waiting
@@ -147,4 +152,16 @@ test "the towns that are compared have every kind of trip" {
   expect visits.count(visit => visit.reason is :own_choice) > 500
   expect visits.count(visit => visit.reason is :drawn) > 500
   expect visits.count(visit => visit.outcome is :wasted) > 500
+}
+
+// A study runs for three years. These go on past week 256, and leave shops alone for long spells.
+test "the library still agrees with the model after five years" {
+  set_time_limit(120s)
+  var late_trips = 0
+  for seed in 0..12 {
+    trips = compare_with_model(u64(seed), weeks: 5 * 52, weeks_between_changes: 1 + seed * seed)
+    late_trips += trips.count(trip => trip.main_visit().errand.raised_week >= 3 * 52)
+  }
+
+  expect late_trips > 1000
 }
