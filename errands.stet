@@ -1,6 +1,7 @@
 // Simulates how households combine errands and form habits across shopping centers.
 
 import ./src/backlog { Errand }
+import ./src/habits { follow_visits }
 import ./src/luck { Luck }
 import ./src/report { Week, counts_households, counts_visits, sum_up }
 import ./src/resident {
@@ -53,6 +54,10 @@ export fn Simulation.run_week(edit self) -> Week uses nothing {
 
   claim every id, resident in @residents {
     learns_by_travel(old @world, (old @residents)[id], resident)
+  }
+
+  claim every id, resident in @residents {
+    follow_visits((old @residents)[id].habits, resident.habits, resident.trips, @world.town.shops)
   }
 
   claim every id, resident in @residents { plans_well(old @world, (old @residents)[id], resident) }

@@ -93,6 +93,8 @@ pub spec fn builds_up(
   week: Int,
   luck: Luck,
 ) -> Bool {
+  opaque
+
   only_adds(before, after, errands_per_year.size, week)
     and after.next_id
       == before.next_id + range_list(0, errands_per_year.size)

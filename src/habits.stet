@@ -37,6 +37,8 @@ pub spec fn Habits.toward(self, shop: Int) -> Int { @strengths.get(shop) else 0 
 // A habit only grows by a good visit to a shop of its type. It only fades by a wasted visit to its
 // own shop, or by a good one to a rival.
 pub spec fn follow_visits(before: Habits, after: Habits, trips: [Trip], shops: [Shop]) -> Bool {
+  opaque
+
   every id: ShopId {
     (after.toward(id) <= before.toward(id) or any trip in trips {
       any visit in trip.visits { is_good_for_type(visit, id, shops) }

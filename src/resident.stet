@@ -55,7 +55,6 @@ pub spec fn keeps_rules(town: Town, before: Resident, after: Resident) -> Bool {
     and rules.total_seconds(after.trips) <= before.household.allowance_seconds
     and rules.satisfies_errands_once(before.backlog, after.trips, after.backlog)
     and rules.keeps_unmet_errands(before.backlog, after.trips, after.backlog)
-    and follow_visits(before.habits, after.habits, after.trips, town.shops)
     and after.household == before.household
     and after.luck == before.luck
 }
@@ -77,6 +76,8 @@ pub spec fn Resident.has_timed_trips(self, world: World) -> Bool {
 // It knows the shops that it knew, those that this week's commute and trips showed it, and no
 // others.
 pub spec fn learns_by_travel(world: World, before: Resident, after: Resident) -> Bool {
+  opaque
+
   around = world.drive_times.find_around(after.household) else return false
   outings = Outings {
     town: world.town,
@@ -113,6 +114,7 @@ pub fn Resident.live_week(edit self, world: World) {
   claim keeps_rules(world.town, old self, self)
   claim accounts_for_errands(world, old self, self)
   claim learns_by_travel(world, old self, self)
+  claim follow_visits(old @habits, @habits, @trips, world.town.shops)
   claim plans_well(world, old self, self)
   claim @has_timed_trips(world)
 
