@@ -124,8 +124,6 @@ proof fn one_more_trip(planner: Planner, trips: [Trip], trip: Trip) {
   claim every errand: Errand {
     if planner.is_seen_to(errand, trips) { planner.is_seen_to(errand, trips + [trip]) }
   }
-
-  prove every at in 0..=trips.size { (trips + [trip])[..at] == trips[..at] }
 }
 
 // Marking a side stop as drawn leaves a good plan good.

@@ -62,13 +62,7 @@ pub fn Habits.remember_trips(edit self, trips: [Trip], shops: [Shop], behavior: 
   claim follow_visits(old self, self, trips, shops)
 
   for trip in trips {
-    invariant follow_visits(old self, self, trips, shops)
-
-    for visit in trip.visits {
-      invariant follow_visits(old self, self, trips, shops)
-
-      @remember(visit, shops, behavior)
-    }
+    for visit in trip.visits { @remember(visit, shops, behavior) }
   }
 }
 
