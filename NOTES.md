@@ -17,14 +17,18 @@ SPEC.md is a brief, so these were decided here. The owner may want them otherwis
   from work, only the time beyond the usual commute counts. Unused time isn't carried over.
 
 ## Rules that must always hold
-1. A household visits only shops that are open, and that it knows about.
+1. A household visits only shops that are open, and that it knows about. It knows only those that it
+   started with, and those that were open when it passed their center or stopped there.
 2. A household's trips never take longer than its time allowance.
 3. No errand is satisfied twice.
 4. Every trip has exactly one main purpose.
-5. An errand waits until a good visit satisfies it, even if its shop closes.
+5. Errands come up whichever shops are open, and each waits until a good visit satisfies it, even if
+   its shop closes.
 6. Every visit is counted once, at the shop where it was made, and a drawn one is credited to the
    shop that drew its trip.
 7. The same town, seed and calls always give the same results, so proposals can be compared.
+8. Opening or closing a shop changes nothing else.
+9. Every id in an accepted town refers to something, even in a shop that starts closed.
 
 ## Other rules
 - A town is refused if a center can't be reached from, or can't reach, some home, workplace or other

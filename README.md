@@ -97,23 +97,68 @@ On one core, a week of 100,000 households takes about 3 seconds and 1 GB, with 4
 in 40 centers on 10,000 junctions. Forks can run on separate threads.
 
 ## What's proved
-For every town and every week that runs to its end:
+For every town, and every call that runs to its end, in any week however late:
+
+**Towns and shops**
+- A town is accepted only if every id in it refers to something, even in a closed shop, and each
+  household has one rate for each shop type and at most one habit for each shop. Such a town is
+  refused for nothing but `no_route`.
+- A simulation starts in week 0, with the given town, behavior and habits, and with no errands.
+- Opening or closing a shop changes only whether that shop is open. Running a week moves the week on
+  by one, and changes nothing about the town, the behavior or the drive times. A fork is an exact copy.
+
+**Trips**
 - A household visits only shops that are open, that it knew about when the week began, and that are
   of the errand's type.
 - Its trips add up to no more than its allowance, and each trip's time is all of its driving, parking
-  and shopping, less any commute that it replaces. Finding the drive times is only tested.
+  and shopping, less any commute that it replaces. Just its first `errand_days` trips start from work.
+- Every trip has exactly one main purpose. That errand is due, and no other open, known shop that
+  there was time for scores better for it, by appeal, habit, travel and that week's whim.
+- An errand that's due is tried, unless at some point in the week no open, known shop could fit a
+  trip for it in the time that was left.
+
+**Errands**
+- Any 52 weeks in a row bring exactly a household's yearly number of each type. Each of them comes up
+  in its week, whichever shops are open, unless the household is already waiting with as many of that
+  type as its patience and two more weeks bring.
+- An errand that has come up waits until a good visit satisfies it, whether or not it's ever tried.
 - No errand is satisfied twice, in one week or in different ones.
-- Every trip has exactly one main purpose.
-- Closing a shop changes no household. An errand that was waiting when a week began, or was tried in
-  it, is still waiting at its end unless a good visit satisfied it.
-- Each shop's main, own-choice and drawn counts are exactly the visits of those kinds in the
-  households' trips, and add up to its total. Its `drawn_by` adds up to its drawn count.
+
+**Awareness and habits**
+- A household learns of a shop only in a week when it's open, and a commute or a trip passes its
+  center or stops there. Each pass and each stop gets one draw, and it learns if any of them comes up.
+  It never forgets a shop.
+- A habit only grows by a good visit to a shop of its type. It only fades by a wasted visit to its own
+  shop, or by a good one to a rival.
+
+**The report**
+- Each shop's main, own-choice, drawn and wasted counts are exactly the visits of those kinds in the
+  households' trips, and the first three add up to its total.
+- `drawn_by` credits each drawn visit to the main shop of its trip, and to no other.
+- `known_by`, `trips` and `waiting_errands` are exact counts over the households.
+
+## Where the proofs stop
+The claims take two things from the code as they find them, so a bug in these would leave them true:
+- **Drive times** (src/roads.stet). Trips and passes are proved against the table of drive times. That
+  it holds the quickest drives, that a household is given its own, and that `no_route` is reported
+  just when it should be, are only tested.
+- **Luck** (src/luck.stet). Whims, noticing and the spacing of errands are proved to use the draws for
+  the right household, week, errand and shop. That different draws are unrelated, never fall into a
+  cycle, and come up as often as they should, is only tested.
+
+The proofs rely on the claims of Stet's own libraries. They don't say that a call runs to its end:
+ranges and ids are checked as they come in, and indexes and sums inside are checked at run time where
+they aren't proved. A bug there would fail the call, and might close the simulation.
 
 ## What's only tested
-That households make trips at all, and the best ones; which visits count as drawn, and which shop is
-credited; the report's other counts; errand rates, habits and awareness; that a seed repeats; and the
-Rust caller. Worked examples cover these, and random towns are compared week by week with a plain
-model in tests/, which shares only the library's types and random draws.
+- Which errand goes first, which side stops join a trip and where, and how ties are broken.
+- Which side stops count as drawn, and which visits are wasted.
+- That a visit moves a habit at all, and how far.
+- That a seed repeats, though the compiler checks that starting and running use no clock, file or
+  other outside source.
+- Which id a refusal names, and the Rust caller.
 
-Ranges and ids are checked as they come in. Indexes and sums inside are checked at run time where
-they aren't proved, so a bug there would fail the call, and might close the simulation.
+Worked examples cover these, and random towns are compared week by week with a plain model in tests/,
+some of them for five years. The model shares only the library's types and random draws.
+tests/long_runs.tests does without it, and checks whims, awareness and a long closure over three to
+ten years.
