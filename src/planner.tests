@@ -1,9 +1,9 @@
 import ./backlog { Backlog }
 import ./roads { DriveTimes }
 import ./samples {
-  east_cafe, east_grocer, east_pharmacy, minute, office, street, west_grocer, west_pharmacy,
+  east, east_cafe, east_grocer, east_pharmacy, minute, office, street, west_grocer, west_pharmacy,
 }
-import ./town { Commute }
+import ./town { Center, Commute }
 
 // The trips of the town's first household, in its first week.
 fn first_week(
@@ -172,4 +172,37 @@ test "a trip has one errand of a type, and an errand is tried once even if that'
   var town = street([3, 0, 2], [east_grocer, east_cafe])
   town.shops[east_cafe].reliability = 0
   expect shops_visited(town) == [[east_cafe, east_grocer], [east_cafe, east_grocer], [east_grocer]]
+}
+
+test "a loyal household takes the stop that it passed up, if the time for a second trip runs out" {
+  var town = street([1, 1, 1], [east_grocer, west_pharmacy, east_pharmacy, east_cafe])
+  town.shops[west_pharmacy].appeal_seconds = 15 * minute
+
+  // Groceries take 52 minutes and the second trip 22, but then coffee takes 5 more.
+  town.households[0].allowance_seconds = each(67..79) * minute
+  expect shops_visited(town).map(shops => shops.sorted())
+    == [[east_grocer, east_pharmacy, east_cafe]]
+  town.households[0].allowance_seconds = 79 * minute
+  expect shops_visited(town) == [[east_cafe, east_grocer], [west_pharmacy]]
+}
+
+test "an errand takes a stop that an older one passed up, if there's time for only one more trip" {
+  var town = street([1, 2, 0], [east_grocer, west_pharmacy, east_pharmacy])
+  town.shops[west_pharmacy].appeal_seconds = 15 * minute
+  town.households[0].allowance_seconds = (52 + 22 + 10) * minute
+  expect reasons(town)
+    == [[(east_pharmacy, :drawn), (east_grocer, :main_purpose)], [(west_pharmacy, :main_purpose)]]
+  town.households[0].allowance_seconds -= 1
+  expect shops_visited(town) == [[east_grocer], [west_pharmacy]]
+}
+
+test "an errand takes a stop that only came within reach after its turn" {
+  // The east center is 22 minutes out of the way, and the office is 20 more.
+  var town = street([1, 1, 1], [west_grocer, east_pharmacy, east_cafe])
+  town.centers.push(Center { ..town.centers[east], junction: office })
+  town.shops[east_pharmacy].center = 2
+  town.households[0].allowance_seconds = (42 + 27 + 32) * minute
+  trips = first_week(town, Behavior { whim_seconds: 0, detour_seconds: 22 * minute })
+  expect trips.map(trip => trip.visits.map(visit => visit.shop).sorted())
+    == [[west_grocer, east_pharmacy, east_cafe]]
 }
