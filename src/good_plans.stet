@@ -31,6 +31,32 @@ spec fn Planner.is_seen_to(self, errand: Errand, trips: [Trip]) -> Bool {
     or any at in 0..=trips.size { @has_nowhere_to_go(errand, at, @left_after(trips[..at])) }
 }
 
+// An errand that's due isn't left untried while one of the week's trips could still take it in.
+pub spec fn Planner.misses_no_stop(self, waiting: [Errand], trips: [Trip]) -> Bool {
+  opaque
+
+  every errand in waiting {
+    if @calls_for_a_trip(errand) and rules.tries(trips, errand.id) == 0 {
+      every trip in trips { @has_no_room(trip, errand, @left_after(trips)) }
+    }
+  }
+}
+
+// The trip has an errand of this type already, or no stop for one fits the detour and the time
+// left.
+spec fn Planner.has_no_room(self, trip: Trip, errand: Errand, seconds_left: Int) -> Bool {
+  search = Search {
+    trip,
+    errand,
+    spare_seconds: seconds_left,
+    max_detour: @behavior.detour_seconds,
+  }
+
+  (any visit in trip.visits { visit.errand.shop_type == errand.shop_type }) or every shop: ShopId {
+    every leg: Size { not @allows(search, shop, leg) }
+  }
+}
+
 // A trip from work is timed net of a drive home, so too many of them would stretch the allowance.
 spec fn Planner.start_of_trip(self, number: Int) -> Start {
   if number < (@household.commute?.errand_days else 0) { :work } else { :home }
@@ -127,13 +153,20 @@ proof fn one_more_trip(planner: Planner, trips: [Trip], trip: Trip) {
 }
 
 // Marking a side stop as drawn leaves a good plan good.
-pub proof fn credit_changes_no_plan(planner: Planner, before: [Trip], after: [Trip]) {
+pub proof fn credit_changes_no_plan(
+  planner: Planner,
+  waiting: [Errand],
+  before: [Trip],
+  after: [Trip],
+) {
   require after.size == before.size,
     every at, trip in after { rules.differs_only_in_credit(before[at], trip) }
   claim if planner.leads_well(before) { planner.leads_well(after) }
   claim every errand: Errand {
     if planner.is_seen_to(errand, before) { planner.is_seen_to(errand, after) }
   }
+
+  claim if planner.misses_no_stop(waiting, before) { planner.misses_no_stop(waiting, after) }
 
   prove every at in 0..=before.size {
     planner.left_after(after[..at]) == planner.left_after(before[..at])

@@ -36,6 +36,7 @@ pub fn Planner.make_trips(self, waiting: [Errand]) -> List<Trip> {
   claim rules.total_seconds(result) <= @household.allowance_seconds
   claim every id: Size { rules.tries(result, id) <= 1 }
   claim @leads_well(result), @tries_due_errands(waiting, result)
+  claim @misses_no_stop(waiting, result)
 
   agenda = waiting.sorted_by(errand => (-Int(@type_of(errand).pull), errand.shop_type))
   var trips = List<Trip>(), tried = Set<Size>(), seconds_left: Int = @household.allowance_seconds

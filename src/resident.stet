@@ -108,6 +108,7 @@ pub spec fn plans_well(world: World, before: Resident, after: Resident) -> Bool 
 
   planner.leads_well(after.trips)
     and planner.tries_due_errands(after.planned_for.waiting, after.trips)
+    and planner.misses_no_stop(after.planned_for.waiting, after.trips)
 }
 
 pub fn Resident.live_week(edit self, world: World) {
@@ -133,7 +134,7 @@ pub fn Resident.live_week(edit self, world: World) {
   @trips = planner.make_trips(@backlog.waiting)
   spec planned = @trips
   mark_drawn_visits(edit @trips, planner, @backlog.waiting)
-  proof credit_changes_no_plan(planner, planned, @trips)
+  proof credit_changes_no_plan(planner, @backlog.waiting, planned, @trips)
   @backlog.settle(satisfied_errands(@trips))
   @habits.remember_trips(@trips, world.town.shops, world.behavior)
   @notice_shops(world)
