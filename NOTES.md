@@ -29,6 +29,7 @@ SPEC.md is a brief, so these were decided here. The owner may want them otherwis
 7. The same town, seed and calls always give the same results, so proposals can be compared.
 8. Opening or closing a shop changes nothing else.
 9. Every id in an accepted town refers to something, even in a shop that starts closed.
+10. A due errand isn't left untried while there's time for it, by its own trip or as a side stop.
 
 ## Other rules
 - A town is refused if a center can't be reached from, or can't reach, some home, workplace or other
@@ -36,7 +37,10 @@ SPEC.md is a brief, so these were decided here. The owner may want them otherwis
 - A commuter's first trips of the week start from work, up to its `errand_days`. All trips end at
   home.
 - The main shop is chosen for its own errand, without regard to what else its center offers.
-- A trip has at most one errand of a type, and takes the oldest. An errand gets one try in a week.
+- A trip has at most one errand of a type, and takes the oldest that no other trip has taken. An
+  errand gets one try in a week.
+- Time that's left once the trips are planned goes to the due errands that got none, those with most
+  pull first. Each joins the first trip that can take it.
 - Between equally good shops, the one known longest wins. Between errands of equal pull, the earlier
   shop type goes first. Between equally quick orders of stops, the newer stop comes first.
 - A side stop whose errand would only be put off until it's due, were the main shop closed, isn't

@@ -86,8 +86,8 @@ ids are positions in the town's lists. src/town.stet explains each field, as doe
 1. **Errands build up** at their yearly rates. One is due when its type's patience runs out.
 2. **Each due errand leads a trip,** those with most pull first. It goes to the best open, known shop
    that there's time for, going by appeal, habit, travel and a random whim.
-3. **Other errands join it,** at that center or within a short detour, unless a separate trip to
-   another shop would suit the household better.
+3. **Other errands join it,** at that center or within a short detour, unless a separate trip would
+   suit the household better. A due errand that then gets no trip joins one after all, if it fits.
 4. **Habits change.** A good visit satisfies its errand and builds a habit. A wasted one leaves the
    errand waiting, and wears the habit down.
 5. **Awareness spreads.** Each time that a commute or a trip passes a center or stops there, the
@@ -115,7 +115,8 @@ For every town, and every call that runs to its end, in any week however late:
 - Every trip has exactly one main purpose. That errand is due, and no other open, known shop that
   there was time for scores better for it, by appeal, habit, travel and that week's whim.
 - An errand that's due is tried, unless at some point in the week no open, known shop could fit a
-  trip for it in the time that was left.
+  trip for it in the time that was left. Nor does it go untried if, in the time left at the end, it
+  could join by a short detour a trip that has no errand of its type.
 
 **Errands**
 - Any 52 weeks in a row bring exactly a household's yearly number of each type. Each of them comes up

@@ -10,9 +10,10 @@ pub spec fn Planner.leads_well(self, trips: [Trip]) -> Bool {
 }
 
 spec fn Planner.is_well_led(self, trip: Trip, number: Int, seconds_left: Int) -> Bool {
-  trip.start == @start_of_trip(number) and every visit in trip.visits {
+  trip.start == @start_of_trip(number) and trip.seconds >= 0 and every visit in trip.visits {
     if visit.reason is :main_purpose {
       @calls_for_a_trip(visit.errand)
+        and @allows(@search_alone(visit.errand, number, trip.seconds), visit.shop, 0)
         and @is_best_alone(visit.errand, visit.shop, number, seconds_left)
     }
   }
@@ -37,24 +38,41 @@ pub spec fn Planner.misses_no_stop(self, waiting: [Errand], trips: [Trip]) -> Bo
 
   every errand in waiting {
     if @calls_for_a_trip(errand) and rules.tries(trips, errand.id) == 0 {
-      every trip in trips { @has_no_room(trip, errand, @left_after(trips)) }
+      @fits_no_trip(errand, trips, @left_after(trips))
     }
   }
 }
 
-// The trip has an errand of this type already, or no stop for one fits the detour and the time
-// left.
-spec fn Planner.has_no_room(self, trip: Trip, errand: Errand, seconds_left: Int) -> Bool {
-  search = Search {
-    trip,
-    errand,
-    spare_seconds: seconds_left,
-    max_detour: @behavior.detour_seconds,
+// Each trip has an errand of this type already, or no stop for one fits the detour and the time.
+spec fn Planner.fits_no_trip(self, errand: Errand, trips: [Trip], seconds_left: Int) -> Bool {
+  every trip in trips {
+    (any visit in trip.visits { visit.errand.shop_type == errand.shop_type })
+      or every shop: ShopId {
+        every leg: Size {
+          not @allows(@search_beside(trip, errand, seconds_left), shop, leg)
+        }
+      }
   }
+}
 
-  (any visit in trip.visits { visit.errand.shop_type == errand.shop_type }) or every shop: ShopId {
-    every leg: Size { not @allows(search, shop, leg) }
-  }
+// What holds of a week's trips all through its planning, once each due errand has had its turn.
+spec fn Planner.is_good_so_far(
+  self,
+  agenda: [Errand],
+  trips: [Trip],
+  tried: Set<Size>,
+  seconds_left: Int,
+) -> Bool {
+  (every trip in trips {
+    rules.is_to_open_known_shops(trip, @town, @habits)
+      and rules.has_one_main_purpose(trip)
+      and trip.is_timed(@town, @around)
+      and every visit in trip.visits { agenda.has(visit.errand) }
+  })
+    and (every id: Size { rules.tries(trips, id) == Int(tried.has(id)) })
+    and 0 <= seconds_left == @left_after(trips)
+    and @leads_well(trips)
+    and @tries_due_errands(agenda, trips)
 }
 
 // A trip from work is timed net of a drive home, so too many of them would stretch the allowance.
@@ -103,15 +121,23 @@ spec fn Planner.search_alone(self, errand: Errand, number: Int, seconds_left: In
   }
 }
 
+spec fn Planner.search_beside(self, trip: Trip, errand: Errand, seconds_left: Int) -> Search {
+  Search { trip, errand, spare_seconds: seconds_left, max_detour: @behavior.detour_seconds }
+}
+
 // An errand that's to be added to a trip, and the limits on the time that it may add.
 spec data Search { trip: Trip, errand: Errand, spare_seconds: Int, max_detour: Int }
 
-spec fn Planner.allows(self, search: Search, id: Int, leg: Int) -> Bool {
+spec fn Planner.can_serve(self, id: Int, errand: Errand) -> Bool {
   shop = @town.shops.get(id) else return false
   shop.is_open
     and id != @avoided
-    and shop.shop_type == search.errand.shop_type
+    and shop.shop_type == errand.shop_type
     and @habits.strengths.has(id)
+}
+
+spec fn Planner.allows(self, search: Search, id: Int, leg: Int) -> Bool {
+  @can_serve(id, search.errand)
     and 0 <= leg <= search.trip.visits.size
     and search.trip.added_travel(@town, @around, leg, id) <= search.max_detour
     and search.trip.added_seconds(@town, @around, leg, id) <= search.spare_seconds
@@ -149,6 +175,28 @@ proof fn one_more_trip(planner: Planner, trips: [Trip], trip: Trip) {
 
   claim every errand: Errand {
     if planner.is_seen_to(errand, trips) { planner.is_seen_to(errand, trips + [trip]) }
+  }
+}
+
+// Nor does a side stop that's added to one of them later, within the allowance.
+proof fn one_longer_trip(planner: Planner, before: [Trip], after: [Trip], longer: Size) {
+  require longer < before.size == after.size
+  require every at, trip in after { at == longer or trip == before[at] }
+  require after[longer].start == before[longer].start,
+    after[longer].seconds >= before[longer].seconds
+  require every visit in after[longer].visits {
+    if visit.reason is :main_purpose { before[longer].visits.has(visit) }
+  }
+
+  require every id: Size { rules.tries(after, id) >= rules.tries(before, id) }
+  require planner.left_after(after) >= 0
+  claim if planner.leads_well(before) { planner.leads_well(after) }
+  claim every errand: Errand {
+    if planner.is_seen_to(errand, before) { planner.is_seen_to(errand, after) }
+  }
+
+  prove every at in 0..=before.size {
+    planner.left_after(after[..at]) <= planner.left_after(before[..at])
   }
 }
 

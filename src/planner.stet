@@ -7,7 +7,7 @@ import ./habits { Habits }
 import ./luck { Luck }
 import ./roads { Surroundings }
 import ./rules
-import ./town { Behavior, Household, ShopId, ShopType, Strength, Town }
+import ./town { Behavior, Household, ShopId, ShopType, ShopTypeId, Strength, Town }
 import ./trips { Reason, Start, Trip, Visit, visit_seconds }
 
 // What a household goes by as it plans a week.
@@ -64,6 +64,7 @@ pub fn Planner.make_trips(self, waiting: [Errand]) -> List<Trip> {
     trips.push(trip)
   }
 
+  @add_late_stops(edit trips, edit tried, agenda, seconds_left)
   trips
 }
 
@@ -93,7 +94,7 @@ fn Planner.add_side_stops(
     if visit.reason is :main_purpose { (old trip).visits.has(visit) }
   }
 
-  claim trip.start == old trip.start
+  claim trip.start == old trip.start, trip.seconds >= old trip.seconds
   claim every id in old tried { tried.has(id) }
   claim every id: Size {
     rules.visits_for(trip, id) - rules.visits_for(old trip, id)
@@ -106,10 +107,111 @@ fn Planner.add_side_stops(
     offered_types.push(errand.shop_type)
 
     choice = @choose_side_stop(trip, errand, slot) else continue
-    reason = @reason_for_side_stop(choice.shop, errand, slot)
-    trip.add(@town, @around, choice.leg, @visit(choice.shop, errand, reason))
+    @add_side_stop(edit trip, errand, choice, slot)
     tried.add(errand.id)
   }
+}
+
+fn Planner.add_side_stop(self, edit trip: Trip, errand: Errand, choice: Choice, slot: Slot) {
+  spec was = old trip
+  claim if rules.is_to_open_known_shops(was, @town, @habits) and @can_serve(choice.shop, errand) {
+    rules.is_to_open_known_shops(trip, @town, @habits)
+  }
+
+  claim if rules.has_one_main_purpose(was) { rules.has_one_main_purpose(trip) }
+  claim if was.is_timed(@town, @around) { trip.is_timed(@town, @around) }
+  claim trip.start == was.start, trip.seconds >= was.seconds
+  claim trip.seconds == was.seconds + was.added_seconds(@town, @around, choice.leg, choice.shop)
+  claim every visit in trip.visits {
+    was.visits.has(visit) or (visit.errand == errand and visit.reason is not :main_purpose)
+  }
+
+  claim every id: Size {
+    rules.visits_for(trip, id) == rules.visits_for(was, id) + Int(id == errand.id)
+  }
+
+  reason = @reason_for_side_stop(choice.shop, errand, slot)
+  trip.add(@town, @around, choice.leg, @visit(choice.shop, errand, reason))
+}
+
+// Gives the time that's left to the due errands that got no trip, as side stops. Such an errand may
+// have passed up a stop, for a trip of its own whose time then went to others.
+fn Planner.add_late_stops(
+  self,
+  edit trips: List<Trip>,
+  edit tried: Set<Size>,
+  agenda: [Errand],
+  spare_seconds: Int,
+) {
+  proved require @is_good_so_far(agenda, trips, tried, spare_seconds)
+  claim @is_good_so_far(agenda, trips, tried, @left_after(trips))
+  claim @misses_no_stop(agenda, trips)
+
+  var seconds_left = spare_seconds
+  loop {
+    invariant @is_good_so_far(agenda, trips, tried, seconds_left)
+
+    stop = @find_late_stop(trips, agenda, tried, seconds_left) else return
+    spec before = trips
+    edit trip = trips[stop.trip_number]
+    slot = Slot { number: stop.trip_number, seconds_left: seconds_left + trip.seconds }
+    @add_side_stop(edit trip, stop.errand, stop.choice, slot)
+    tried.add(stop.errand.id)
+    seconds_left = slot.seconds_left - trip.seconds
+    proof one_longer_trip(self, before, trips, stop.trip_number)
+  }
+}
+
+// A side stop that's added to a trip once all of the week's trips are planned.
+data LateStop { errand: Errand, trip_number: Size, choice: Choice }
+
+// The first untried errand that's due and that some trip can take in, and the first such trip.
+fn Planner.find_late_stop(
+  self,
+  trips: [Trip],
+  agenda: [Errand],
+  tried: Set<Size>,
+  seconds_left: Int,
+) -> LateStop? {
+  claim if result is some(stop) {
+    agenda.has(stop.errand)
+      and not tried.has(stop.errand.id)
+      and stop.trip_number < trips.size
+      and @allows(
+        @search_beside(trips[stop.trip_number], stop.errand, seconds_left),
+        stop.choice.shop,
+        stop.choice.leg,
+      )
+  }
+
+  claim if result is none {
+    every errand in agenda {
+      if @calls_for_a_trip(errand) and not tried.has(errand.id) {
+        @fits_no_trip(errand, trips, seconds_left)
+      }
+    }
+  }
+
+  var offered_types = List<ShopTypeId>()
+  for errand in agenda {
+    invariant every other: Errand {
+      if offered_types.has(other.shop_type) { @fits_no_trip(other, trips, seconds_left) }
+    }
+
+    if offered_types.has(errand.shop_type) or tried.has(errand.id) or not @is_due(errand) {
+      continue
+    }
+
+    offered_types.push(errand.shop_type)
+
+    for trip_number, trip in trips {
+      if trip.visits.any(visit => visit.errand.shop_type == errand.shop_type) { continue }
+      choice = @choose(trip, errand, seconds_left, @behavior.detour_seconds) else continue
+      return LateStop { errand, trip_number, choice }
+    }
+  }
+
+  none
 }
 
 // The best side stop for an errand, unless the household would rather make another trip for it, as

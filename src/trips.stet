@@ -89,9 +89,13 @@ pub fn visit_seconds(town: Town, shop: ShopId) -> Int {
 pub fn Trip.add(edit self, town: Town, around: Surroundings, leg: Size, visit: Visit) {
   require leg <= @visits.size
   claim if (old self).is_timed(town, around) { @is_timed(town, around) }
+  claim @seconds >= old @seconds
 
   proof adding_a_visit(town, around, @origin(), @visits, leg, visit)
-  @seconds += @detour(town, around, leg, visit.shop) + visit_seconds(town, visit.shop)
+
+  // Every drive is the quickest, so a stop on the way never saves time.
+  added: Size = @detour(town, around, leg, visit.shop) + visit_seconds(town, visit.shop)
+  @seconds += added
   @visits.insert(leg, visit)
 }
 

@@ -64,6 +64,27 @@ fn Model.plan_trips(edit self) {
     @trips.push(@chain(main, untried))
     untried = untried.filter(errand => not @visits().any(visit => visit.errand == errand))
   }
+
+  while untried.filter_map(errand => @with_late_stop(errand)).first() is some(trips) {
+    @trips = trips
+    untried = untried.filter(errand => not @visits().any(visit => visit.errand == errand))
+  }
+}
+
+// The week's trips with this errand on the first that has room for it, if it's due.
+fn Model.with_late_stop(self, errand: Errand) -> List<Trip>? {
+  shop_type = @town.shop_types[errand.shop_type]
+  if shop_type.pull == 0 or errand.raised_week + shop_type.patience_weeks > @week { return none }
+  for at, trip in @trips {
+    if trip.visits.any(visit => visit.errand.shop_type == errand.shop_type) { continue }
+    others = @trips[..at] + @trips[at + 1..]
+    side = @side_stop(trip, errand, others) else continue
+    alone = best(@options(Trip { ..trip, visits: [], seconds: 0 }, errand, others))
+    reason: Reason = if alone?.shop == side.shop { :own_choice } else { :drawn }
+    return @trips[..at] + [@extended(trip, side.leg, side.shop, errand, reason)] + @trips[at + 1..]
+  }
+
+  none
 }
 
 // Closes the main shop in a copy of the household's world, and sees which side stops survive.
@@ -115,9 +136,7 @@ fn Model.chain(self, main: Errand, untried: [Errand]) -> Trip {
       not untried.any(other => other.shop_type == errand.shop_type and other.id < errand.id)
     if errand.shop_type == main.shop_type or not is_oldest { continue }
 
-    near =
-      @options(trip, errand, @trips).filter(option => option.detour <= @behavior.detour_seconds)
-    side = best(near) else continue
+    side = @side_stop(trip, errand, @trips) else continue
     if @alone(errand, @trips + [trip]) is some(later) and later.score > side.score { continue }
     reason: Reason = if @alone(errand, @trips)?.shop == side.shop { :own_choice } else { :drawn }
     trip = @extended(trip, side.leg, side.shop, errand, reason)
@@ -130,6 +149,10 @@ data Option { shop: Size, leg: Size, detour: Int, score: Int }
 
 fn best(options: [Option]) -> Option? { options.sorted_by(option => -option.score).first() }
 
+fn Model.side_stop(self, trip: Trip, errand: Errand, others: [Trip]) -> Option? {
+  best(@options(trip, errand, others).filter(option => option.detour <= @behavior.detour_seconds))
+}
+
 fn Model.alone(self, errand: Errand, earlier: [Trip]) -> Option? {
   if @town.shop_types[errand.shop_type].pull == 0 { return none }
   best(@options(@next_trip(earlier), errand, earlier))
@@ -140,7 +163,7 @@ fn Model.next_trip(self, earlier: [Trip]) -> Trip {
   Trip { start, visits: [], seconds: 0 }
 }
 
-fn Model.options(self, trip: Trip, errand: Errand, earlier: [Trip]) -> List<Option> {
+fn Model.options(self, trip: Trip, errand: Errand, others: [Trip]) -> List<Option> {
   var options = List<Option>()
   for habit in @habits {
     shop = @town.shops[habit.shop]
@@ -149,7 +172,7 @@ fn Model.options(self, trip: Trip, errand: Errand, earlier: [Trip]) -> List<Opti
     worth = shop.appeal_seconds + @behavior.habit_seconds * habit.strength / 1000 + whim
     for leg in 0..=trip.visits.size {
       seconds = @extended(trip, leg, habit.shop, errand, :drawn).seconds
-      if earlier.sum(each => each.seconds) + seconds > @household.allowance_seconds { continue }
+      if others.sum(each => each.seconds) + seconds > @household.allowance_seconds { continue }
       detour = seconds - trip.seconds - @town.shop_types[shop.shop_type].visit_seconds
       options.push(Option { shop: habit.shop, leg, detour, score: worth - detour })
     }
