@@ -1,9 +1,10 @@
 import ./backlog { Backlog }
 import ./roads { DriveTimes }
 import ./samples {
-  east, east_cafe, east_grocer, east_pharmacy, minute, office, street, west_grocer, west_pharmacy,
+  east, east_cafe, east_grocer, east_pharmacy, home, minute, office, street, west_grocer,
+  west_pharmacy,
 }
-import ./town { Center, Commute }
+import ./town { Center, Commute, Habit, Road }
 
 // The trips of the town's first household, in its first week.
 fn first_week(
@@ -205,4 +206,27 @@ test "an errand takes a stop that only came within reach after its turn" {
   trips = first_week(town, Behavior { whim_seconds: 0, detour_seconds: 22 * minute })
   expect trips.map(trip => trip.visits.map(visit => visit.shop).sorted())
     == [[west_grocer, east_pharmacy, east_cafe]]
+}
+
+test "a stop that's added late is drawn unless that trip would have gone there for it alone" {
+  // The first trip is from work and passes the office pharmacy. The second only reaches it by way
+  // of the cafe.
+  var town = street([2, 2, 2], [west_grocer, east_pharmacy, east_cafe])
+  town.households[0].commute = Commute { workplace: office, days: 5, errand_days: 1 }
+  town.centers.push(Center { ..town.centers[east], junction: office })
+  town.shops[east_pharmacy].center = 2
+  town.households[0].allowance_seconds = (61 + 42 + 27 + 32) * minute
+  expect reasons_to_visit(town, east_pharmacy) == [:own_choice, :own_choice]
+
+  // This one is nearer from home, but not from work.
+  town.roads.push(Road { from: home, to: 0, seconds: 19 * minute })
+  town.centers.push(Center { ..town.centers[east], junction: 0 })
+  town.shops[west_pharmacy].center = 3
+  town.households[0].habits.push(Habit { shop: west_pharmacy, strength: 0 })
+  expect reasons_to_visit(town, east_pharmacy) == [:own_choice, :drawn]
+}
+
+fn reasons_to_visit(town: Town, shop: ShopId) -> List<Reason> {
+  trips = first_week(town, Behavior { whim_seconds: 0, detour_seconds: 22 * minute })
+  trips.flat_map(trip => trip.visits).filter(visit => visit.shop == shop).map(visit => visit.reason)
 }
