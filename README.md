@@ -139,13 +139,14 @@ For every town, and every call that runs to its end, in any week however late:
 - `known_by`, `trips` and `waiting_errands` are exact counts over the households.
 
 ## Where the proofs stop
-The claims take two things from the code as they find them, so a bug in these would leave them true:
+The claims take two things from the code, so a bug in these could leave them true:
 - **Drive times** (src/roads.stet). Trips and passes are proved against the table of drive times. That
   it holds the quickest drives, that a household is given its own, and that `no_route` is reported
   just when it should be, are only tested.
 - **Luck** (src/luck.stet). Whims, noticing and the spacing of errands are proved to use the draws for
-  the right household, week, errand and shop. That different draws are unrelated, never fall into a
-  cycle, and come up as often as they should, is only tested.
+  the right household, week, errand and shop. Changing any one of those, or the seed, is proved to
+  change the number that a draw is made from, so those numbers never fall into a cycle. That the
+  draws are unrelated, and come up as often as they should, is only tested.
 
 The proofs rely on the claims of Stet's own libraries. They don't say that a call runs to its end:
 ranges and ids are checked as they come in, and indexes and sums inside are checked at run time where

@@ -2,6 +2,8 @@
 // a sequence. So two proposals with one seed meet the same luck, and a household that a proposal
 // doesn't touch behaves exactly as it would have without it.
 
+part distinct_luck
+
 import splitmix
 import ./town { HouseholdId, PerMille, Seconds }
 
