@@ -161,6 +161,7 @@ they aren't proved. A bug there would fail the call, and might close the simulat
 - Which id a refusal names, and the Rust caller.
 
 Worked examples cover these, and random towns are compared week by week with a plain model in tests/,
-some of them for five years. The model shares only the library's types and random draws.
+some of them for five years. The model shares only the library's types and random draws. Its drive
+times are also compared with the library's on random maps, which may be cut off or too slow.
 tests/long_runs.tests does without it, and checks whims, awareness and a long closure over three to
 ten years.
