@@ -28,8 +28,6 @@ pub proof fn luck_never_repeats(luck: Luck, first: Size, second: Size) {
   claim luck.of(first) != luck.of(second)
 
   spec base = luck.key +% splitmix.increment
-  masking_loses_nothing(base, u64.wrap(first))
-  masking_loses_nothing(base, u64.wrap(second))
   mixing_loses_nothing(base ^ u64.wrap(first), base ^ u64.wrap(second))
 }
 
@@ -39,14 +37,7 @@ pub proof fn narrowing_keeps_luck_apart(first: Luck, second: Luck, number: Size)
 
   spec first_base = first.key +% splitmix.increment
   spec second_base = second.key +% splitmix.increment
-  masking_loses_nothing(first_base, u64.wrap(number))
-  masking_loses_nothing(second_base, u64.wrap(number))
   mixing_loses_nothing(first_base ^ u64.wrap(number), second_base ^ u64.wrap(number))
-}
-
-proof fn masking_loses_nothing(a: u64, b: u64) {
-  claim ((a ^ b) ^ a) == b by bits
-  claim ((a ^ b) ^ b) == a by bits
 }
 
 proof fn mixing_loses_nothing(first: u64, second: u64) {
@@ -74,6 +65,8 @@ proof fn mixing_can_be_undone(a: u64) {
 
   spec b = a ^ (a >> 30)
   spec c = (b *% first_factor) ^ ((b *% first_factor) >> 27)
+
+  // These are the five steps of `mix`, in order.
   shifts_can_be_undone(a)
   products_can_be_undone(b)
   shifts_can_be_undone(b *% first_factor)
