@@ -8,9 +8,23 @@ SPEC.md is a brief, so these were decided here. The owner may want them otherwis
   taken the errand there had the trip's main shop been closed that week. Other side stops are counted
   apart. This takes the household's habits as they are, though the neighbor may have built those
   too. To see that longer effect, fork the simulation and close the neighbor.
+- **Should "drawn" say what a shop would lose?** It can be far from that, either way. The study's cafe
+  has 98% of its visits drawn by the supermarket, yet loses only 7% in a week when that's closed, as
+  other trips bring its customers. And a stop for an errand that isn't due yet is taken to be only
+  put off, even if the household would never have time for it. A pharmacy can then show no drawn
+  visits, and lose them all when its neighbor closes. The alternative is to report the visits lost in
+  a run of several weeks without each neighbor, which costs a run for each.
+- **May a side stop take the time that a more important errand needed?** It may, since each trip gets
+  its side stops before the next is planned. A household with just the time for two grocery trips
+  makes only one once a cafe opens beside its grocer. The alternative is to keep time for the due
+  errands with more pull, which would give small shops fewer visits from busy households.
+- **Does a household ever give up on a shop?** Only for another of its type. If it knows no other, it
+  goes back however often its visits are wasted, so a cafe that never satisfies anyone can have twice
+  the `visits` of a good one. The alternative is to stay away once a habit falls below some level.
 - **Do errands pile up without end?** No errand is ever dropped, but a household stops raising new
   ones of a type once it's more than a week behind with them. Otherwise a year without a barber
-  would give a new one a year's haircuts in its first week.
+  would give a new one a year's haircuts in its first week. So `waiting_errands` levels off during a
+  closure, and nothing counts the errands that never came up.
 - **Does anyone drive to a shop and find it closed?** No, since a household visits only open shops.
   A wasted visit is one to an open shop that didn't have what was wanted.
 - **What does the time allowance cover?** A week's driving, parking and shopping. On the way home
@@ -22,8 +36,8 @@ SPEC.md is a brief, so these were decided here. The owner may want them otherwis
 2. A household's trips never take longer than its time allowance.
 3. No errand is satisfied twice.
 4. Every trip has exactly one main purpose.
-5. Errands come up whichever shops are open, and each waits until a good visit satisfies it, even if
-   its shop closes.
+5. Errands come up whichever shops are open, until they've piled up as above. Each waits until a good
+   visit satisfies it, even if its shop closes.
 6. Every visit is counted once, at the shop where it was made, and a drawn one is credited to the
    shop that drew its trip.
 7. The same town, seed and calls always give the same results, so proposals can be compared.
@@ -50,3 +64,6 @@ SPEC.md is a brief, so these were decided here. The owner may want them otherwis
   from households whose starting `habits` list it.
 - Nobody forgets a shop. A habit fades only by wasted visits, or by good ones to a rival.
 - A closed shop isn't noticed.
+- Where several routes are equally quick, a drive passes the centers on all of them.
+- A commute to the household's own junction still passes the centers in sight of it, twice a day.
+  Give no commute to a household that works at home.

@@ -35,6 +35,9 @@ households' habits as they are. `if no anchor` is the change in a fork where the
 opens. It can be far larger, since the supermarket's trips also made its neighbors known, and built
 their habits. The hardware shop draws trips of its own, and hardly needs it.
 
+`drawn` isn't what a shop would lose if its neighbor closed, since other trips may then bring the
+same customers. To measure that, fork the simulation and close the neighbor.
+
 ## Call it
 Add `stet_errands = { path = "dist/rust" }` to your dependencies.
 ```rust
@@ -94,7 +97,12 @@ ids are positions in the town's lists. src/town.stet explains each field, as doe
    household may notice its open shops.
 
 On one core, a week of 100,000 households takes about 3 seconds and 1 GB, with 400 shops of 12 types
-in 40 centers on 10,000 junctions. Forks can run on separate threads.
+in 40 centers on 10,000 junctions, if each household starts out knowing 40 of the shops. If each knows
+all 400, it takes 18 seconds and 4 GB. Forks can run on separate threads.
+
+Starting searches the whole map for each center and each different workplace. On that map it takes a
+second with 50 workplaces, and 20 seconds with one at every junction. With 16,000 workplaces on 40,000
+junctions it takes 100 seconds, so start once and fork.
 
 ## What's proved
 For every town, and every call that runs to its end, in any week however late:
