@@ -2,6 +2,7 @@
 
 import random { Rng }
 import /errands { Simulation }
+import /src/backlog { Errand }
 import /src/luck { Luck }
 import /src/report { ShopWeek }
 import /src/town { Behavior, Center, Commute, Habit, Household, Road, Shop, ShopType, Town }
@@ -164,4 +165,47 @@ test "the library still agrees with the model after five years" {
   }
 
   expect late_trips > 1000
+}
+
+// The errands that a household tried in this week, and that were due.
+fn due_errands_tried(trips: [Trip], town: Town, week: Size) -> List<Errand> {
+  errands = trips.flat_map(trip => trip.visits).map(visit => visit.errand)
+  errands.filter(errand => errand.is_due(town.shop_types[errand.shop_type], week))
+}
+
+// A fork in which the shops whose types have less than this pull are closed.
+fn without_lesser_shops(simulation: Simulation, town: Town, pull: u8) -> Simulation {
+  var fork = simulation.fork()
+  for id, shop in town.shops {
+    if town.shop_types[shop.shop_type].pull < pull { fork.close_shop(id) }
+  }
+
+  fork
+}
+
+test "no due errand goes untried that would have been tried with the shops of less pull closed" {
+  set_time_limit(120s)
+  var compared = 0
+  for seed in 0..500 {
+    var rng = random.new(u64(seed))
+    town = random_town(edit rng)
+    var simulation = Simulation.new(town, random_behavior(edit rng), u64(seed))
+    for week in 0..10 {
+      var forks = town.shop_types.map(each => without_lesser_shops(simulation, town, each.pull))
+      _ = simulation.run_week()
+      for shop_type, edit fork in forks {
+        _ = fork.run_week()
+        for id in 0..town.households.size {
+          tried = due_errands_tried(simulation.trips(id), town, week)
+          for errand in due_errands_tried(fork.trips(id), town, week) {
+            if errand.shop_type != shop_type { continue }
+            expect tried.has(errand)
+            compared += 1
+          }
+        }
+      }
+    }
+  }
+
+  expect compared > 10_000
 }
