@@ -55,24 +55,17 @@ spec fn Planner.fits_no_trip(self, errand: Errand, trips: [Trip], seconds_left: 
   }
 }
 
-// What holds of a week's trips all through its planning, once each due errand has had its turn.
-spec fn Planner.is_good_so_far(
-  self,
-  agenda: [Errand],
-  trips: [Trip],
-  tried: Set<Size>,
-  seconds_left: Int,
-) -> Bool {
-  (every trip in trips {
+// What holds of a plan for these errands all through its making.
+spec fn Planner.is_sound(self, errands: [Errand], plan: Plan) -> Bool {
+  (every trip in plan.trips {
     rules.is_to_open_known_shops(trip, @town, @habits)
       and rules.has_one_main_purpose(trip)
       and trip.is_timed(@town, @around)
-      and every visit in trip.visits { agenda.has(visit.errand) }
+      and every visit in trip.visits { errands.has(visit.errand) }
   })
-    and (every id: Size { rules.tries(trips, id) == Int(tried.has(id)) })
-    and 0 <= seconds_left == @left_after(trips)
-    and @leads_well(trips)
-    and @tries_due_errands(agenda, trips)
+    and (every id: Size { rules.tries(plan.trips, id) == Int(plan.tried.has(id)) })
+    and 0 <= plan.seconds_left == @left_after(plan.trips)
+    and @leads_well(plan.trips)
 }
 
 // A trip from work is timed net of a drive home, so too many of them would stretch the allowance.

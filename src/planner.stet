@@ -38,34 +38,48 @@ pub fn Planner.make_trips(self, waiting: [Errand]) -> List<Trip> {
   claim @leads_well(result), @tries_due_errands(waiting, result)
   claim @misses_no_stop(waiting, result)
 
-  agenda = waiting.sorted_by(errand => (-Int(@type_of(errand).pull), errand.shop_type))
-  var trips = List<Trip>(), tried = Set<Size>(), seconds_left: Int = @household.allowance_seconds
+  var plan = Plan { trips: [], tried: Set(), seconds_left: @household.allowance_seconds }
+  @add_trips(edit plan, waiting)
+  plan.trips
+}
+
+// A week's trips so far, the ids of the errands that they try, and the time that they leave.
+data Plan { trips: List<Trip>, tried: Set<Size>, seconds_left: Int }
+
+// These errands in the order that they get their turns.
+fn Planner.agenda(self, errands: [Errand]) -> List<Errand> {
+  errands.sorted_by(errand => (-Int(@type_of(errand).pull), errand.shop_type))
+}
+
+// Adds a trip for each untried errand that's due, while there's time, and then the late stops.
+fn Planner.add_trips(self, edit plan: Plan, errands: [Errand]) {
+  proved require @is_sound(errands, plan)
+  claim @is_sound(errands, plan)
+  claim @tries_due_errands(errands, plan.trips), @misses_no_stop(errands, plan.trips)
+
+  agenda = @agenda(errands)
   for at, errand in agenda {
-    invariant seconds_left >= 0
-      and rules.total_seconds(trips) + seconds_left == @household.allowance_seconds
-    invariant every id: Size { rules.tries(trips, id) == Int(tried.has(id)) }
-    invariant @leads_well(trips)
-    invariant @tries_due_errands(agenda[..at], trips)
+    invariant @is_sound(agenda, plan)
+    invariant @tries_due_errands(agenda[..at], plan.trips)
 
-    if tried.has(errand.id) or not @is_due(errand) { continue }
+    if plan.tried.has(errand.id) or not @is_due(errand) { continue }
 
-    slot = Slot { number: trips.size, seconds_left }
-    prove trips[..trips.size] == trips
+    slot = Slot { number: plan.trips.size, seconds_left: plan.seconds_left }
+    prove plan.trips[..plan.trips.size] == plan.trips
     choice = @choose_alone(errand, slot) else continue
     var trip = Trip.empty(@start_of(slot))
     trip.add(@town, @around, choice.leg, @visit(choice.shop, errand, :main_purpose))
-    tried.add(errand.id)
-    @add_side_stops(edit trip, edit tried, agenda, slot)
+    plan.tried.add(errand.id)
+    @add_side_stops(edit trip, edit plan.tried, agenda, slot)
 
-    prove @is_well_led(trip, trips.size, seconds_left)
-    prove @is_seen_to(errand, trips + [trip])
-    proof one_more_trip(self, trips, trip)
-    seconds_left -= trip.seconds
-    trips.push(trip)
+    prove @is_well_led(trip, plan.trips.size, plan.seconds_left)
+    prove @is_seen_to(errand, plan.trips + [trip])
+    proof one_more_trip(self, plan.trips, trip)
+    plan.seconds_left -= trip.seconds
+    plan.trips.push(trip)
   }
 
-  @add_late_stops(edit trips, edit tried, agenda, seconds_left)
-  trips
+  @add_late_stops(edit plan, agenda)
 }
 
 // A trip's place in the week: how many came before it, and the time that they left.
@@ -136,29 +150,22 @@ fn Planner.add_side_stop(self, edit trip: Trip, errand: Errand, choice: Choice, 
 
 // Gives the time that's left to the due errands that got no trip, as side stops. Such an errand may
 // have passed up a stop, for a trip of its own whose time then went to others.
-fn Planner.add_late_stops(
-  self,
-  edit trips: List<Trip>,
-  edit tried: Set<Size>,
-  agenda: [Errand],
-  spare_seconds: Int,
-) {
-  proved require @is_good_so_far(agenda, trips, tried, spare_seconds)
-  claim @is_good_so_far(agenda, trips, tried, @left_after(trips))
-  claim @misses_no_stop(agenda, trips)
+fn Planner.add_late_stops(self, edit plan: Plan, agenda: [Errand]) {
+  proved require @is_sound(agenda, plan), @tries_due_errands(agenda, plan.trips)
+  claim @is_sound(agenda, plan), @tries_due_errands(agenda, plan.trips)
+  claim @misses_no_stop(agenda, plan.trips)
 
-  var seconds_left = spare_seconds
   loop {
-    invariant @is_good_so_far(agenda, trips, tried, seconds_left)
+    invariant @is_sound(agenda, plan) and @tries_due_errands(agenda, plan.trips)
 
-    stop = @find_late_stop(trips, agenda, tried, seconds_left) else return
-    spec before = trips
-    edit trip = trips[stop.trip_number]
-    slot = Slot { number: stop.trip_number, seconds_left: seconds_left + trip.seconds }
+    stop = @find_late_stop(plan.trips, agenda, plan.tried, plan.seconds_left) else return
+    spec before = plan.trips
+    edit trip = plan.trips[stop.trip_number]
+    slot = Slot { number: stop.trip_number, seconds_left: plan.seconds_left + trip.seconds }
     @add_side_stop(edit trip, stop.errand, stop.choice, slot)
-    tried.add(stop.errand.id)
-    seconds_left = slot.seconds_left - trip.seconds
-    proof one_longer_trip(self, before, trips, stop.trip_number)
+    plan.tried.add(stop.errand.id)
+    plan.seconds_left = slot.seconds_left - trip.seconds
+    proof one_longer_trip(self, before, plan.trips, stop.trip_number)
   }
 }
 
