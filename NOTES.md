@@ -14,10 +14,6 @@ SPEC.md is a brief, so these were decided here. The owner may want them otherwis
   put off, even if the household would never have time for it. A pharmacy can then show no drawn
   visits, and lose them all when its neighbor closes. The alternative is to report the visits lost in
   a run of several weeks without each neighbor, which costs a run for each.
-- **May a side stop take the time that a more important errand needed?** It may, since each trip gets
-  its side stops before the next is planned. A household with just the time for two grocery trips
-  makes only one once a cafe opens beside its grocer. The alternative is to keep time for the due
-  errands with more pull, which would give small shops fewer visits from busy households.
 - **Does a household ever give up on a shop?** Only for another of its type. If it knows no other, it
   goes back however often its visits are wasted, so a cafe that never satisfies anyone can have twice
   the `visits` of a good one. The alternative is to stay away once a habit falls below some level.
@@ -44,6 +40,8 @@ SPEC.md is a brief, so these were decided here. The owner may want them otherwis
 8. Opening or closing a shop changes nothing else.
 9. Every id in an accepted town refers to something, even in a shop that starts closed.
 10. A due errand isn't left untried while there's time for it, by its own trip or as a side stop.
+11. In any week, no due errand goes untried that would have been tried with the shops of less pull
+    closed.
 
 ## Other rules
 - A town is refused if a center can't be reached from, or can't reach, some home, workplace or other
@@ -53,6 +51,15 @@ SPEC.md is a brief, so these were decided here. The owner may want them otherwis
 - The main shop is chosen for its own errand, without regard to what else its center offers.
 - A trip has at most one errand of a type, and takes the oldest that no other trip has taken. An
   errand gets one try in a week.
+- A week is first planned a trip at a time, each with its side stops. That plan stands if it tries
+  every due errand for which the household knows an open shop, or at least each one that the week
+  would try without its errands of least pull.
+- Otherwise the week is planned without those errands, by these same rules, and they get the time
+  that's left. They're offered each of its trips in turn as side stops, and then those that are due
+  lead trips of their own. No stop of the plan that they join is moved to another shop or dropped.
+- Between errands of equal pull, a side stop may take the time that a trip needed.
+- The week without a trip's main shop is planned by the same rules. So a side stop can count as the
+  household's own choice because that week would have kept the time for it.
 - Time that's left once the trips are planned goes to the due errands that got none, those with most
   pull first. Each joins the first trip that can take it.
 - Between equally good shops, the one known longest wins. Between errands of equal pull, the earlier

@@ -208,3 +208,15 @@ test "a stop is drawn if a longer main trip would leave no time for it, unless i
   simulation = without_whims(town)
   expect simulation.run_week().shops[west_pharmacy].own_choice_visits == 1
 }
+
+test "in the week without the main shop, coffee doesn't take a pharmacy trip's time either" {
+  // Without the west grocer, groceries take 52 minutes, medicine 22 and coffee 5.
+  var town = street([1, 1, 1], [west_grocer, west_pharmacy, east_grocer, east_cafe])
+  town.households[0].allowance_seconds = 74 * 60
+  var simulation = without_whims(town)
+  expect simulation.run_week().shops[west_pharmacy].own_choice_visits == 1
+
+  town.households[0].allowance_seconds -= 1
+  simulation = without_whims(town)
+  expect simulation.run_week().shops[west_pharmacy].drawn_visits == 1
+}

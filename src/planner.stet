@@ -24,7 +24,7 @@ pub data Planner {
 }
 
 // Each errand that's due leads a trip, if there's a shop for it and time to go, and others join it.
-// An errand gets one try in a week.
+// An errand gets one try in a week, and one that's due never loses it to errands with less pull.
 pub fn Planner.make_trips(self, waiting: [Errand]) -> List<Trip> {
   claim every trip in result { rules.is_to_open_known_shops(trip, @town, @habits) }
   claim every trip in result { rules.has_one_main_purpose(trip) }
@@ -38,13 +38,43 @@ pub fn Planner.make_trips(self, waiting: [Errand]) -> List<Trip> {
   claim @leads_well(result), @tries_due_errands(waiting, result)
   claim @misses_no_stop(waiting, result)
 
-  var plan = Plan { trips: [], tried: Set(), seconds_left: @household.allowance_seconds }
-  @add_trips(edit plan, waiting)
-  plan.trips
+  @plan(waiting.filter(errand => @has_a_shop(errand))).trips
 }
 
 // A week's trips so far, the ids of the errands that they try, and the time that they leave.
 data Plan { trips: List<Trip>, tried: Set<Size>, seconds_left: Int }
+
+// Plans a trip at a time, each with its side stops. If those with the least pull then cost another
+// due errand its try, the week is planned without them, and they get the time that's left.
+// It goes one call deeper for each different pull, so no more than 256.
+fn Planner.plan(self, errands: [Errand]) -> Plan {
+  var in_turn = Plan { trips: [], tried: Set(), seconds_left: @household.allowance_seconds }
+  @add_trips(edit in_turn, errands)
+  missed = errands.filter(errand => @is_due(errand) and not in_turn.tried.has(errand.id))
+  if missed.is_empty() { return in_turn }
+
+  least = @least_pull(errands)
+  var plan = @plan(errands.filter(errand => @type_of(errand).pull > least))
+  if not missed.any(errand => plan.tried.has(errand.id)) { return in_turn }
+
+  @offer_trips(edit plan, errands.filter(errand => @type_of(errand).pull == least))
+  @add_trips(edit plan, errands)
+  plan
+}
+
+fn Planner.least_pull(self, errands: [Errand]) -> u8 {
+  errands.map(errand => @type_of(errand).pull).min() else panic("there are errands")
+}
+
+// Lets these errands join the trips that were planned without them, as side stops.
+fn Planner.offer_trips(self, edit plan: Plan, errands: [Errand]) {
+  agenda = @agenda(errands)
+  for number, edit trip in plan.trips {
+    slot = Slot { number, seconds_left: plan.seconds_left + trip.seconds }
+    @add_side_stops(edit trip, edit plan.tried, agenda, slot)
+    plan.seconds_left = slot.seconds_left - trip.seconds
+  }
+}
 
 // These errands in the order that they get their turns.
 fn Planner.agenda(self, errands: [Errand]) -> List<Errand> {
@@ -88,6 +118,16 @@ data Slot { number: Size, seconds_left: Int }
 fn Planner.type_of(self, errand: Errand) -> ShopType { @town.shop_types[errand.shop_type] }
 
 pub fn Planner.is_due(self, errand: Errand) -> Bool { errand.is_due(@type_of(errand), @week) }
+
+// Whether the household knows an open shop for this errand, however far away.
+fn Planner.has_a_shop(self, errand: Errand) -> Bool {
+  @habits.strengths.any((id, _) => @is_open_for(id, errand))
+}
+
+fn Planner.is_open_for(self, id: ShopId, errand: Errand) -> Bool {
+  shop = @town.shops[id]
+  shop.shop_type == errand.shop_type and shop.is_open and id != @avoided
+}
 
 // Offers the trip to the oldest untried errand of each other type, whether or not it's due.
 fn Planner.add_side_stops(
@@ -287,8 +327,7 @@ fn Planner.choose(
       every leg: Size { _rest.has(done) or @is_no_worse(search, best, done, leg) }
     }
 
-    shop = @town.shops[id]
-    if shop.shop_type != errand.shop_type or not shop.is_open or id == @avoided { continue }
+    if not @is_open_for(id, errand) { continue }
 
     spec earlier = best
     for leg in 0..trip.visits.size + 1 {

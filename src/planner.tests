@@ -230,3 +230,30 @@ fn reasons_to_visit(town: Town, shop: ShopId) -> List<Reason> {
   trips = first_week(town, Behavior { whim_seconds: 0, detour_seconds: 22 * minute })
   trips.flat_map(trip => trip.visits).filter(visit => visit.shop == shop).map(visit => visit.reason)
 }
+
+test "a stop that isn't due doesn't take the time of a trip with more pull" {
+  var town = street([2, 1, 0], [west_grocer, west_pharmacy])
+  town.shop_types[1].patience_weeks = 3
+  town.households[0].allowance_seconds = 2 * 42 * minute
+  expect shops_visited(town) == [[west_grocer], [west_grocer]]
+}
+
+test "the time that's left after the errands with more pull goes to side stops" {
+  // There's time for both grocery trips and one coffee, or for one trip with everything on it.
+  var town = street([2, 2, 2], [east_grocer, east_pharmacy, east_cafe])
+  town.households[0].allowance_seconds = (2 * 52 + 5) * minute
+  expect shops_visited(town) == [[east_cafe, east_grocer], [east_grocer]]
+  town.households[0].allowance_seconds += 10 * minute
+  expect reasons(town) == [
+    [(east_cafe, :drawn), (east_pharmacy, :own_choice), (east_grocer, :main_purpose)],
+    [(east_grocer, :main_purpose)],
+  ]
+}
+
+test "a week whose first plan tries every due errand keeps that plan" {
+  // Planned without coffee, medicine would get a trip of its own, and use up the time.
+  var town = street([1, 1, 1], [east_grocer, west_pharmacy, east_pharmacy, east_cafe])
+  town.shops[west_pharmacy].appeal_seconds = 15 * minute
+  town.households[0].allowance_seconds = 74 * minute
+  expect shops_visited(town) == [[east_pharmacy, east_cafe, east_grocer]]
+}

@@ -55,26 +55,64 @@ pub fn Model.live_week(edit self) {
   @week += 1
 }
 
+// Opens the shops in a copy of the household's world, a pull at a time from the most to the least.
+// Each time, a fresh plan is taken if it tries every due errand that the last plan did. Otherwise
+// the new shops' errands are fitted around that one.
 fn Model.plan_trips(edit self) {
-  @trips = []
-  var untried = @waiting.sorted_by(
-    errand => (255 - @town.shop_types[errand.shop_type].pull, errand.shop_type, errand.id)
-  )
-  while untried.first_where(errand => @can_lead(errand)) is some(main) {
-    @trips.push(@chain(main, untried))
-    untried = untried.filter(errand => not @visits().any(visit => visit.errand == errand))
+  var other = Model { ..self, trips: [] }
+  pulls = Set.of(@town.shop_types.map(shop_type => shop_type.pull)).keys().sorted()
+  for pull in pulls.reversed() {
+    for id, edit shop in other.town.shops {
+      shop.is_open = @town.shops[id].is_open and @town.shop_types[shop.shop_type].pull >= pull
+    }
+
+    var fresh = Model { ..other, trips: [] }
+    fresh.add_trips()
+    if fresh.untried().any(errand => @is_due(errand) and not other.untried().has(errand)) {
+      other.add_stops_with(pull)
+      other.add_trips()
+    } else {
+      other = fresh
+    }
   }
 
-  while untried.filter_map(errand => @with_late_stop(errand)).first() is some(trips) {
+  @trips = other.trips
+}
+
+fn Model.is_due(self, errand: Errand) -> Bool {
+  shop_type = @town.shop_types[errand.shop_type]
+  shop_type.pull > 0 and errand.raised_week + shop_type.patience_weeks <= @week
+}
+
+fn Model.untried(self) -> List<Errand> {
+  tried = @visits().map(visit => visit.errand)
+  @waiting
+    .filter(errand => not tried.has(errand))
+    .sorted_by(
+      errand => (255 - @town.shop_types[errand.shop_type].pull, errand.shop_type, errand.id)
+    )
+}
+
+fn Model.add_stops_with(edit self, pull: u8) {
+  for at in 0..@trips.size {
+    offered = @untried().filter(errand => @town.shop_types[errand.shop_type].pull == pull)
+    @trips[at] = @with_side_stops(@trips[at], at, offered, @trips[..at] + @trips[at + 1..])
+  }
+}
+
+fn Model.add_trips(edit self) {
+  while @untried().first_where(errand => @can_lead(errand)) is some(main) {
+    @trips.push(@chain(main))
+  }
+
+  while @untried().filter_map(errand => @with_late_stop(errand)).first() is some(trips) {
     @trips = trips
-    untried = untried.filter(errand => not @visits().any(visit => visit.errand == errand))
   }
 }
 
 // The week's trips with this errand on the first that has room for it, if it's due.
 fn Model.with_late_stop(self, errand: Errand) -> List<Trip>? {
-  shop_type = @town.shop_types[errand.shop_type]
-  if shop_type.pull == 0 or errand.raised_week + shop_type.patience_weeks > @week { return none }
+  if not @is_due(errand) { return none }
   for at, trip in @trips {
     if trip.visits.any(visit => visit.errand.shop_type == errand.shop_type) { continue }
     others = @trips[..at] + @trips[at + 1..]
@@ -124,22 +162,36 @@ fn Model.raise_errands(edit self) {
 }
 
 fn Model.can_lead(self, errand: Errand) -> Bool {
-  errand.raised_week + @town.shop_types[errand.shop_type].patience_weeks <= @week
-    and @alone(errand, @trips) is not none
+  @is_due(errand) and @alone(errand, @trips.size, @trips) is not none
 }
 
-fn Model.chain(self, main: Errand, untried: [Errand]) -> Trip {
-  first = @alone(main, @trips) else panic("it can lead a trip")
-  var trip = @extended(@next_trip(@trips), first.leg, first.shop, main, :main_purpose)
+fn Model.chain(self, main: Errand) -> Trip {
+  first = @alone(main, @trips.size, @trips) else panic("it can lead a trip")
+  trip = @extended(@empty_trip(@trips.size), first.leg, first.shop, main, :main_purpose)
+  @with_side_stops(trip, @trips.size, @untried(), @trips)
+}
+
+// The week's trip with this number, once the oldest errand of each other type has been offered it.
+fn Model.with_side_stops(
+  self,
+  take trip: Trip,
+  number: Size,
+  untried: [Errand],
+  others: [Trip],
+) -> Trip {
   for errand in untried {
     is_oldest =
       not untried.any(other => other.shop_type == errand.shop_type and other.id < errand.id)
-    if errand.shop_type == main.shop_type or not is_oldest { continue }
+    if trip.visits.any(visit => visit.errand.shop_type == errand.shop_type) or not is_oldest {
+      continue
+    }
 
-    side = @side_stop(trip, errand, @trips) else continue
-    if @alone(errand, @trips + [trip]) is some(later) and later.score > side.score { continue }
-    reason: Reason = if @alone(errand, @trips)?.shop == side.shop { :own_choice } else { :drawn }
-    trip = @extended(trip, side.leg, side.shop, errand, reason)
+    side = @side_stop(trip, errand, others) else continue
+    later = @alone(errand, number + 1, others + [trip])
+    if later is some(option) and option.score > side.score { continue }
+    is_own_choice = @alone(errand, number, others)?.shop == side.shop
+    trip =
+      @extended(trip, side.leg, side.shop, errand, if is_own_choice { :own_choice } else { :drawn })
   }
 
   trip
@@ -153,13 +205,13 @@ fn Model.side_stop(self, trip: Trip, errand: Errand, others: [Trip]) -> Option? 
   best(@options(trip, errand, others).filter(option => option.detour <= @behavior.detour_seconds))
 }
 
-fn Model.alone(self, errand: Errand, earlier: [Trip]) -> Option? {
+fn Model.alone(self, errand: Errand, number: Size, others: [Trip]) -> Option? {
   if @town.shop_types[errand.shop_type].pull == 0 { return none }
-  best(@options(@next_trip(earlier), errand, earlier))
+  best(@options(@empty_trip(number), errand, others))
 }
 
-fn Model.next_trip(self, earlier: [Trip]) -> Trip {
-  start: Start = if earlier.size < (@household.commute?.errand_days else 0) { :work } else { :home }
+fn Model.empty_trip(self, number: Size) -> Trip {
+  start: Start = if number < (@household.commute?.errand_days else 0) { :work } else { :home }
   Trip { start, visits: [], seconds: 0 }
 }
 

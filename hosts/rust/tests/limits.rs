@@ -1,6 +1,6 @@
 //! The ends of every range, and a large town, run without a panic or an overflow.
 use site_study::map;
-use stet_errands::{Behavior, Simulation};
+use stet_errands::{Behavior, Habit, Shop, ShopType, Simulation};
 
 const WEEK: i64 = 7 * 24 * 3600;
 
@@ -47,4 +47,18 @@ fn a_hundred_thousand_households_live_a_month() {
         assert!(week.trips >= 100_000);
         assert_eq!(week.shops.iter().map(|shop| shop.main_visits).sum::<i64>(), week.trips);
     }
+}
+
+/// A week that's short of time is planned again for each different pull, one call deeper each time.
+#[test]
+fn a_busy_household_has_errands_of_every_pull() {
+    let mut town = map::town(1);
+    town.shop_types =
+        (0..=u8::MAX).map(|pull| ShopType { visit_seconds: 60, pull, patience_weeks: 0 }).collect();
+    town.shops = (0..256).map(|shop_type| Shop { shop_type, ..town.shops[0] }).collect();
+    town.households[0].errands_per_year = vec![104; 256];
+    town.households[0].habits = (0..256).map(|shop| Habit { shop, strength: 0 }).collect();
+
+    let week = Simulation::new(&town, &Behavior::with_defaults(), 1).unwrap().run_week().unwrap();
+    assert_eq!((week.shops[255].visits, week.shops[0].visits), (2, 0));
 }
