@@ -129,6 +129,10 @@ spec fn Planner.can_serve(self, id: Int, errand: Errand) -> Bool {
     and @habits.strengths.has(id)
 }
 
+spec fn Planner.can_be_served(self, errand: Errand) -> Bool {
+  any id: ShopId { @can_serve(id, errand) }
+}
+
 spec fn Planner.allows(self, search: Search, id: Int, leg: Int) -> Bool {
   @can_serve(id, search.errand)
     and 0 <= leg <= search.trip.visits.size
@@ -157,27 +161,6 @@ spec fn Planner.is_no_worse(self, search: Search, best: Choice?, id: ShopId, leg
   if @allows(search, id, leg) {
     best is some(choice) and choice.score >= @score(search, id, leg)
   }
-}
-
-// Every due errand that would have been tried, had the errands with less than some pull been left
-// out of the week, is tried with them in it.
-pub proof fn lesser_errands_displace_none(planner: Planner, waiting: [Errand], pull: u8) {
-  claim if planner.make_trips(waiting) returns trips
-      and planner.make_trips(planner.with_pull_from(pull, waiting)) returns without {
-    every trip in without {
-      every visit in trip.visits {
-        if planner.calls_for_a_trip(visit.errand) { rules.tries(trips, visit.errand.id) > 0 }
-      }
-    }
-  }
-}
-
-spec fn Planner.with_pull_from(self, least: Int, errands: [Errand]) -> [Errand] {
-  errands.filter(errand => @pull_of(errand) >= least)
-}
-
-spec fn Planner.pull_of(self, errand: Errand) -> Int {
-  @town.shop_types.get(errand.shop_type)?.pull else 0
 }
 
 // One more trip doesn't change what was true of the week before it.

@@ -1,6 +1,6 @@
 // Turns one household's waiting errands into a week's trips.
 
-part good_plans
+part good_plans, most_pull_first
 
 import ./backlog { Errand, WeekNumber }
 import ./habits { Habits }
@@ -38,41 +38,95 @@ pub fn Planner.make_trips(self, waiting: [Errand]) -> List<Trip> {
   claim @leads_well(result), @tries_due_errands(waiting, result)
   claim @misses_no_stop(waiting, result)
 
-  @plan(waiting.filter(errand => @has_a_shop(errand))).trips
+  errands = @with_a_shop(waiting)
+  plan = @plan(errands)
+  prove every errand in waiting {
+    if not errands.has(errand) { @is_seen_to(errand, plan.trips) }
+  } by {
+    prove @has_nowhere_to_go(errand, 0, @left_after(plan.trips[..0]))
+  }
+
+  plan.trips
 }
 
 // A week's trips so far, the ids of the errands that they try, and the time that they leave.
 data Plan { trips: List<Trip>, tried: Set<Size>, seconds_left: Int }
 
-// Plans a trip at a time, each with its side stops. If those with the least pull then cost another
-// due errand its try, the week is planned without them, and they get the time that's left.
-// It goes one call deeper for each different pull, so no more than 256.
+// A first plan that misses a due errand is set against the week without the errands of least pull.
+// That goes one call deeper for each different pull, of which there are at most 256.
 fn Planner.plan(self, errands: [Errand]) -> Plan {
-  var in_turn = Plan { trips: [], tried: Set(), seconds_left: @household.allowance_seconds }
-  @add_trips(edit in_turn, errands)
-  missed = errands.filter(errand => @is_due(errand) and not in_turn.tried.has(errand.id))
-  if missed.is_empty() { return in_turn }
+  claim @is_sound(errands, result)
+  claim @tries_due_errands(errands, result.trips), @misses_no_stop(errands, result.trips)
 
-  least = @least_pull(errands)
-  var plan = @plan(errands.filter(errand => @type_of(errand).pull > least))
-  if not missed.any(errand => plan.tried.has(errand.id)) { return in_turn }
+  first = @first_plan(errands)
+  if not @misses_one(errands, first) { return first }
+  @reconcile(errands, first, @plan(@without_least(errands)))
+}
 
-  @offer_trips(edit plan, errands.filter(errand => @type_of(errand).pull == least))
+// Plans a trip at a time, each with its side stops.
+fn Planner.first_plan(self, errands: [Errand]) -> Plan {
+  claim @is_sound(errands, result)
+  claim @tries_due_errands(errands, result.trips), @misses_no_stop(errands, result.trips)
+
+  var plan = Plan { trips: [], tried: Set(), seconds_left: @household.allowance_seconds }
   @add_trips(edit plan, errands)
   plan
 }
 
+// Whether the plan leaves one of these errands untried though it's due.
+fn Planner.misses_one(self, errands: [Errand], plan: Plan) -> Bool {
+  claim result != @tries_all_due(errands, plan)
+
+  errands.any(errand => @is_due(errand) and not plan.tried.has(errand.id))
+}
+
+// Keeps the first plan, unless it misses a due errand that's tried in the plan without the errands
+// of least pull. Then those errands only get the time that the other plan leaves.
+fn Planner.reconcile(self, errands: [Errand], take first: Plan, take without: Plan) -> Plan {
+  proved require @is_sound(errands, first), @is_sound(errands, without)
+  proved require @tries_due_errands(errands, first.trips), @misses_no_stop(errands, first.trips)
+  claim @is_sound(errands, result)
+  claim @tries_due_errands(errands, result.trips), @misses_no_stop(errands, result.trips)
+  claim @keeps_tries(errands, (old without).tried, result)
+
+  if not @misses_one(errands.filter(errand => without.tried.has(errand.id)), first) { return first }
+
+  @offer_trips(edit without, errands)
+  @add_trips(edit without, errands)
+  without
+}
+
 fn Planner.least_pull(self, errands: [Errand]) -> u8 {
+  claim every errand in errands { result <= @pull_of(errand) }
+  claim any errand in errands { result == @pull_of(errand) }
+
   errands.map(errand => @type_of(errand).pull).min() else panic("there are errands")
 }
 
-// Lets these errands join the trips that were planned without them, as side stops.
+fn Planner.without_least(self, errands: [Errand]) -> List<Errand> {
+  claim result == @with_pull_from(@least_pull(errands) + 1, errands)
+
+  least = @least_pull(errands)
+  errands.filter(errand => @type_of(errand).pull > least)
+}
+
+// Lets the errands of least pull join the trips that were planned without them, as side stops.
 fn Planner.offer_trips(self, edit plan: Plan, errands: [Errand]) {
-  agenda = @agenda(errands)
-  for number, edit trip in plan.trips {
+  proved require @is_sound(errands, plan)
+  claim @is_sound(errands, plan)
+  claim every id in old plan.tried { plan.tried.has(id) }
+
+  least = @least_pull(errands)
+  agenda = @agenda(errands.filter(errand => @type_of(errand).pull == least))
+  for number in 0..plan.trips.size {
+    invariant @is_sound(errands, plan)
+
+    spec before = plan.trips
+    edit trip = plan.trips[number]
     slot = Slot { number, seconds_left: plan.seconds_left + trip.seconds }
     @add_side_stops(edit trip, edit plan.tried, agenda, slot)
     plan.seconds_left = slot.seconds_left - trip.seconds
+    proof one_longer_trip(self, before, plan.trips, number)
   }
 }
 
@@ -86,6 +140,7 @@ fn Planner.add_trips(self, edit plan: Plan, errands: [Errand]) {
   proved require @is_sound(errands, plan)
   claim @is_sound(errands, plan)
   claim @tries_due_errands(errands, plan.trips), @misses_no_stop(errands, plan.trips)
+  claim every id in old plan.tried { plan.tried.has(id) }
 
   agenda = @agenda(errands)
   for at, errand in agenda {
@@ -119,8 +174,16 @@ fn Planner.type_of(self, errand: Errand) -> ShopType { @town.shop_types[errand.s
 
 pub fn Planner.is_due(self, errand: Errand) -> Bool { errand.is_due(@type_of(errand), @week) }
 
-// Whether the household knows an open shop for this errand, however far away.
+// The errands for which the household knows an open shop, however far away.
+fn Planner.with_a_shop(self, errands: [Errand]) -> List<Errand> {
+  claim result == errands.filter(errand => @can_be_served(errand))
+
+  errands.filter(errand => @has_a_shop(errand))
+}
+
 fn Planner.has_a_shop(self, errand: Errand) -> Bool {
+  claim result == @can_be_served(errand)
+
   @habits.strengths.any((id, _) => @is_open_for(id, errand))
 }
 
@@ -140,10 +203,9 @@ fn Planner.add_side_stops(
   proved require rules.is_to_open_known_shops(trip, @town, @habits),
     rules.has_one_main_purpose(trip)
   proved require trip.is_timed(@town, @around), trip.seconds <= slot.seconds_left
-  proved require every visit in trip.visits { agenda.has(visit.errand) }
   claim rules.is_to_open_known_shops(trip, @town, @habits), rules.has_one_main_purpose(trip)
   claim trip.is_timed(@town, @around), trip.seconds <= slot.seconds_left
-  claim every visit in trip.visits { agenda.has(visit.errand) }
+  claim every visit in trip.visits { (old trip).visits.has(visit) or agenda.has(visit.errand) }
   claim every visit in trip.visits {
     if visit.reason is :main_purpose { (old trip).visits.has(visit) }
   }
@@ -194,6 +256,7 @@ fn Planner.add_late_stops(self, edit plan: Plan, agenda: [Errand]) {
   proved require @is_sound(agenda, plan), @tries_due_errands(agenda, plan.trips)
   claim @is_sound(agenda, plan), @tries_due_errands(agenda, plan.trips)
   claim @misses_no_stop(agenda, plan.trips)
+  claim every id in old plan.tried { plan.tried.has(id) }
 
   loop {
     invariant @is_sound(agenda, plan) and @tries_due_errands(agenda, plan.trips)
