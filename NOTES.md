@@ -1,30 +1,7 @@
 # Notes
 
 ## Open questions
-SPEC.md is a brief, so these were decided here. The owner may want them otherwise.
-
-- **When is a visit "gained only because another shop drew the trip"?** Not every side stop is. One
-  counts if the household wouldn't have picked that shop for that errand alone, or wouldn't have
-  taken the errand there had the trip's main shop been closed that week. Other side stops are counted
-  apart. This takes the household's habits as they are, though the neighbor may have built those
-  too. To see that longer effect, fork the simulation and close the neighbor.
-- **Should "drawn" say what a shop would lose?** It can be far from that, either way. The study's cafe
-  has 98% of its visits drawn by the supermarket, yet loses only 7% in a week when that's closed, as
-  other trips bring its customers. And a stop for an errand that isn't due yet is taken to be only
-  put off, even if the household would never have time for it. A pharmacy can then show no drawn
-  visits, and lose them all when its neighbor closes. The alternative is to report the visits lost in
-  a run of several weeks without each neighbor, which costs a run for each.
-- **Does a household ever give up on a shop?** Only for another of its type. If it knows no other, it
-  goes back however often its visits are wasted, so a cafe that never satisfies anyone can have twice
-  the `visits` of a good one. The alternative is to stay away once a habit falls below some level.
-- **Do errands pile up without end?** No errand is ever dropped, but a household stops raising new
-  ones of a type once it's more than a week behind with them. Otherwise a year without a barber
-  would give a new one a year's haircuts in its first week. So `waiting_errands` levels off during a
-  closure, and nothing counts the errands that never came up.
-- **Does anyone drive to a shop and find it closed?** No, since a household visits only open shops.
-  A wasted visit is one to an open shop that didn't have what was wanted.
-- **What does the time allowance cover?** A week's driving, parking and shopping. On the way home
-  from work, only the time beyond the usual commute counts. Unused time isn't carried over.
+None.
 
 ## Rules that must always hold
 1. A household visits only shops that are open, and that it knows about. It knows only those that it
@@ -32,8 +9,8 @@ SPEC.md is a brief, so these were decided here. The owner may want them otherwis
 2. A household's trips never take longer than its time allowance.
 3. No errand is satisfied twice.
 4. Every trip has exactly one main purpose.
-5. Errands come up whichever shops are open, until they've piled up as above. Each waits until a good
-   visit satisfies it, even if its shop closes.
+5. Errands come up whichever shops are open, until they've piled up to the limit below. Each waits
+   until a good visit satisfies it, even if its shop closes.
 6. Every visit is counted once, at the shop where it was made, and a drawn one is credited to the
    shop that drew its trip.
 7. The same town, seed and calls always give the same results, so proposals can be compared.
@@ -42,8 +19,24 @@ SPEC.md is a brief, so these were decided here. The owner may want them otherwis
 10. A due errand isn't left untried while there's time for it, by its own trip or as a side stop.
 11. In any week, no due errand goes untried that would have been tried with the shops of less pull
     closed.
+12. For each shop type and week, the errands that fell equal the good visits, plus those held back,
+    plus the change in those waiting.
 
 ## Other rules
+- Not every side stop is drawn. One is if the household wouldn't have picked that shop for that errand
+  alone, or wouldn't have taken the errand there had the trip's main shop been closed that week. This
+  takes the household's habits as they are, though the neighbor may have built those too.
+- "Drawn" doesn't say what a shop would lose without a neighbor, and can be far from that either way.
+  A fork with the neighbor closed measures it.
+- A household gives up on a shop only for another of its type. If it knows no other, it goes back
+  however often its visits are wasted.
+- No waiting errand is ever dropped, but a household has at most as many of a type waiting as its
+  patience and two more weeks bring. One that falls beyond that limit is held back: it's counted in
+  that week, and never comes up. The limit applies as the week begins, before any of its visits.
+- Nobody drives to a closed shop. A wasted visit is one to an open shop that didn't have what was
+  wanted.
+- The allowance covers a week's driving, parking and shopping. On the way home from work, only the
+  time beyond the usual commute counts. Unused time isn't carried over.
 - A town is refused if a center can't be reached from, or can't reach, some home, workplace or other
   center within a week's drive. So is one with an impossible commute. Other roads may be cut off.
 - A commuter's first trips of the week start from work, up to its `errand_days`. All trips end at

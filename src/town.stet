@@ -58,8 +58,8 @@ pub data Commute {
   errand_days: Days,
 } where errand_days <= days
 
-// How a household feels about a shop: 1000 is a settled habit, 0 is indifference, and -1000 is a
-// shop that it avoids.
+// How a household feels about a shop: 1000 is a settled habit, 0 is indifference, and -1000 counts
+// as much against the shop. It still goes there if it knows no better one of that type.
 pub type Strength = Int where -1000 <= it <= 1000
 
 pub data Habit { shop: ShopId, strength: Strength }
