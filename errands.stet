@@ -39,7 +39,7 @@ export fn Simulation.new(town: Town, behavior: Behavior, seed: u64) -> Simulatio
   Simulation { world: World { town, behavior, drive_times, week: 0 }, residents }
 }
 
-// Lets every household live one week, and returns the visits by shop.
+// Lets every household live one week, and returns the visits by shop and the unmet errands by type.
 export fn Simulation.run_week(edit self) -> Week uses nothing {
   claim @residents.size == (old @residents).size
   claim @world.week == old @world.week + 1 and result.number == old @world.week
@@ -64,10 +64,11 @@ export fn Simulation.run_week(edit self) -> Week uses nothing {
 
   claim every resident in @residents { resident.has_timed_trips(old @world) }
   claim result.shops.size == @world.town.shops.size and counts_visits(result.shops, @residents)
+  claim result.shop_types.size == @world.town.shop_types.size
   claim counts_households(result, @residents)
 
   for edit resident in @residents { resident.live_week(@world) }
-  week = sum_up(@world.week, @world.town.shops.size, @residents)
+  week = sum_up(@world.week, @world.town, @residents)
   @world.week += 1
   week
 }

@@ -1,3 +1,4 @@
+import ./src/report { ShopTypeWeek }
 import ./src/samples {
   east, office, east_cafe, east_grocer, east_pharmacy, street, west_pharmacy, west_grocer,
 }
@@ -48,11 +49,27 @@ test "closing a shop leaves its errands waiting, until another shop can meet the
   expect simulation.waiting_errands(0).is_empty()
 }
 
+test "unmet errands are counted over all households, for every type, even one with no shop" {
+  var town = street([1, 0, 2], [west_grocer])
+  town.households += street([3, 0, 1], []).households
+  town.shops.truncate(east_cafe)
+  var simulation = without_whims(town)
+  week = simulation.weeks(3)[2]
+  expect week.shop_types.map(each => (each.waiting_errands, each.held_back_errands))
+    == [(6, 3), (0, 0), (6, 3)]
+  expect week.waiting_errands == 12
+
+  town.households = []
+  simulation = without_whims(town)
+  expect simulation.run_week().shop_types == List.filled(3, ShopTypeWeek {})
+}
+
 test "a bad town is refused, and an empty one has quiet weeks" {
   expect without_whims(street([1, 1, 1], [9])) fails :unknown_shop(0, 9)
   var empty =
     without_whims(Town { roads: [], centers: [], shop_types: [], shops: [], households: [] })
-  expect empty.run_week() == Week { number: 0, shops: [], trips: 0, waiting_errands: 0 }
+  expect empty.run_week()
+    == Week { number: 0, shops: [], shop_types: [], trips: 0, waiting_errands: 0 }
 }
 
 test "a drawn visit is credited to the shop that drew the trip" {

@@ -22,6 +22,8 @@ pub type Backlog {
   // Oldest first.
   pub readonly waiting: List<Errand>,
   pub readonly next_id: Size,
+  // For each shop type, the errands that fell in the latest week and had no room to wait.
+  pub readonly held_back: List<Size>,
 }
   claim every errand in @waiting { errand.id < @next_id }
   claim every later in 0..@waiting.size {
@@ -39,7 +41,7 @@ pub spec fn Backlog.is_over(self, id: Int) -> Bool {
   id < @next_id and every errand in @waiting { errand.id != id }
 }
 
-pub fn Backlog.new() -> Backlog { Backlog { waiting: [], next_id: 0 } }
+pub fn Backlog.new() -> Backlog { Backlog { waiting: [], next_id: 0, held_back: [] } }
 
 const weeks_per_year = 52
 
@@ -84,7 +86,8 @@ pub spec fn Backlog.waiting_for(self, shop_type: Int) -> Int {
 }
 
 // Each errand that falls in this week has come up, unless the household already had as many of its
-// type as fall in its patience and two weeks more. No shop has any say in that.
+// type as fall in its patience and two weeks more. Then it's counted as held back. No shop has any
+// say in that.
 pub spec fn builds_up(
   before: Backlog,
   after: Backlog,
@@ -99,6 +102,7 @@ pub spec fn builds_up(
     and after.next_id
       == before.next_id + range_list(0, errands_per_year.size)
         .sum(id => errands_in(week, id, errands_per_year[id], luck))
+    and after.held_back.size == errands_per_year.size
     and every id, per_year in errands_per_year {
       id < shop_types.size
         and after.waiting_for(id) == topped_up(
@@ -107,6 +111,8 @@ pub spec fn builds_up(
           shop_types[id].patience_weeks,
           per_year,
         )
+        and after.held_back[id] + after.waiting_for(id) - before.waiting_for(id)
+          == errands_in(week, id, per_year, luck)
     }
 }
 
@@ -135,6 +141,7 @@ pub fn Backlog.build_up(
   claim every errand in old @waiting { @waiting.has(errand) }
   claim builds_up(old self, self, shop_types, errands_per_year, week, luck)
 
+  @held_back.clear()
   for type_id, per_year in errands_per_year {
     invariant builds_up(old self, self, shop_types, errands_per_year[..type_id], week, luck)
     invariant every later: Size {
@@ -144,7 +151,9 @@ pub fn Backlog.build_up(
     head_start = luck.about(:first_errand).of(type_id).below(weeks_per_year)
     count = (head_start + week % weeks_per_year * per_year) % weeks_per_year + per_year
     prove count / weeks_per_year == errands_in(week, type_id, per_year, luck)
-    @raise(type_id, week, count / weeks_per_year, most_waiting(shop_types[type_id], per_year))
+    held_back =
+      @raise(type_id, week, count / weeks_per_year, most_waiting(shop_types[type_id], per_year))
+    @held_back.push(held_back)
   }
 }
 
@@ -154,7 +163,15 @@ fn most_waiting(shop_type: ShopType, per_year: u16) -> Int {
   ((Int(shop_type.patience_weeks) + 2) * per_year).ceil_div(weeks_per_year)
 }
 
-fn Backlog.raise(edit self, shop_type: ShopTypeId, week: WeekNumber, count: Size, limit: Int) {
+// Returns how many of the errands it had no room for.
+fn Backlog.raise(
+  edit self,
+  shop_type: ShopTypeId,
+  week: WeekNumber,
+  count: Size,
+  limit: Int,
+) -> Size {
+  claim result + @waiting_for(shop_type) - (old self).waiting_for(shop_type) == count
   claim @next_id == old @next_id + count
   claim (old @waiting).is_prefix_of(@waiting)
   claim every errand in @waiting[(old @waiting).size..] {
@@ -167,13 +184,15 @@ fn Backlog.raise(edit self, shop_type: ShopTypeId, week: WeekNumber, count: Size
   }
 
   room = limit - @waiting.count(errand => errand.shop_type == shop_type)
-  for offset in 0..min(count, room) {
+  raised = max(0, min(count, room))
+  for offset in 0..raised {
     @waiting.push(Errand { id: @next_id + offset, shop_type, raised_week: week })
   }
 
   // An errand with no room still uses up its id. Luck goes by id, so the later errands then meet
   // the same luck under every proposal.
   @next_id += count
+  count - raised
 }
 
 // Removes the errands that have been satisfied.

@@ -1,10 +1,10 @@
 // Adds up a week for the caller.
 
-import ./backlog { WeekNumber }
+import ./backlog { Backlog, WeekNumber }
 import ./habits { Habits }
 import ./resident { Resident }
 import ./rules { has_one_main_purpose }
-import ./town { ShopId }
+import ./town { ShopId, Town }
 import ./trips { Reason, Trip, Visit }
 
 // One shop's week.
@@ -25,10 +25,20 @@ pub data ShopWeek {
   known_by: Int = 0,
 }
 
+// One shop type's unmet demand in a week, over all the households.
+pub data ShopTypeWeek {
+  // The errands that are still unmet at the end of the week.
+  waiting_errands: Int = 0,
+  // The errands that fell in this week and never came up, as too many were waiting already.
+  held_back_errands: Int = 0,
+}
+
 pub data Week {
   number: WeekNumber,
   // One for each of the town's shops, in the same order.
   shops: List<ShopWeek>,
+  // One for each of the town's shop types, in the same order, whether or not it has a shop.
+  shop_types: List<ShopTypeWeek>,
   trips: Int,
   // The errands that are still unmet at the end of the week.
   waiting_errands: Int,
@@ -86,6 +96,15 @@ pub spec fn counts_households(week: Week, residents: [Resident]) -> Bool {
   week.trips == residents.sum(resident => resident.trips.size)
     and week.waiting_errands == residents.sum(resident => resident.backlog.waiting.size)
     and counts_knowers(week.shops, residents)
+    and counts_errands(week.shop_types, residents)
+}
+
+spec fn counts_errands(shop_types: [ShopTypeWeek], residents: [Resident]) -> Bool {
+  every id, shop_type in shop_types {
+    shop_type.waiting_errands == residents.sum(resident => resident.backlog.waiting_for(id))
+      and shop_type.held_back_errands
+        == residents.sum(resident => resident.backlog.held_back.get(id) else 0)
+  }
 }
 
 spec fn counts_knowers(shops: [ShopWeek], residents: [Resident]) -> Bool {
@@ -94,18 +113,20 @@ spec fn counts_knowers(shops: [ShopWeek], residents: [Resident]) -> Bool {
   }
 }
 
-pub fn sum_up(number: WeekNumber, shop_count: Size, residents: [Resident]) -> Week {
+pub fn sum_up(number: WeekNumber, town: Town, residents: [Resident]) -> Week {
   proved require every resident in residents {
     every trip in resident.trips { has_one_main_purpose(trip) }
   }
 
-  claim result.shops.size == shop_count and counts_visits(result.shops, residents)
-  claim counts_households(result, residents)
+  claim result.shops.size == town.shops.size and counts_visits(result.shops, residents)
+  claim result.shop_types.size == town.shop_types.size and counts_households(result, residents)
 
-  var shops = List.filled(shop_count, ShopWeek {})
+  var shops = List.filled(town.shops.size, ShopWeek {})
+  var shop_types = List.filled(town.shop_types.size, ShopTypeWeek {})
   for at, resident in residents {
-    invariant shops.size == shop_count and counts_visits(shops, residents[..at])
+    invariant shops.size == town.shops.size and counts_visits(shops, residents[..at])
     invariant counts_knowers(shops, residents[..at])
+    invariant counts_errands(shop_types, residents[..at])
 
     for done, trip in resident.trips {
       invariant every id, shop in shops {
@@ -120,14 +141,27 @@ pub fn sum_up(number: WeekNumber, shop_count: Size, residents: [Resident]) -> We
     }
 
     count_known_shops(edit shops, resident.habits)
+    count_errands(edit shop_types, resident.backlog)
   }
 
   Week {
     number,
     shops,
+    shop_types,
     trips: residents.sum(resident => resident.trips.size),
     waiting_errands: residents.sum(resident => resident.backlog.waiting.size),
   }
+}
+
+fn count_errands(edit shop_types: [ShopTypeWeek], backlog: Backlog) {
+  claim every id, shop_type in shop_types {
+    was = (old shop_types)[id]
+    shop_type.waiting_errands == was.waiting_errands + backlog.waiting_for(id)
+      and shop_type.held_back_errands == was.held_back_errands + (backlog.held_back.get(id) else 0)
+  }
+
+  for errand in backlog.waiting { shop_types[errand.shop_type].waiting_errands += 1 }
+  for id, count in backlog.held_back { shop_types[id].held_back_errands += count }
 }
 
 fn count_known_shops(edit shops: [ShopWeek], habits: Habits) {

@@ -60,6 +60,7 @@ pub spec fn keeps_unmet_errands(before: Backlog, trips: [Trip], after: Backlog) 
 pub spec fn leaves_the_rest_waiting(planned_for: Backlog, trips: [Trip], after: Backlog) -> Bool {
   after.waiting == planned_for.waiting.filter(errand => not is_satisfied(errand, trips))
     and after.next_id == planned_for.next_id
+    and after.held_back == planned_for.held_back
     and every trip in trips {
       every visit in trip.visits { planned_for.waiting.has(visit.errand) }
     }

@@ -39,6 +39,8 @@ pub data Model {
   week: Size = 0,
   next_id: Size = 0,
   waiting: List<Errand> = [],
+  // The type of each errand that was held back this week.
+  held_back: List<Size> = [],
   trips: List<Trip> = [],
 }
 
@@ -147,6 +149,7 @@ fn Model.credited(self, take trip: Trip) -> Trip {
 fn Model.visits(self) -> List<Visit> { @trips.flat_map(trip => trip.visits) }
 
 fn Model.raise_errands(edit self) {
+  @held_back = []
   for shop_type in 0..@town.shop_types.size {
     rate = Int(@household.errands_per_year[shop_type])
     head_start = @luck.about(:first_errand).of(shop_type).below(52)
@@ -154,6 +157,8 @@ fn Model.raise_errands(edit self) {
     for _ in (head_start + @week * rate) / 52..(head_start + (@week + 1) * rate) / 52 {
       if @waiting.count(errand => errand.shop_type == shop_type) * 52 < pile_weeks * rate {
         @waiting.push(Errand { id: @next_id, shop_type, raised_week: @week })
+      } else {
+        @held_back.push(shop_type)
       }
 
       @next_id += 1

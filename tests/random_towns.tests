@@ -4,7 +4,7 @@ import random { Rng }
 import /errands { Simulation }
 import /src/backlog { Errand }
 import /src/luck { Luck }
-import /src/report { ShopWeek }
+import /src/report { ShopTypeWeek, ShopWeek }
 import /src/town { Behavior, Center, Commute, Habit, Household, Road, Shop, ShopType, Town }
 import /src/trips { Trip }
 import ./model { Model, all_drives, junction_count }
@@ -135,6 +135,11 @@ fn compare_with_model(seed: u64, weeks: Size = 10, weeks_between_changes: Size =
     }
 
     expect week.shops == List.filled_by(town.shops.size, id => expected_week(id, models))
+    expect week.shop_types == List.filled_by(town.shop_types.size, id => ShopTypeWeek {
+      waiting_errands: models.sum(model => model.waiting.count(errand => errand.shop_type == id)),
+      held_back_errands: models.sum(model => model.held_back.count(each => each == id)),
+    })
+
     expect week.trips == models.sum(model => model.trips.size)
     expect week.waiting_errands == models.sum(model => model.waiting.size)
   }
@@ -208,4 +213,21 @@ test "no due errand goes untried that would have been tried with the shops of le
   }
 
   expect compared > 10_000
+}
+
+test "a year's errands are all met, held back or waiting, by the reports alone" (seed: u64) {
+  var rng = random.new(seed)
+  town = random_town(edit rng)
+  var simulation = Simulation.new(town, random_behavior(edit rng), seed)
+  weeks = List.filled_by(52, _ => simulation.run_week())
+  for id, last in weeks[51].shop_types {
+    var met = 0
+    for at, shop in town.shops {
+      if shop.shop_type != id { continue }
+      met += weeks.sum(week => week.shops[at].visits - week.shops[at].wasted_visits)
+    }
+
+    expect met + weeks.sum(week => week.shop_types[id].held_back_errands) + last.waiting_errands
+      == town.households.sum(household => Int(household.errands_per_year[id]))
+  }
 }

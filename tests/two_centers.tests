@@ -75,3 +75,26 @@ test "groceries come before bread, and bread before coffee" {
   expect visits(first_year(104 * minute, bread_per_year: 52)) == [104, 52, 0]
   expect visits(first_year(114 * minute, bread_per_year: 52)) == [104, 52, 52]
 }
+
+// Each week's errands of one type: those that are waiting, and those that were held back.
+fn unmet(weeks: [Week], id: Size) -> List<(Int, Int)> {
+  weeks.map(week => (week.shop_types[id].waiting_errands, week.shop_types[id].held_back_errands))
+}
+
+test "the coffee that there's no time for is held back, once two errands are waiting" {
+  weeks = first_year(each(84 * minute, 94 * minute - 1))
+  expect unmet(weeks, cafe) == [(1, 0), (2, 0)] + List.filled(50, (2, 1))
+  expect unmet(weeks, each(grocer, bakery)) == List.filled(52, (0, 0))
+}
+
+test "ten weeks without a grocer leave two errands waiting, and hold back the rest" {
+  var simulation = start(two_centers(600 * minute, [52, 0, 0]))
+  simulation.close_shop(grocer)
+  closed = List.filled_by(10, _ => simulation.run_week())
+  expect unmet(closed, grocer) == [(1, 0), (2, 0)] + List.filled(8, (2, 1))
+
+  simulation.open_shop(grocer)
+  open = List.filled_by(2, _ => simulation.run_week())
+  expect unmet(open, grocer) == [(0, 1), (0, 0)]
+  expect open.map(week => week.shops[grocer].visits) == [2, 1]
+}

@@ -50,6 +50,15 @@ fn closing_a_shop_leaves_errands_waiting() {
 }
 
 #[test]
+fn a_long_closure_holds_errands_back() {
+    let mut simulation = start(&village()).unwrap();
+    simulation.close_shop(0).unwrap();
+    let weeks: Vec<_> = (0..10).map(|_| simulation.run_week().unwrap()).collect();
+    assert_eq!(weeks[9].shop_types[0].waiting_errands, 2);
+    assert_eq!(weeks.iter().map(|week| week.shop_types[0].held_back_errands).sum::<i64>(), 8);
+}
+
+#[test]
 fn a_bad_town_says_what_is_wrong() {
     let mut town = village();
     town.households[0].home = 3;
