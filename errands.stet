@@ -5,7 +5,8 @@ import ./src/habits { follow_visits }
 import ./src/luck { Luck }
 import ./src/report { Week, counts_households, counts_visits, sum_up }
 import ./src/resident {
-  Resident, World, accounts_for_errands, keeps_rules, learns_by_travel, plans_well,
+  Resident, World, accounts_for_errands, balances_errands, keeps_rules, learns_by_travel,
+  plans_well,
 }
 import ./src/roads { DriveTimes }
 import ./src/town { BadTown, Behavior, Habit, HouseholdId, Shop, ShopId, Town }
@@ -50,6 +51,10 @@ export fn Simulation.run_week(edit self) -> Week uses nothing {
 
   claim every id, resident in @residents {
     accounts_for_errands(old @world, (old @residents)[id], resident)
+  }
+
+  claim every id, resident in @residents {
+    balances_errands(old @world.week, (old @residents)[id], resident)
   }
 
   claim every id, resident in @residents {

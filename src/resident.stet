@@ -2,7 +2,8 @@
 
 import ./attribution { mark_drawn_visits }
 import ./awareness { Travels }
-import ./backlog { Backlog, Errand, WeekNumber, builds_up }
+import ./backlog { Backlog, Errand, WeekNumber, builds_up, errands_in }
+import ./balance { good_visits, good_visits_settle_errands }
 import ./contacts { Outings }
 import ./habits { Habits, follow_visits }
 import ./luck { Luck }
@@ -67,6 +68,21 @@ pub spec fn accounts_for_errands(world: World, before: Resident, after: Resident
   ) and rules.leaves_the_rest_waiting(after.planned_for, after.trips, after.backlog)
 }
 
+// For each type, the errands that fell equal the good visits, plus those held back, plus the change
+// in those waiting.
+pub spec fn balances_errands(week: Int, before: Resident, after: Resident) -> Bool {
+  opaque
+
+  every id, per_year in before.household.errands_per_year {
+    after.backlog.held_back.get(id) is some(held_back)
+      and errands_in(week, id, per_year, before.luck)
+        == good_visits(after.trips, id)
+          + held_back
+          + after.backlog.waiting_for(id)
+          - before.backlog.waiting_for(id)
+  }
+}
+
 // Each trip's time is that of its whole route.
 pub spec fn Resident.has_timed_trips(self, world: World) -> Bool {
   world.drive_times.find_around(@household) is some(around)
@@ -114,6 +130,7 @@ pub spec fn plans_well(world: World, before: Resident, after: Resident) -> Bool 
 pub fn Resident.live_week(edit self, world: World) {
   claim keeps_rules(world.town, old self, self)
   claim accounts_for_errands(world, old self, self)
+  claim balances_errands(world.week, old self, self)
   claim learns_by_travel(world, old self, self)
   claim follow_visits(old @habits, @habits, @trips, world.town.shops)
   claim plans_well(world, old self, self)
@@ -136,6 +153,7 @@ pub fn Resident.live_week(edit self, world: World) {
   mark_drawn_visits(edit @trips, planner, @backlog.waiting)
   proof credit_changes_no_plan(planner, @backlog.waiting, planned, @trips)
   @backlog.settle(satisfied_errands(@trips))
+  proof good_visits_settle_errands(@planned_for, @trips, @backlog)
   @habits.remember_trips(@trips, world.town.shops, world.behavior)
   @notice_shops(world)
 }
