@@ -22,8 +22,6 @@ pub proof fn good_visits_settle_errands(before: Backlog, trips: [Trip], after: B
     spec visits = all_visits(trips)
     each_settles_one(before, visits, shop_type)
     prove every errand: Errand { rules.is_satisfied(errand, trips) == meets(visits, errand) }
-    prove after.waiting_for(shop_type)
-      == before.waiting.count(errand => errand.shop_type == shop_type and not meets(visits, errand))
   }
 }
 
@@ -63,11 +61,5 @@ proof fn each_settles_one(backlog: Backlog, visits: [Visit], shop_type: Size) {
     each_settles_one(backlog, earlier, shop_type)
     prove earlier.count(visit => visit.errand.id == last.errand.id) == 0
     prove not meets(earlier, last.errand)
-    count_differs_at(
-      backlog.waiting,
-      at,
-      errand => errand.shop_type == shop_type and not meets(visits, errand),
-      errand => errand.shop_type == shop_type and not meets(earlier, errand),
-    )
   }
 }

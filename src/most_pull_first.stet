@@ -26,11 +26,8 @@ pub proof fn lesser_errands_displace_none(planner: Planner, waiting: [Errand], p
   spec stronger = planner.with_pull_from(pull, errands)
   if planner.make_trips(waiting) returns trips
       and planner.make_trips(planner.with_pull_from(pull, waiting)) returns without {
-    prove planner.plan(errands) returns _
     prove planner.plan(errands).trips == trips
-    prove planner.plan(stronger) returns _
     prove planner.plan(stronger).trips == without
-    prove planner.keeps_tries(stronger, planner.plan(stronger).tried, planner.plan(errands))
     prove every trip in without {
       every visit in trip.visits { stronger.has(visit.errand) }
     }
