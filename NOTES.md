@@ -1,7 +1,10 @@
 # Notes
 
 ## Open questions
-None.
+- **May a stop's mark as drawn change in a week that tries every due errand?** Such a week keeps its
+  stops, their order and their times. But the week without a trip's main shop may be short of time,
+  and rule 11 holds there too, so the mark follows that week's plan. The alternative is to mark stops
+  by a week in which coffee can still displace groceries.
 
 ## Rules that must always hold
 1. A household visits only shops that are open, and that it knows about. It knows only those that it
@@ -51,8 +54,7 @@ None.
   that's left. They're offered each of its trips in turn as side stops, and then those that are due
   lead trips of their own. No stop of the plan that they join is moved to another shop or dropped.
 - Between errands of equal pull, a side stop may take the time that a trip needed.
-- The week without a trip's main shop is planned by the same rules. So a side stop can count as the
-  household's own choice because that week would have kept the time for it.
+- The week without a trip's main shop is planned by the same rules.
 - Time that's left once the trips are planned goes to the due errands that got none, those with most
   pull first. Each joins the first trip that can take it.
 - Between equally good shops, the one known longest wins. Between errands of equal pull, the earlier

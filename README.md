@@ -13,22 +13,22 @@ The caller in hosts/rust opens a fourth center in a town of 5,000 households, an
 week  know of it  visits
    1          3%       0
    2          6%     102
-   4         12%     266  ##
-   8         20%     751  #######
-  13         26%    1321  ############
-  26         34%    2479  #######################
-  39         36%    3086  #############################
-  52         37%    3529  #################################
-  78         38%    3922  #####################################
- 104         39%    4209  #######################################
+   4         12%     265  ##
+   8         20%     770  #######
+  13         26%    1357  ############
+  26         34%    2530  #######################
+  39         37%    3127  #############################
+  52         37%    3594  #################################
+  78         38%    3944  #####################################
+ 104         39%    4233  ########################################
 
 second year            visits  drawn  if no anchor  mostly drawn by
-Millbrook supermarket   81473     0%         -100%  -
-Millbrook hardware      13861     4%           -5%  Millbrook supermarket
-Millbrook barber         9102    43%          -91%  Millbrook supermarket
-Millbrook pharmacy      18541    23%          -98%  Millbrook supermarket
-Millbrook bakery        41900    13%          -90%  Millbrook supermarket
-Millbrook cafe          37182   100%          -97%  Millbrook supermarket
+Millbrook supermarket   81665     0%         -100%  -
+Millbrook hardware      13864     4%           -5%  Millbrook supermarket
+Millbrook barber         9161    42%          -90%  Millbrook supermarket
+Millbrook pharmacy      18647    23%          -98%  Millbrook supermarket
+Millbrook bakery        42353    13%          -89%  Millbrook supermarket
+Millbrook cafe          37304   100%          -97%  Millbrook supermarket
 ```
 `drawn` is the share of visits that the shop gained only because another shop drew the trip, with
 households' habits as they are. `if no anchor` is the change in a fork where the supermarket never
@@ -37,6 +37,11 @@ their habits. The hardware shop draws trips of its own, and hardly needs it.
 
 `drawn` isn't what a shop would lose if its neighbor closed, since other trips may then bring the
 same customers. To measure that, fork the simulation and close the neighbor.
+
+**Compare shops by `visits` less `wasted_visits`.** A household doesn't give up on the only shop of a
+type that it knows, and a wasted visit leaves its errand to be tried again. So a worse shop can get
+more visits. In the caller's town with 1,690 households, the new hardware shop's second year has 4,676
+at 95% reliability, and 6,251 at 70%. Less the wasted ones, that's 4,464 and 4,336.
 
 ## Call it
 Add `stet_errands = { path = "dist/rust" }` to your dependencies.
@@ -80,25 +85,35 @@ ids are positions in the town's lists. src/town.stet explains each field, as doe
 | Call | What it does |
 |-|-|
 | `Simulation::new(town, behavior, seed)` | Starts a simulation, or says what's wrong with the town |
-| `run_week()` | Returns each shop's visits: main, own choice and drawn, and who drew them |
+| `run_week()` | Returns each shop's visits: main, own choice and drawn, and who drew them. For each shop type, it counts the errands that are waiting, and those held back |
 | `open_shop(id)`, `close_shop(id)` | Take effect from the next week |
 | `fork()` | Makes a copy that meets the same luck, for comparing proposals |
 | `trips(id)`, `waiting_errands(id)`, `habits(id)` | Show one household |
 
 ## A household's week
-1. **Errands build up** at their yearly rates. One is due when its type's patience runs out.
+1. **Errands build up** at their yearly rates. One is due when its type's patience runs out. Once a
+   household has as many of a type waiting as its patience and two more weeks bring, any more are held
+   back. They never come up, so add up each week's `held_back_errands` to see the demand that was lost.
 2. **Each due errand leads a trip,** those with most pull first. It goes to the best open, known shop
    that there's time for, going by appeal, habit, travel and a random whim.
 3. **Other errands join it,** at that center or within a short detour, unless a separate trip would
    suit the household better. A due errand that then gets no trip joins one after all, if it fits.
-4. **Habits change.** A good visit satisfies its errand and builds a habit. A wasted one leaves the
+4. **More pull comes first.** If the errands of least pull cost a due errand with more its try, the
+   week is planned without them, and they get the time that's left, as side stops or as trips.
+5. **Habits change.** A good visit satisfies its errand and builds a habit. A wasted one leaves the
    errand waiting, and wears the habit down.
-5. **Awareness spreads.** Each time that a commute or a trip passes a center or stops there, the
+6. **Awareness spreads.** Each time that a commute or a trip passes a center or stops there, the
    household may notice its open shops.
 
 On one core, a week of 100,000 households takes about 3 seconds and 1 GB, with 400 shops of 12 types
 in 40 centers on 10,000 junctions, if each household starts out knowing 40 of the shops. If each knows
 all 400, it takes 18 seconds and 4 GB. Forks can run on separate threads.
+
+A household's week takes longer to work out if it has no time for a due errand, as it is or without a
+trip's main shop. It's then planned again, up to twice for each different pull among its errands. With
+12 different pulls, that town's week takes about 1.5 times as long if households have 3 hours each,
+and 5 times as long if they have only one. With all 256 pulls, a busy household can take 300 times as
+long, and needs up to 256 KB of its thread's stack.
 
 Starting searches the whole map for each center and each different workplace. On that map it takes a
 second with 50 workplaces, and 20 seconds with one at every junction. With 16,000 workplaces on 40,000
@@ -125,11 +140,15 @@ For every town, and every call that runs to its end, in any week however late:
 - An errand that's due is tried, unless at some point in the week no open, known shop could fit a
   trip for it in the time that was left. Nor does it go untried if, in the time left at the end, it
   could join by a short detour a trip that has no errand of its type.
+- The planner tries every due errand that it would try were all the errands with less pull left out.
+  That closing their shops for a week comes to the same, in a whole simulation, is only tested.
 
 **Errands**
 - Any 52 weeks in a row bring exactly a household's yearly number of each type. Each of them comes up
   in its week, whichever shops are open, unless the household is already waiting with as many of that
-  type as its patience and two more weeks bring.
+  type as its patience and two more weeks bring. Then it's counted as held back.
+- For each household, type and week, the errands that fell equal the good visits, plus those held
+  back, plus the change in those waiting.
 - An errand that has come up waits until a good visit satisfies it, whether or not it's ever tried.
 - No errand is satisfied twice, in one week or in different ones.
 
@@ -145,6 +164,8 @@ For every town, and every call that runs to its end, in any week however late:
   households' trips, and the first three add up to its total.
 - `drawn_by` credits each drawn visit to the main shop of its trip, and to no other.
 - `known_by`, `trips` and `waiting_errands` are exact counts over the households.
+- Every shop type is listed, in the town's order, with exact counts of its errands that are waiting
+  and that were held back.
 
 ## Where the proofs stop
 The claims take two things from the code, so a bug in these could leave them true:
@@ -162,6 +183,8 @@ they aren't proved. A bug there would fail the call, and might close the simulat
 
 ## What's only tested
 - Which errand goes first, which side stops join a trip and where, and how ties are broken.
+- That a week keeps its first plan unless that costs a due errand its try, and that errands which
+  aren't due get a share of the time that's left.
 - Which side stops count as drawn, and which visits are wasted.
 - That a visit moves a habit at all, and how far.
 - That a seed repeats, though the compiler checks that starting and running use no clock, file or
@@ -172,4 +195,4 @@ Worked examples cover these, and random towns are compared week by week with a p
 some of them for five years. The model shares only the library's types and random draws. Its drive
 times are also compared with the library's on random maps, which may be cut off or too slow.
 tests/long_runs.tests does without it, and checks whims, awareness and a long closure over three to
-ten years.
+ten years. Random towns are also compared each week with forks whose shops of less pull are closed.
