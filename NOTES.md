@@ -1,14 +1,12 @@
 # Notes
 
 ## Open questions
-- **May a stop's mark as drawn change in a week that tries every due errand?** Such a week keeps its
-  stops, their order and their times. But the week without a trip's main shop may be short of time,
-  and rule 11 holds there too, so the mark follows that week's plan. The alternative is to mark stops
-  by a week in which coffee can still displace groceries.
+None.
 
 ## Rules that must always hold
 1. A household visits only shops that are open, and that it knows about. It knows only those that it
-   started with, and those that were open when it passed their center or stopped there.
+   started with, and those that it learned of by travel, a neighbor's good visit or a mailing that it
+   read. Travel shows only the shops that were open when it passed their center or stopped there.
 2. A household's trips never take longer than its time allowance.
 3. No errand is satisfied twice.
 4. Every trip has exactly one main purpose.
@@ -24,6 +22,11 @@
     closed.
 12. For each shop type and week, the errands that fell equal the good visits, plus those held back,
     plus the change in those waiting.
+13. With no mailing and no talk, households learn only by travel, and no voucher sways a choice.
+14. Each voucher is used once at most. For each shop and week, those received equal those used, plus
+    those lapsed, plus the change in those held.
+15. For each shop and week, the households that learned of it by travel, from neighbors and by mail add
+    up to the rise in those that know it.
 
 ## Other rules
 - Not every side stop is drawn. One is if the household wouldn't have picked that shop for that errand
@@ -54,7 +57,8 @@
   that's left. They're offered each of its trips in turn as side stops, and then those that are due
   lead trips of their own. No stop of the plan that they join is moved to another shop or dropped.
 - Between errands of equal pull, a side stop may take the time that a trip needed.
-- The week without a trip's main shop is planned by the same rules.
+- The week without a trip's main shop is planned by the same rules, even where the real week has time
+  for everything. A stop's mark as drawn follows that plan.
 - Time that's left once the trips are planned goes to the due errands that got none, those with most
   pull first. Each joins the first trip that can take it.
 - Between equally good shops, the one known longest wins. Between errands of equal pull, the earlier
@@ -63,9 +67,35 @@
   counted as drawn for that reason.
 - A drawn visit is credited to its trip's main shop, even if the visit to either was wasted.
 - Habits and awareness change at the end of a week, so a new shop has no visits in its first, except
-  from households whose starting `habits` list it.
+  from households whose starting `habits` list it, or that read a mailing before it opened.
+- Shops that are learned in the same week are known in the town's order, however each was learned.
 - Nobody forgets a shop. A habit fades only by wasted visits, or by good ones to a rival.
-- A closed shop isn't noticed.
+- A closed shop isn't noticed or talked about. Only a mailing can make it known.
 - Where several routes are equally quick, a drive passes the centers on all of them.
 - A commute to the household's own junction still passes the centers in sight of it, twice a day.
   Give no commute to a household that works at home.
+
+### Mailings, vouchers and talk
+- A mailing arrives at the end of the next week that's run, after that week's visits. Those of one
+  week arrive in the order sent. A reader then knows the shop, with no habit unless it had one.
+- Whether a household reads a mailing depends only on the seed, the household, the week and the chance.
+  A higher chance never loses a reader. So sending one twice in a week finds no new readers.
+- A household that's listed twice gets one copy. A mailing with an unknown shop or household is refused
+  whole. One with no households is accepted, and does nothing.
+- Every reader receives the voucher, even one that knew the shop. It's valid from the week after it
+  arrives, for at least one week.
+- Each week, a voucher adds to its shop's appeal for one errand, the oldest of that type once the week's
+  errands have come up. If that errand goes elsewhere, the next doesn't get the extra appeal. It gives
+  no extra time, and makes no errand due.
+- That appeal counts wherever shops are compared, including the week without a trip's main shop. So an
+  errand may pass up a side stop at a rival for a trip of its own to the voucher's shop, even if it
+  won't be due until the voucher has lapsed.
+- Any good visit to its shop uses a valid voucher up, whichever errand it was for. A wasted one doesn't.
+  Unused, it lapses at the end of its last week, even if the shop was closed.
+- A household holds at most one voucher for each shop. A newer one replaces the older, even if it's
+  worth less or ends sooner, and the older counts as lapsed. A mailing with no voucher replaces none.
+- A household's neighbors are the others with the same home junction. At a week's end, its chance of
+  learning of a shop from them is the chance of talk, times the share of them who made a good visit there
+  that week. A neighbor counts once however often it went, and the share isn't rounded.
+- A household that learns of a shop in several ways in one week counts under the first of travel,
+  neighbors and mail.
