@@ -3,6 +3,7 @@
 import ./src/backlog { Errand }
 import ./src/habits { follow_visits }
 import ./src/luck { Luck }
+import ./src/mail { Mailing }
 import ./src/report { Week, counts_households, counts_visits, sum_up }
 import ./src/resident {
   Resident, World, accounts_for_errands, balances_errands, keeps_rules, learns_by_travel,
@@ -79,7 +80,8 @@ export fn Simulation.run_week(edit self) -> Week uses nothing {
 }
 
 // A separate copy, for trying another proposal from the same past. Both go on to meet the same
-// luck, so any difference between them comes from the shops that were opened or closed.
+// luck, so any difference between them comes from the shops that were opened or closed, and the
+// mailings that were sent.
 export fn Simulation.fork(self) -> Simulation {
   claim identical(result, self)
 
@@ -112,6 +114,14 @@ spec fn only_sets_open(before: Simulation, after: Simulation, shop: ShopId, is_o
     and every id, was in before.world.town.shops {
       shops[id] == if id == shop { Shop { ..was, is_open } } else { was }
     }
+}
+
+// Sends a mailing, which arrives at the end of the next week that's run.
+export fn Simulation.send_mailing(edit self, mailing: Mailing) {
+  require mailing.shop < @world.town.shops.size, "the town has no such shop"
+  require mailing.households.all(id => id < @residents.size), "the town has no such household"
+
+  for id in Set.of(mailing.households) { @residents[id].send(mailing, @world.week) }
 }
 
 // A household's trips in the latest week.

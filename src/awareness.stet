@@ -7,6 +7,9 @@ import ./roads { Place, Surroundings }
 import ./town { Behavior, Commute, ShopId, Town }
 import ./trips { Trip }
 
+// The ways to learn of a shop. If several apply in one week, the first gets the credit.
+pub type Source = travel | mail
+
 // How often a household came by one center in a week.
 data Exposure { passes: Int = 0, stops: Int = 0 }
 

@@ -9,8 +9,8 @@ import ./town { HouseholdId, PerMille, Seconds }
 
 pub type Luck { key: u64 }
 
-// What a draw decides.
-pub type Topic = first_errand | whim | outcome | passing | on_foot
+// What a draw decides. A new topic goes last, since moving one would change every seed's results.
+pub type Topic = first_errand | whim | outcome | passing | on_foot | mail
 
 pub fn Luck.new(seed: u64, household: HouseholdId) -> Luck {
   Luck { key: splitmix.mix(seed) }.of(household)

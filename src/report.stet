@@ -1,5 +1,6 @@
 // Adds up a week for the caller.
 
+import ./awareness { Source }
 import ./backlog { Backlog, WeekNumber }
 import ./habits { Habits }
 import ./resident { Resident }
@@ -23,6 +24,9 @@ pub data ShopWeek {
   wasted_visits: Int = 0,
   // The households that know about it at the end of the week.
   known_by: Int = 0,
+  // The households that learned of it this week. Each counts under the first of these that applies.
+  learned_by_travel: Int = 0,
+  learned_by_mail: Int = 0,
 }
 
 // One shop type's unmet demand in a week, over all the households.
@@ -141,6 +145,7 @@ pub fn sum_up(number: WeekNumber, town: Town, residents: [Resident]) -> Week {
     }
 
     count_known_shops(edit shops, resident.habits)
+    count_learners(edit shops, resident.learned)
     count_errands(edit shop_types, resident.backlog)
   }
 
@@ -176,6 +181,15 @@ fn count_known_shops(edit shops: [ShopWeek], habits: Habits) {
     }
 
     shops[known].known_by += 1
+  }
+}
+
+fn count_learners(edit shops: [ShopWeek], learned: Map<ShopId, Source>) {
+  for id, source in learned {
+    match source {
+      :travel => shops[id].learned_by_travel += 1
+      :mail => shops[id].learned_by_mail += 1
+    }
   }
 }
 

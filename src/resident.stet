@@ -1,12 +1,13 @@
 // A household as it changes from week to week.
 
 import ./attribution { mark_drawn_visits }
-import ./awareness { Travels }
+import ./awareness { Source, Travels }
 import ./backlog { Backlog, Errand, WeekNumber, builds_up, errands_in }
 import ./balance { good_visits, good_visits_settle_errands }
 import ./contacts { Outings }
 import ./habits { Habits, follow_visits }
 import ./luck { Luck }
+import ./mail { Letter, Mailing }
 import ./planner { Planner, credit_changes_no_plan }
 import ./roads { DriveTimes }
 import ./rules
@@ -22,8 +23,12 @@ pub type Resident {
   pub readonly habits: Habits,
   // The trips of the latest week.
   pub readonly trips: List<Trip>,
+  // The shops that it learned of in the latest week, and how.
+  pub readonly learned: Map<ShopId, Source>,
+  // The letters that it will read at the end of the next week, in the order sent.
+  mailbox: List<Letter>,
   luck: Luck,
-  // What those trips were planned for: the backlog once that week's errands had come up.
+  // What the latest trips were planned for: the backlog once that week's errands had come up.
   planned_for: ProofOnly<Backlog>,
 }
 
@@ -33,6 +38,8 @@ pub fn Resident.new(household: Household, luck: Luck) -> Resident {
     backlog: Backlog.new(),
     habits: Habits.new(household.habits),
     trips: [],
+    learned: Map(),
+    mailbox: [],
     luck,
     planned_for: proof_only(Backlog.new()),
   }
@@ -127,6 +134,11 @@ pub spec fn plans_well(world: World, before: Resident, after: Resident) -> Bool 
     and planner.misses_no_stop(after.planned_for.waiting, after.trips)
 }
 
+// Sends it a copy that arrives at the end of this week. One that it won't read needn't be kept.
+pub fn Resident.send(edit self, mailing: Mailing, week: WeekNumber) {
+  if mailing.is_read(week, @luck) { @mailbox.push(Letter { shop: mailing.shop }) }
+}
+
 pub fn Resident.live_week(edit self, world: World) {
   claim keeps_rules(world.town, old self, self)
   claim accounts_for_errands(world, old self, self)
@@ -155,16 +167,20 @@ pub fn Resident.live_week(edit self, world: World) {
   @backlog.settle(satisfied_errands(@trips))
   proof good_visits_settle_errands(@planned_for, @trips, @backlog)
   @habits.remember_trips(@trips, world.town.shops, world.behavior)
-  @notice_shops(world)
+  @learn_of_shops(world)
+  @mailbox = []
 }
 
-fn Resident.notice_shops(edit self, world: World) {
+// One pass covers every source, so that a week's new shops are known in the town's order.
+fn Resident.learn_of_shops(edit self, world: World) {
   claim learns_by_travel(world, old self, self)
   claim every shop: ShopId { @habits.toward(shop) == (old @habits).toward(shop) }
 
   around = world.drive_times.around(@household)
   travels = Travels.new(world.town, around, @household.commute, @trips)
+  mailed = Set.of(@mailbox.map(letter => letter.shop))
   spec outings = Outings { town: world.town, around, commute: @household.commute, trips: @trips }
+  @learned.clear()
   for id in 0..world.town.shops.size {
     invariant every shop: ShopId {
       @habits.strengths.has(shop)
@@ -173,7 +189,16 @@ fn Resident.notice_shops(edit self, world: World) {
     }
 
     if @habits.knows(id) { continue }
-    if travels.notices(world.town, world.behavior, id, world.week, @luck) { @habits.learn_of(id) }
+    source: Source = if travels.notices(world.town, world.behavior, id, world.week, @luck) {
+      :travel
+    } else if mailed.has(id) {
+      :mail
+    } else {
+      continue
+    }
+
+    @habits.learn_of(id)
+    @learned[id] = source
   }
 }
 

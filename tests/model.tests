@@ -1,8 +1,10 @@
 // A slow, plain version of a household's week, which tries every route and times each from scratch.
 // It shares only the data types and the dice with the library.
 
+import /src/awareness { Source }
 import /src/backlog { Errand }
 import /src/luck { Luck }
+import /src/mail { Mailing }
 import /src/town { Behavior, Habit, Household, Town }
 import /src/trips { Reason, Start, Trip, Visit }
 
@@ -42,6 +44,9 @@ pub data Model {
   // The type of each errand that was held back this week.
   held_back: List<Size> = [],
   trips: List<Trip> = [],
+  // The mailings that list this household, and haven't arrived yet.
+  mail: List<Mailing> = [],
+  learned: List<(Size, Source)> = [],
 }
 
 pub fn Model.live_week(edit self) {
@@ -53,8 +58,24 @@ pub fn Model.live_week(edit self) {
     @update_habits(visit)
   }
 
-  @notice_shops()
+  @learn_of_shops()
+  @mail = []
   @week += 1
+}
+
+fn Model.mail_read(self) -> List<Mailing> {
+  @mail.filter(mailing => @luck.about(:mail).of(@week).below(1000) < mailing.read_chance)
+}
+
+fn Model.learn_of_shops(edit self) {
+  news = @noticed_shops().map(id => (id, Source.travel))
+    + @mail_read().map(mailing => (mailing.shop, Source.mail))
+  @learned = []
+  for (shop, source) in news.sorted_by(each => each.0) {
+    if @habits.any(habit => habit.shop == shop) { continue }
+    @habits.push(Habit { shop, strength: 0 })
+    @learned.push((shop, source))
+  }
 }
 
 // Opens the shops in a copy of the household's world, a pull at a time from the most to the least.
@@ -304,8 +325,8 @@ fn Model.update_habits(edit self, visit: Visit) {
   }
 }
 
-fn Model.notice_shops(edit self) {
-  var drives = @trips.flat_map(trip => @drives_of(trip))
+fn Model.noticed_shops(self) -> List<Size> {
+  var drives = @trips.flat_map(trip => @drives_of(trip)), noticed = List<Size>()
   if @household.commute is some(commute) {
     for day in 0..commute.days {
       drives.push(Drive { from: @household.home, to: commute.workplace })
@@ -315,7 +336,7 @@ fn Model.notice_shops(edit self) {
   }
 
   for id, shop in @town.shops {
-    if not shop.is_open or @habits.any(habit => habit.shop == id) { continue }
+    if not shop.is_open { continue }
     center = @town.centers[shop.center]
     var is_noticed = false
     for stop in 0..drives.count(drive => drive.parks == shop.center) {
@@ -330,8 +351,10 @@ fn Model.notice_shops(edit self) {
       is_noticed |= @luck.about(:passing).of(@week).of(id).of(pass).happens(center.notice_passing)
     }
 
-    if is_noticed { @habits.push(Habit { shop: id, strength: 0 }) }
+    if is_noticed { noticed.push(id) }
   }
+
+  noticed
 }
 
 fn Model.passes(self, drive: Drive, id: Size) -> Bool {

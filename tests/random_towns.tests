@@ -4,7 +4,8 @@ import random { Rng }
 import /errands { Simulation }
 import /src/backlog { Errand }
 import /src/luck { Luck }
-import /src/report { ShopTypeWeek, ShopWeek }
+import /src/mail { Mailing }
+import /src/report { ShopTypeWeek, ShopWeek, Week }
 import /src/town { Behavior, Center, Commute, Habit, Household, Road, Shop, ShopType, Town }
 import /src/trips { Trip }
 import ./model { Model, all_drives, junction_count }
@@ -77,6 +78,15 @@ fn random_behavior(edit rng: Rng) -> Behavior {
   }
 }
 
+// It may list a household twice, or none at all.
+fn random_mailing(edit rng: Rng, town: Town) -> Mailing {
+  Mailing {
+    shop: rng.below(town.shops.size),
+    households: List.filled_by(rng.below(6), _ => rng.below(town.households.size)),
+    read_chance: chance(edit rng),
+  }
+}
+
 fn expected_week(shop: Size, models: [Model]) -> ShopWeek {
   trips = models.flat_map(model => model.trips)
   visits = trips.flat_map(trip => trip.visits).filter(visit => visit.shop == shop)
@@ -97,7 +107,50 @@ fn expected_week(shop: Size, models: [Model]) -> ShopWeek {
     drawn_by,
     wasted_visits: visits.count(visit => visit.outcome is :wasted),
     known_by: models.count(model => model.habits.any(habit => habit.shop == shop)),
+    learned_by_travel: models.count(model => model.learned.has((shop, :travel))),
+    learned_by_mail: models.count(model => model.learned.has((shop, :mail))),
   }
+}
+
+fn models_of(town: Town, behavior: Behavior, seed: u64) -> List<Model> {
+  List.filled_by(town.households.size, id => Model {
+    town,
+    behavior,
+    drives: all_drives(town),
+    household: town.households[id],
+    luck: Luck.new(seed, id),
+    habits: town.households[id].habits,
+  })
+}
+
+fn open_or_close_a_shop(edit rng: Rng, edit simulation: Simulation, edit models: [Model]) {
+  shop = rng.below(models[0].town.shops.size)
+  is_open = rng.chance(0.5)
+  if is_open { simulation.open_shop(shop) } else { simulation.close_shop(shop) }
+  for edit model in models { model.town.shops[shop].is_open = is_open }
+}
+
+// Runs a week in both, and returns the report that they agree on.
+fn compare_week(edit simulation: Simulation, edit models: [Model]) -> Week {
+  week = simulation.run_week()
+  expect week.number == models[0].week
+  for id, edit model in models {
+    model.live_week()
+    expect simulation.trips(id) == model.trips
+    expect simulation.waiting_errands(id) == model.waiting
+    expect simulation.habits(id) == model.habits
+  }
+
+  town = models[0].town
+  expect week.shops == List.filled_by(town.shops.size, id => expected_week(id, models))
+  expect week.shop_types == List.filled_by(town.shop_types.size, id => ShopTypeWeek {
+    waiting_errands: models.sum(model => model.waiting.count(errand => errand.shop_type == id)),
+    held_back_errands: models.sum(model => model.held_back.count(each => each == id)),
+  })
+
+  expect week.trips == models.sum(model => model.trips.size)
+  expect week.waiting_errands == models.sum(model => model.waiting.size)
+  week
 }
 
 // Compares this many weeks, and returns all their trips. One shop is opened or closed at the start,
@@ -106,42 +159,14 @@ fn compare_with_model(seed: u64, weeks: Size = 10, weeks_between_changes: Size =
   var rng = random.new(seed), trips = List<Trip>()
   town = random_town(edit rng)
   behavior = random_behavior(edit rng)
-  var simulation = Simulation.new(town, behavior, seed)
-  var models = List.filled_by(town.households.size, id => Model {
-    town,
-    behavior,
-    drives: all_drives(town),
-    household: town.households[id],
-    luck: Luck.new(seed, id),
-    habits: town.households[id].habits,
-  })
-
+  var simulation = Simulation.new(town, behavior, seed), models = models_of(town, behavior, seed)
   for number in 0..weeks {
     if number % weeks_between_changes == 0 {
-      shop = rng.below(town.shops.size)
-      is_open = rng.chance(0.5)
-      if is_open { simulation.open_shop(shop) } else { simulation.close_shop(shop) }
-      for edit model in models { model.town.shops[shop].is_open = is_open }
+      open_or_close_a_shop(edit rng, edit simulation, edit models)
     }
 
-    week = simulation.run_week()
-    expect week.number == number
-    for id, edit model in models {
-      model.live_week()
-      expect simulation.trips(id) == model.trips
-      expect simulation.waiting_errands(id) == model.waiting
-      expect simulation.habits(id) == model.habits
-      trips += model.trips
-    }
-
-    expect week.shops == List.filled_by(town.shops.size, id => expected_week(id, models))
-    expect week.shop_types == List.filled_by(town.shop_types.size, id => ShopTypeWeek {
-      waiting_errands: models.sum(model => model.waiting.count(errand => errand.shop_type == id)),
-      held_back_errands: models.sum(model => model.held_back.count(each => each == id)),
-    })
-
-    expect week.trips == models.sum(model => model.trips.size)
-    expect week.waiting_errands == models.sum(model => model.waiting.size)
+    _ = compare_week(edit simulation, edit models)
+    trips += models.flat_map(model => model.trips)
   }
 
   trips
@@ -170,6 +195,40 @@ test "the library still agrees with the model after five years" {
   }
 
   expect late_trips > 1000
+}
+
+// Compares ten weeks with a few mailings before each, and returns their reports.
+fn compare_launch_with_model(seed: u64) -> List<Week> {
+  var rng = random.new(seed)
+  town = random_town(edit rng)
+  behavior = random_behavior(edit rng)
+  var simulation = Simulation.new(town, behavior, seed), models = models_of(town, behavior, seed)
+  List.filled_by(10, _ => {
+    open_or_close_a_shop(edit rng, edit simulation, edit models)
+    for _ in 0..rng.below(5) {
+      mailing = random_mailing(edit rng, town)
+      simulation.send_mailing(mailing)
+      for id, edit model in models {
+        if mailing.households.has(id) { model.mail.push(mailing) }
+      }
+    }
+
+    compare_week(edit simulation, edit models)
+  })
+}
+
+test "the library agrees with the model during a launch" (seed: u64) {
+  _ = compare_launch_with_model(seed)
+}
+
+test "the launches that are compared have some of everything that's counted" {
+  var shops = List<ShopWeek>()
+  for seed in 0..200 {
+    shops += compare_launch_with_model(u64(seed)).flat_map(week => week.shops)
+  }
+
+  expect shops.sum(shop => shop.learned_by_travel) > 500
+  expect shops.sum(shop => shop.learned_by_mail) > 500
 }
 
 // The errands that a household tried in this week, and that were due.

@@ -1,6 +1,6 @@
 //! What crosses between Rust and the library: data, failures and refused arguments.
 use stet_errands::{stet, BadTown, Behavior, Center, Habit, Household, Road, Shop, ShopType};
-use stet_errands::{Simulation, Town};
+use stet_errands::{Mailing, Simulation, Town};
 
 /// One household, five minutes from a grocer that it needs once a week.
 fn village() -> Town {
@@ -89,6 +89,22 @@ fn a_wrong_id_is_refused_and_the_simulation_goes_on() {
         assert_eq!(error.kind, stet::ErrorKind::InvalidArgument);
     }
     assert_eq!(simulation.run_week().unwrap().shops[0].visits, 1);
+}
+
+#[test]
+fn a_mailing_with_an_unknown_shop_or_household_is_refused_whole() {
+    let mut town = village();
+    town.households[0].habits.clear();
+    let mut simulation = start(&town).unwrap();
+    let mailing = |shop, households| Mailing { shop, households, read_chance: 1000 };
+    for refused in [mailing(0, vec![0, 1]), mailing(1, vec![0]), mailing(1, vec![])] {
+        let error = simulation.send_mailing(&refused).unwrap_err();
+        assert_eq!(error.kind, stet::ErrorKind::InvalidArgument);
+    }
+    assert_eq!(simulation.run_week().unwrap().shops[0].known_by, 0);
+
+    simulation.send_mailing(&mailing(0, vec![0])).unwrap();
+    assert_eq!(simulation.run_week().unwrap().shops[0].learned_by_mail, 1);
 }
 
 #[test]

@@ -1,0 +1,157 @@
+// The launch of a new grocer, in a town that's small enough to work out by hand.
+
+import /errands { Simulation }
+import /src/mail { Mailing }
+import /src/report { ShopWeek, Week }
+import /src/samples { minute }
+import /src/town { Behavior, Center, Habit, Household, Road, Shop, ShopType, Town }
+
+const old_grocer = 0
+const new_grocer = 1
+
+// Home is 6 minutes from the old grocer and 5 from the new one, by separate roads. Each household
+// needs groceries once a week, and knows only the old grocer, where it has a settled habit.
+fn two_grocers(household_count: Size = 1) -> Town {
+  Town {
+    roads: [
+      Road { from: 0, to: 1, seconds: 6 * minute },
+      Road { from: 0, to: 2, seconds: 5 * minute },
+    ],
+    centers: [1, 2].map(junction => Center {
+      junction,
+      parking_seconds: 2 * minute,
+      sight_seconds: 0,
+      notice_passing: 0,
+    }),
+    shop_types: [ShopType { visit_seconds: 30 * minute, pull: 9, patience_weeks: 0 }],
+    shops: [shop_in(0), shop_in(1)],
+    households: List.filled(household_count, Household {
+      home: 0,
+      commute: none,
+      allowance_seconds: 600 * minute,
+      errands_per_year: [52],
+      habits: [Habit { shop: old_grocer, strength: 1000 }],
+    }),
+  }
+}
+
+fn shop_in(center: Size) -> Shop {
+  Shop { center, shop_type: 0, appeal_seconds: 0, reliability: 1000, is_open: true }
+}
+
+fn start(town: Town) -> Simulation { Simulation.new(town, Behavior { whim_seconds: 0 }, 1) }
+
+fn leaflet() -> Mailing {
+  Mailing { shop: new_grocer, households: [0], read_chance: 1000 }
+}
+
+fn mailed(town: Town, mailing: Mailing) -> Simulation {
+  var simulation = start(town)
+  simulation.send_mailing(mailing)
+  simulation
+}
+
+fn run(edit simulation: Simulation, weeks: Size) -> List<Week> {
+  List.filled_by(weeks, _ => simulation.run_week())
+}
+
+fn first_year(town: Town, mailing: Mailing) -> List<Week> {
+  var simulation = mailed(town, mailing)
+  run(edit simulation, 52)
+}
+
+// The visits to the old grocer, and to the new one.
+fn visits(weeks: [Week]) -> List<Int> {
+  [old_grocer, new_grocer].map(id => weeks.sum(week => week.shops[id].visits))
+}
+
+// The households that learned of a shop by travel, and by mail.
+fn learners(shop: ShopWeek) -> List<Int> { [shop.learned_by_travel, shop.learned_by_mail] }
+
+fn knows(simulation: Simulation, household: Size, shop: Size) -> Bool {
+  simulation.habits(household).any(habit => habit.shop == shop)
+}
+
+test "a mailing makes a shop known, but doesn't break a habit" {
+  weeks = first_year(two_grocers(), leaflet())
+  expect learners(weeks[0].shops[new_grocer]) == [0, 1] and weeks[0].shops[new_grocer].known_by == 1
+  expect visits(weeks) == [52, 0]
+
+  var town = two_grocers()
+  town.households[0].habits[0].strength = 200
+  expect visits(first_year(town, leaflet())) == [52, 0]
+}
+
+test "a mailing teaches nobody who knows the shop, and leaves their habit alone" {
+  var simulation = mailed(two_grocers(), leaflet())
+  _ = simulation.run_week()
+  simulation.send_mailing(leaflet())
+  simulation.send_mailing(Mailing { ..leaflet(), shop: old_grocer })
+  expect simulation.run_week().shops.map(learners) == [[0, 0], [0, 0]]
+  expect simulation.habits(0).map(habit => habit.strength) == [1000, 0]
+}
+
+test "a mailing arrives after the week's visits, and may announce a shop that's closed" {
+  var town = two_grocers()
+  town.households[0].habits = []
+  town.shops[new_grocer].is_open = each(true, false)
+  var simulation = mailed(town, leaflet())
+  expect not knows(simulation, 0, new_grocer)
+  expect visits(run(edit simulation, 1)) == [0, 0] and knows(simulation, 0, new_grocer)
+  simulation.open_shop(new_grocer)
+  expect visits(run(edit simulation, 1)) == [0, 2]
+}
+
+test "shops that are learned in one week are known in the town's order, and travel counts first" {
+  var town = two_grocers()
+  town.shops += [shop_in(0), shop_in(0), shop_in(1)]
+  var simulation = Simulation.new(town, Behavior { notice_on_foot: 1000 }, 1)
+  for shop in [4, 3, 1] { simulation.send_mailing(Mailing { ..leaflet(), shop }) }
+  expect simulation.run_week().shops.map(learners) == [[0, 0], [0, 1], [1, 0], [1, 0], [0, 1]]
+  expect simulation.habits(0).map(habit => habit.shop) == [0, 1, 2, 3, 4]
+}
+
+test "a fork takes along the mail that hasn't arrived, and gets none that's sent later" {
+  var original = start(two_grocers())
+  var before = original.fork()
+  original.send_mailing(leaflet())
+  var after = original.fork()
+  expect before.run_week().shops[new_grocer].known_by == 0
+  expect after.run_week().shops[new_grocer].known_by == 1
+  expect original.run_week().shops[new_grocer].known_by == 1
+}
+
+fn everyone(count: Size) -> List<Size> { List.filled_by(count, id => id) }
+
+// Those who know the mailing's shop once it has arrived, in a fork.
+fn readers(simulation: Simulation, mailing: Mailing) -> List<Size> {
+  var fork = simulation.fork()
+  fork.send_mailing(mailing)
+  _ = fork.run_week()
+  mailing.households.filter(id => knows(fork, id, mailing.shop))
+}
+
+test "a mailing is read as often as it says, and a higher chance never loses a reader" {
+  simulation = start(two_grocers(10_000))
+  all = everyone(10_000)
+  first = readers(simulation, Mailing { shop: new_grocer, households: all, read_chance: 300 })
+  expect 2800 <= first.size <= 3200
+
+  evens = all.filter(id => id % 2 == 0)
+  second = readers(simulation, Mailing { shop: new_grocer, households: evens, read_chance: 600 })
+  expect Set.of(second).has_all(Set.of(first.filter(id => id % 2 == 0)))
+  expect 2800 <= second.size <= 3200
+}
+
+test "one week's mailings act as one leaflet, and the next week's find other readers" {
+  var town = two_grocers(1000)
+  town.shops.push(shop_in(1))
+  var simulation = start(town)
+  mailing = Mailing { shop: new_grocer, households: everyone(1000), read_chance: 500 }
+  first = readers(simulation, mailing)
+  expect readers(simulation, Mailing { ..mailing, shop: 2 }) == first
+  expect readers(simulation, Mailing { ..mailing, read_chance: 0 }).is_empty()
+
+  _ = simulation.run_week()
+  expect 200 < readers(simulation, mailing).count(id => first.has(id)) < 300
+}
