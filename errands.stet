@@ -12,6 +12,7 @@ import ./src/resident {
 import ./src/roads { DriveTimes }
 import ./src/town { BadTown, Behavior, Habit, HouseholdId, Shop, ShopId, Town }
 import ./src/trips { Trip }
+import ./src/vouchers { Voucher }
 
 // A town and its households, as they are between one week and the next.
 pub type Simulation { world: World, residents: List<Resident> }
@@ -146,4 +147,11 @@ export fn Simulation.habits(self, household: HouseholdId) -> List<Habit> {
   claim @residents[household].habits.are(result)
 
   @residents[household].habits.list()
+}
+
+// The vouchers that a household holds, in the town's order of shops.
+export fn Simulation.vouchers(self, household: HouseholdId) -> List<Voucher> {
+  require household < @residents.size, "the town has no such household"
+
+  @residents[household].wallet.list()
 }

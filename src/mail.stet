@@ -2,7 +2,17 @@
 
 import ./backlog { WeekNumber }
 import ./luck { Luck }
-import ./town { HouseholdId, PerMille, ShopId }
+import ./town { HouseholdId, PerMille, Seconds, ShopId }
+
+pub type Weeks = Size where it >= 1
+
+// The terms of a mailing's voucher.
+pub data Offer {
+  // How much extra travel it's worth, as appeal is.
+  worth_seconds: Seconds,
+  // How long it's valid, beginning with the week after it arrives.
+  weeks: Weeks,
+}
 
 pub data Mailing {
   // It may be closed, as it is when an opening is announced.
@@ -11,10 +21,12 @@ pub data Mailing {
   households: List<HouseholdId>,
   // The chance that each household reads it.
   read_chance: PerMille,
+  // Every reader receives it, even one that knew the shop.
+  voucher: Offer? = none,
 }
 
 // One household's copy of a mailing.
-pub data Letter { shop: ShopId }
+pub data Letter { shop: ShopId, voucher: Offer? }
 
 // The draw leaves out the shop, so that a week's mailings at one chance are read as one leaflet.
 pub fn Mailing.is_read(self, week: WeekNumber, luck: Luck) -> Bool {

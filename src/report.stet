@@ -7,6 +7,7 @@ import ./resident { Resident }
 import ./rules { has_one_main_purpose }
 import ./town { ShopId, Town }
 import ./trips { Reason, Trip, Visit }
+import ./vouchers { Wallet }
 
 // One shop's week.
 pub data ShopWeek {
@@ -27,6 +28,14 @@ pub data ShopWeek {
   // The households that learned of it this week. Each counts under the first of these that applies.
   learned_by_travel: Int = 0,
   learned_by_mail: Int = 0,
+  // Its vouchers that arrived this week.
+  vouchers_received: Int = 0,
+  // Those that a good visit used up.
+  vouchers_used: Int = 0,
+  // Those that ran out, or were replaced by newer ones.
+  vouchers_lapsed: Int = 0,
+  // Those that households hold at the end of the week.
+  vouchers_held: Int = 0,
 }
 
 // One shop type's unmet demand in a week, over all the households.
@@ -146,6 +155,7 @@ pub fn sum_up(number: WeekNumber, town: Town, residents: [Resident]) -> Week {
 
     count_known_shops(edit shops, resident.habits)
     count_learners(edit shops, resident.learned)
+    count_vouchers(edit shops, resident.wallet)
     count_errands(edit shop_types, resident.backlog)
   }
 
@@ -189,6 +199,17 @@ fn count_learners(edit shops: [ShopWeek], learned: Map<ShopId, Source>) {
     match source {
       :travel => shops[id].learned_by_travel += 1
       :mail => shops[id].learned_by_mail += 1
+    }
+  }
+}
+
+fn count_vouchers(edit shops: [ShopWeek], wallet: Wallet) {
+  for id, _ in wallet.held { shops[id].vouchers_held += 1 }
+  for (id, event) in wallet.events {
+    match event {
+      :received => shops[id].vouchers_received += 1
+      :used => shops[id].vouchers_used += 1
+      :lapsed => shops[id].vouchers_lapsed += 1
     }
   }
 }

@@ -13,6 +13,7 @@ import ./roads { DriveTimes }
 import ./rules
 import ./town { Behavior, Household, ShopId, Town }
 import ./trips { Trip }
+import ./vouchers { Wallet }
 
 // All that a week depends on, apart from the household itself.
 pub data World { town: Town, behavior: Behavior, drive_times: DriveTimes, week: WeekNumber }
@@ -21,6 +22,7 @@ pub type Resident {
   pub readonly household: Household,
   pub readonly backlog: Backlog,
   pub readonly habits: Habits,
+  pub readonly wallet: Wallet,
   // The trips of the latest week.
   pub readonly trips: List<Trip>,
   // The shops that it learned of in the latest week, and how.
@@ -37,6 +39,7 @@ pub fn Resident.new(household: Household, luck: Luck) -> Resident {
     household,
     backlog: Backlog.new(),
     habits: Habits.new(household.habits),
+    wallet: Wallet.new(),
     trips: [],
     learned: Map(),
     mailbox: [],
@@ -136,7 +139,8 @@ pub spec fn plans_well(world: World, before: Resident, after: Resident) -> Bool 
 
 // Sends it a copy that arrives at the end of this week. One that it won't read needn't be kept.
 pub fn Resident.send(edit self, mailing: Mailing, week: WeekNumber) {
-  if mailing.is_read(week, @luck) { @mailbox.push(Letter { shop: mailing.shop }) }
+  if not mailing.is_read(week, @luck) { return }
+  @mailbox.push(Letter { shop: mailing.shop, voucher: mailing.voucher })
 }
 
 pub fn Resident.live_week(edit self, world: World) {
@@ -168,6 +172,7 @@ pub fn Resident.live_week(edit self, world: World) {
   proof good_visits_settle_errands(@planned_for, @trips, @backlog)
   @habits.remember_trips(@trips, world.town.shops, world.behavior)
   @learn_of_shops(world)
+  @wallet.end_week(world.week, @trips, @mailbox)
   @mailbox = []
 }
 

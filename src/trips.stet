@@ -46,6 +46,10 @@ pub fn Trip.main_visit(self) -> Visit {
     else panic("a trip has a main purpose")
 }
 
+pub fn has_good_visit(trips: [Trip], shop: ShopId) -> Bool {
+  trips.any(trip => trip.visits.any(visit => visit.shop == shop and visit.outcome is :good))
+}
+
 pub fn Start.place(self) -> Place {
   match self {
     :home => :home

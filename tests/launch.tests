@@ -1,10 +1,11 @@
 // The launch of a new grocer, in a town that's small enough to work out by hand.
 
 import /errands { Simulation }
-import /src/mail { Mailing }
+import /src/mail { Mailing, Offer }
 import /src/report { ShopWeek, Week }
 import /src/samples { minute }
 import /src/town { Behavior, Center, Habit, Household, Road, Shop, ShopType, Town }
+import /src/vouchers { Voucher }
 
 const old_grocer = 0
 const new_grocer = 1
@@ -154,4 +155,81 @@ test "one week's mailings act as one leaflet, and the next week's find other rea
 
   _ = simulation.run_week()
   expect 200 < readers(simulation, mailing).count(id => first.has(id)) < 300
+}
+
+fn with_voucher(worth_seconds: Int, weeks: Size) -> Mailing {
+  Mailing { ..leaflet(), voucher: Offer { worth_seconds, weeks } }
+}
+
+// Each week's vouchers for the new grocer: those received, used, lapsed and held.
+fn vouchers(weeks: [Week]) -> List<(Int, Int, Int, Int)> {
+  weeks
+    .map(week => week.shops[new_grocer])
+    .map(
+      shop => (shop.vouchers_received, shop.vouchers_used, shop.vouchers_lapsed, shop.vouchers_held)
+    )
+}
+
+const received = (1, 0, 0, 1)
+const held = (0, 0, 0, 1)
+const used = (0, 1, 0, 0)
+const lapsed = (0, 0, 1, 0)
+
+// A year of vouchers that begins like this, and has none after.
+fn year_of(first_weeks: [(Int, Int, Int, Int)]) -> List<(Int, Int, Int, Int)> {
+  first_weeks + List.filled(52 - first_weeks.size, (0, 0, 0, 0))
+}
+
+test "a voucher that only ties with a habit lapses at the end of its last week" {
+  weeks = first_year(two_grocers(), with_voucher(8 * minute, 4))
+  expect visits(weeks) == [52, 0]
+  expect vouchers(weeks) == year_of([received, held, held, held, lapsed])
+}
+
+// The new grocer is closed until week 3. The mailings are sent before weeks 0, 1 and so on.
+fn opening_in_week_3(mailings: [Mailing]) -> List<Week> {
+  var simulation = start(two_grocers())
+  simulation.close_shop(new_grocer)
+  List.filled_by(52, week => {
+    if mailings.get(week) is some(mailing) { simulation.send_mailing(mailing) }
+    if week == 3 { simulation.open_shop(new_grocer) }
+    simulation.run_week()
+  })
+}
+
+test "a voucher lapses even though its shop was closed" {
+  weeks = opening_in_week_3([with_voucher(20 * minute, 2)])
+  expect visits(weeks) == [52, 0] and vouchers(weeks) == year_of([received, held, lapsed])
+}
+
+test "a newer voucher replaces the older, even if it's worth less" {
+  weeks = opening_in_week_3([with_voucher(20 * minute, 4), with_voucher(minute, 4)])
+  expect visits(weeks) == [52, 0]
+  expect vouchers(weeks) == year_of([received, (1, 0, 1, 1), held, held, held, lapsed])
+}
+
+test "a household holds the last voucher sent for each shop, and one copy of each mailing" {
+  var simulation = start(two_grocers())
+  simulation.send_mailing(with_voucher(5 * minute, 9))
+  simulation.send_mailing(Mailing { ..with_voucher(minute, 2), households: [0, 0] })
+  simulation.send_mailing(leaflet())
+  simulation.send_mailing(Mailing { ..with_voucher(0, 1), shop: old_grocer })
+  expect simulation.vouchers(0).is_empty()
+  expect vouchers(run(edit simulation, 1)) == [(2, 0, 1, 1)]
+  expect simulation.vouchers(0) == [
+    Voucher { shop: old_grocer, worth_seconds: 0, last_week: 1 },
+    Voucher { shop: new_grocer, worth_seconds: minute, last_week: 2 },
+  ]
+
+  expect simulation.fork().vouchers(0) == simulation.vouchers(0)
+}
+
+test "a regular uses one voucher up before the next arrives, even in its last week" {
+  var town = two_grocers()
+  town.households[0].habits[0].shop = new_grocer
+  town.households[0].errands_per_year = [104]
+  var simulation = mailed(town, with_voucher(0, 1))
+  expect vouchers(run(edit simulation, 1)) == [received]
+  simulation.send_mailing(with_voucher(0, 1))
+  expect vouchers(run(edit simulation, 2)) == [(1, 1, 0, 1), used]
 }

@@ -7,6 +7,7 @@ import /src/luck { Luck }
 import /src/mail { Mailing }
 import /src/town { Behavior, Habit, Household, Town }
 import /src/trips { Reason, Start, Trip, Visit }
+import /src/vouchers { Voucher }
 
 pub const junction_count = 7
 
@@ -47,6 +48,11 @@ pub data Model {
   // The mailings that list this household, and haven't arrived yet.
   mail: List<Mailing> = [],
   learned: List<(Size, Source)> = [],
+  vouchers: List<Voucher> = [],
+  // The vouchers that came and went this week.
+  received: List<Voucher> = [],
+  used: List<Voucher> = [],
+  lapsed: List<Voucher> = [],
 }
 
 pub fn Model.live_week(edit self) {
@@ -59,12 +65,34 @@ pub fn Model.live_week(edit self) {
   }
 
   @learn_of_shops()
+  @update_vouchers()
   @mail = []
   @week += 1
 }
 
 fn Model.mail_read(self) -> List<Mailing> {
   @mail.filter(mailing => @luck.about(:mail).of(@week).below(1000) < mailing.read_chance)
+}
+
+fn Model.update_vouchers(edit self) {
+  good_shops = @visits().filter(visit => visit.outcome is :good).map(visit => visit.shop)
+  @used = @vouchers.filter(voucher => good_shops.has(voucher.shop))
+  @received = @mail_read().filter_map(mailing => mailing.voucher.map(offer => Voucher {
+    shop: mailing.shop,
+    worth_seconds: offer.worth_seconds,
+    last_week: @week + offer.weeks,
+  }))
+
+  unused = @vouchers.filter(voucher => not @used.has(voucher)) + @received
+  @vouchers = []
+  @lapsed = []
+  for at, voucher in unused {
+    if voucher.last_week == @week or unused[at + 1..].any(newer => newer.shop == voucher.shop) {
+      @lapsed.push(voucher)
+    } else {
+      @vouchers.push(voucher)
+    }
+  }
 }
 
 fn Model.learn_of_shops(edit self) {

@@ -4,7 +4,7 @@ import random { Rng }
 import /errands { Simulation }
 import /src/backlog { Errand }
 import /src/luck { Luck }
-import /src/mail { Mailing }
+import /src/mail { Mailing, Offer }
 import /src/report { ShopTypeWeek, ShopWeek, Week }
 import /src/town { Behavior, Center, Commute, Habit, Household, Road, Shop, ShopType, Town }
 import /src/trips { Trip }
@@ -80,10 +80,12 @@ fn random_behavior(edit rng: Rng) -> Behavior {
 
 // It may list a household twice, or none at all.
 fn random_mailing(edit rng: Rng, town: Town) -> Mailing {
+  offer = Offer { worth_seconds: minutes(edit rng, 15), weeks: rng.between(1, 4) }
   Mailing {
     shop: rng.below(town.shops.size),
     households: List.filled_by(rng.below(6), _ => rng.below(town.households.size)),
     read_chance: chance(edit rng),
+    voucher: if rng.chance(0.7) { offer } else { none },
   }
 }
 
@@ -109,6 +111,10 @@ fn expected_week(shop: Size, models: [Model]) -> ShopWeek {
     known_by: models.count(model => model.habits.any(habit => habit.shop == shop)),
     learned_by_travel: models.count(model => model.learned.has((shop, :travel))),
     learned_by_mail: models.count(model => model.learned.has((shop, :mail))),
+    vouchers_received: models.sum(model => model.received.count(voucher => voucher.shop == shop)),
+    vouchers_used: models.sum(model => model.used.count(voucher => voucher.shop == shop)),
+    vouchers_lapsed: models.sum(model => model.lapsed.count(voucher => voucher.shop == shop)),
+    vouchers_held: models.sum(model => model.vouchers.count(voucher => voucher.shop == shop)),
   }
 }
 
@@ -139,6 +145,7 @@ fn compare_week(edit simulation: Simulation, edit models: [Model]) -> Week {
     expect simulation.trips(id) == model.trips
     expect simulation.waiting_errands(id) == model.waiting
     expect simulation.habits(id) == model.habits
+    expect simulation.vouchers(id) == model.vouchers.sorted_by(voucher => voucher.shop)
   }
 
   town = models[0].town
@@ -229,6 +236,8 @@ test "the launches that are compared have some of everything that's counted" {
 
   expect shops.sum(shop => shop.learned_by_travel) > 500
   expect shops.sum(shop => shop.learned_by_mail) > 500
+  expect shops.sum(shop => shop.vouchers_used) > 100
+  expect shops.sum(shop => shop.vouchers_lapsed) > 500
 }
 
 // The errands that a household tried in this week, and that were due.

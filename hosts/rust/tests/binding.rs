@@ -1,6 +1,6 @@
 //! What crosses between Rust and the library: data, failures and refused arguments.
 use stet_errands::{stet, BadTown, Behavior, Center, Habit, Household, Road, Shop, ShopType};
-use stet_errands::{Mailing, Simulation, Town};
+use stet_errands::{Mailing, Offer, Simulation, Town, Voucher};
 
 /// One household, five minutes from a grocer that it needs once a week.
 fn village() -> Town {
@@ -84,6 +84,7 @@ fn a_wrong_id_is_refused_and_the_simulation_goes_on() {
         simulation.trips(1).unwrap_err(),
         simulation.waiting_errands(1).unwrap_err(),
         simulation.habits(1).unwrap_err(),
+        simulation.vouchers(1).unwrap_err(),
     ];
     for error in errors {
         assert_eq!(error.kind, stet::ErrorKind::InvalidArgument);
@@ -96,7 +97,7 @@ fn a_mailing_with_an_unknown_shop_or_household_is_refused_whole() {
     let mut town = village();
     town.households[0].habits.clear();
     let mut simulation = start(&town).unwrap();
-    let mailing = |shop, households| Mailing { shop, households, read_chance: 1000 };
+    let mailing = |shop, households| Mailing::with_defaults(shop, households, 1000);
     for refused in [mailing(0, vec![0, 1]), mailing(1, vec![0]), mailing(1, vec![])] {
         let error = simulation.send_mailing(&refused).unwrap_err();
         assert_eq!(error.kind, stet::ErrorKind::InvalidArgument);
@@ -105,6 +106,24 @@ fn a_mailing_with_an_unknown_shop_or_household_is_refused_whole() {
 
     simulation.send_mailing(&mailing(0, vec![0])).unwrap();
     assert_eq!(simulation.run_week().unwrap().shops[0].learned_by_mail, 1);
+}
+
+#[test]
+fn a_voucher_is_valid_for_at_least_a_week() {
+    let mut simulation = start(&village()).unwrap();
+    let mailing = |weeks| Mailing {
+        shop: 0,
+        households: vec![0],
+        read_chance: 1000,
+        voucher: Some(Offer { worth_seconds: 60, weeks }),
+    };
+    let error = simulation.send_mailing(&mailing(0)).unwrap_err();
+    assert_eq!(error.kind, stet::ErrorKind::InvalidArgument);
+
+    simulation.send_mailing(&mailing(1)).unwrap();
+    assert_eq!(simulation.run_week().unwrap().shops[0].vouchers_received, 1);
+    let voucher = Voucher { shop: 0, worth_seconds: 60, last_week: 1 };
+    assert_eq!(simulation.vouchers(0).unwrap(), [voucher]);
 }
 
 #[test]
