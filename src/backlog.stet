@@ -43,6 +43,11 @@ pub spec fn Backlog.is_over(self, id: Int) -> Bool {
 
 pub fn Backlog.new() -> Backlog { Backlog { waiting: [], next_id: 0, held_back: [] } }
 
+// Whether this is the one that has waited longest, of those of its type.
+pub fn Backlog.is_oldest(self, errand: Errand) -> Bool {
+  @waiting.first_where(other => other.shop_type == errand.shop_type) == errand
+}
+
 const weeks_per_year = 52
 
 // How many errands of one type have fallen to a household in its first `weeks` weeks.

@@ -2,13 +2,14 @@
 
 part good_plans, most_pull_first
 
-import ./backlog { Errand, WeekNumber }
+import ./backlog { Backlog, Errand, WeekNumber }
 import ./habits { Habits }
 import ./luck { Luck }
 import ./roads { Surroundings }
 import ./rules
 import ./town { Behavior, Household, ShopId, ShopType, ShopTypeId, Strength, Town }
 import ./trips { Reason, Start, Trip, Visit, visit_seconds }
+import ./vouchers { Wallet }
 
 // What a household goes by as it plans a week.
 pub data Planner {
@@ -17,6 +18,9 @@ pub data Planner {
   household: read Household,
   around: Surroundings,
   habits: read Habits,
+  wallet: read Wallet,
+  // All that's waiting this week, even while only some of it is being planned.
+  backlog: read Backlog,
   week: WeekNumber,
   luck: Luck,
   // A shop to plan without, as if it were closed.
@@ -413,7 +417,14 @@ fn Planner.choose(
 // How much travel this shop is worth for this errand, this week.
 fn Planner.attraction(self, shop: ShopId, strength: Strength, errand: Errand) -> Int {
   whim = @luck.about(:whim).of(@week).of(errand.id).of(shop).whim(@behavior.whim_seconds)
-  @town.shops[shop].appeal_seconds + strength * @behavior.habit_seconds / 1000 + whim
+  @appeal(shop, errand) + strength * @behavior.habit_seconds / 1000 + whim
+}
+
+// A voucher adds to its shop's appeal for just one errand in a week.
+fn Planner.appeal(self, shop: ShopId, errand: Errand) -> Int {
+  usual = @town.shops[shop].appeal_seconds
+  voucher = @wallet.held.get(shop) else return usual
+  if @backlog.is_oldest(errand) { usual + voucher.worth_seconds } else { usual }
 }
 
 // The outcome is drawn here, but no choice this week looks at it.

@@ -1,4 +1,3 @@
-import ./backlog { Backlog }
 import ./roads { DriveTimes }
 import ./samples {
   east, east_cafe, east_grocer, east_pharmacy, home, minute, office, street, west_grocer,
@@ -15,6 +14,7 @@ fn first_week(
   household = town.households[0]
   times = DriveTimes.new(town)
   habits = Habits.new(household.habits)
+  wallet = Wallet.new()
   luck = Luck.new(seed, 0)
   var backlog = Backlog.new()
   backlog.build_up(town.shop_types, household.errands_per_year, 0, luck)
@@ -24,6 +24,8 @@ fn first_week(
     household,
     around: times.around(household),
     habits,
+    wallet,
+    backlog,
     week: 0,
     luck,
   }

@@ -128,6 +128,8 @@ pub spec fn plans_well(world: World, before: Resident, after: Resident) -> Bool 
     household: before.household,
     around,
     habits: before.habits,
+    wallet: before.wallet,
+    backlog: after.planned_for,
     week: world.week,
     luck: before.luck,
   }
@@ -160,6 +162,8 @@ pub fn Resident.live_week(edit self, world: World) {
     household: @household,
     around: world.drive_times.around(@household),
     habits: @habits,
+    wallet: @wallet,
+    backlog: @backlog,
     week: world.week,
     luck: @luck,
   }

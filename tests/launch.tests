@@ -233,3 +233,84 @@ test "a regular uses one voucher up before the next arrives, even in its last we
   simulation.send_mailing(with_voucher(0, 1))
   expect vouchers(run(edit simulation, 2)) == [(1, 1, 0, 1), used]
 }
+
+test "a voucher that outweighs a settled habit wins one visit" {
+  weeks = first_year(two_grocers(), with_voucher(8 * minute + 1, 4))
+  expect visits(weeks) == [51, 1] and vouchers(weeks) == year_of([received, used])
+}
+
+test "a small voucher wins a household with a weak habit for good" {
+  var town = two_grocers()
+  town.households[0].habits[0].strength = 200
+  weeks = first_year(town, with_voucher(minute, 4))
+  expect visits(weeks) == [1, 51] and vouchers(weeks) == year_of([received, used])
+}
+
+test "a voucher counts for just the oldest errand" {
+  var town = two_grocers()
+  town.households[0].errands_per_year = [104]
+  weeks = first_year(town, with_voucher(20 * minute, 3))
+  expect visits(weeks[1..2]) == [1, 1] and visits(weeks) == [103, 1]
+}
+
+test "a wasted visit doesn't use a voucher up" {
+  var town = two_grocers()
+  town.shops[new_grocer].reliability = 0
+  weeks = first_year(town, with_voucher(20 * minute, 3))
+  expect weeks.map(week => week.shops[new_grocer].visits) == [0, 1, 1, 1] + List.filled(48, 0)
+  expect vouchers(weeks) == year_of([received, held, held, lapsed])
+}
+
+test "a voucher that lasts until opening week is used then" {
+  weeks = opening_in_week_3([with_voucher(20 * minute, 3)])
+  expect vouchers(weeks) == year_of([received, held, held, used])
+}
+
+test "a voucher gives no extra time" {
+  var town = two_grocers()
+  town.roads[1].seconds = 8 * minute
+  town.households[0].allowance_seconds = 48 * minute - 1
+  short = first_year(town, with_voucher(20 * minute, 4))
+  expect visits(short) == [52, 0]
+  expect vouchers(short) == year_of([received, held, held, held, lapsed])
+
+  town.households[0].allowance_seconds += 1
+  expect vouchers(first_year(town, with_voucher(20 * minute, 4))) == year_of([received, used])
+}
+
+test "a voucher makes no errand due" {
+  var town = two_grocers()
+  town.shop_types[0].patience_weeks = 3
+  weeks = first_year(town, with_voucher(20 * minute, 4))
+  expect visits(weeks[..3]) == [0, 0] and vouchers(weeks) == year_of([received, held, held, used])
+}
+
+test "a good visit for a later errand uses a voucher up, though it didn't count for that one" {
+  // The oldest errand follows the old grocer's voucher. That leaves time only for the new grocer.
+  var town = two_grocers()
+  town.households[0].errands_per_year = [104]
+  town.households[0].allowance_seconds = (44 + 42) * minute
+  var simulation = mailed(town, with_voucher(20 * minute, 4))
+  simulation.send_mailing(Mailing { ..with_voucher(30 * minute, 4), shop: old_grocer })
+  expect vouchers(run(edit simulation, 2)) == [received, used]
+  expect simulation.trips(0).map(trip => trip.main_visit().shop) == [old_grocer, new_grocer]
+}
+
+test "a voucher counts for a side stop, and in the week without the main shop" {
+  // There's a bakery beside each grocer, and the household knows all four shops.
+  var town = two_grocers()
+  old_bakery = 2
+  town.shop_types.push(ShopType { visit_seconds: 5 * minute, pull: 2, patience_weeks: 0 })
+  town.shops += [0, 1].map(center => Shop { ..shop_in(center), shop_type: 1 })
+  town.households[0].errands_per_year = [52, 52]
+  town.households[0].habits += [1, 2, 3].map(shop => Habit { shop, strength: 0 })
+  town.shops[old_bakery].appeal_seconds = 3 * minute
+  expect first_year(town, leaflet())[1].shops[old_bakery].drawn_visits == 1
+
+  // With the old grocer closed, it would now make a trip for its bread.
+  loyal = first_year(town, Mailing { ..with_voucher(20 * minute, 1), shop: old_bakery })
+  expect loyal[1].shops[old_bakery].own_choice_visits == 1
+
+  lured = first_year(town, Mailing { ..with_voucher(20 * minute, 1), shop: 3 })
+  expect lured[1].shops.map(shop => shop.main_visits) == [1, 0, 0, 1]
+}

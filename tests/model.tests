@@ -275,7 +275,8 @@ fn Model.options(self, trip: Trip, errand: Errand, others: [Trip]) -> List<Optio
     shop = @town.shops[habit.shop]
     if not shop.is_open or shop.shop_type != errand.shop_type { continue }
     whim = @luck.about(:whim).of(@week).of(errand.id).of(habit.shop).whim(@behavior.whim_seconds)
-    worth = shop.appeal_seconds + @behavior.habit_seconds * habit.strength / 1000 + whim
+    appeal = shop.appeal_seconds + @voucher_worth(habit.shop, errand)
+    worth = appeal + @behavior.habit_seconds * habit.strength / 1000 + whim
     for leg in 0..=trip.visits.size {
       seconds = @extended(trip, leg, habit.shop, errand, :drawn).seconds
       if others.sum(each => each.seconds) + seconds > @household.allowance_seconds { continue }
@@ -285,6 +286,14 @@ fn Model.options(self, trip: Trip, errand: Errand, others: [Trip]) -> List<Optio
   }
 
   options
+}
+
+fn Model.voucher_worth(self, shop: Size, errand: Errand) -> Int {
+  if @waiting.any(other => other.shop_type == errand.shop_type and other.id < errand.id) {
+    return 0
+  }
+
+  @vouchers.filter(voucher => voucher.shop == shop).sum(voucher => Int(voucher.worth_seconds))
 }
 
 fn Model.extended(

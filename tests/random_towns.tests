@@ -258,12 +258,14 @@ fn without_lesser_shops(simulation: Simulation, town: Town, pull: u8) -> Simulat
 
 test "no due errand goes untried that would have been tried with the shops of less pull closed" {
   set_time_limit(120s)
+  mailings_per_week = each(0, 3)
   var compared = 0
   for seed in 0..500 {
     var rng = random.new(u64(seed))
     town = random_town(edit rng)
     var simulation = Simulation.new(town, random_behavior(edit rng), u64(seed))
     for week in 0..10 {
+      for _ in 0..mailings_per_week { simulation.send_mailing(random_mailing(edit rng, town)) }
       var forks = town.shop_types.map(each => without_lesser_shops(simulation, town, each.pull))
       _ = simulation.run_week()
       for shop_type, edit fork in forks {
