@@ -10,6 +10,7 @@ import ./src/resident {
   plans_well,
 }
 import ./src/roads { DriveTimes }
+import ./src/talk { Talk }
 import ./src/town { BadTown, Behavior, Habit, HouseholdId, Shop, ShopId, Town }
 import ./src/trips { Trip }
 import ./src/vouchers { Voucher }
@@ -75,9 +76,18 @@ export fn Simulation.run_week(edit self) -> Week uses nothing {
   claim counts_households(result, @residents)
 
   for edit resident in @residents { resident.live_week(@world) }
+  talk = talk_among(@residents, @world.behavior)
+  for edit resident in @residents { resident.end_week(@world, talk) }
   week = sum_up(@world.week, @world.town, @residents)
   @world.week += 1
   week
+}
+
+fn talk_among(residents: [Resident], behavior: Behavior) -> Talk {
+  var talk = Talk.new()
+  if behavior.talk_chance == 0 { return talk }
+  for resident in residents { talk.add(resident.household.home, resident.trips) }
+  talk
 }
 
 // A separate copy, for trying another proposal from the same past. Both go on to meet the same

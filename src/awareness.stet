@@ -8,7 +8,7 @@ import ./town { Behavior, Commute, ShopId, Town }
 import ./trips { Trip }
 
 // The ways to learn of a shop. If several apply in one week, the first gets the credit.
-pub type Source = travel | mail
+pub type Source = travel | neighbors | mail
 
 // How often a household came by one center in a week.
 data Exposure { passes: Int = 0, stops: Int = 0 }

@@ -10,7 +10,7 @@ import ./town { HouseholdId, PerMille, Seconds }
 pub type Luck { key: u64 }
 
 // What a draw decides. A new topic goes last, since moving one would change every seed's results.
-pub type Topic = first_errand | whim | outcome | passing | on_foot | mail
+pub type Topic = first_errand | whim | outcome | passing | on_foot | mail | talk | neighbor
 
 pub fn Luck.new(seed: u64, household: HouseholdId) -> Luck {
   Luck { key: splitmix.mix(seed) }.of(household)
@@ -25,7 +25,7 @@ pub fn Luck.of(self, number: Int) -> Luck {
 }
 
 // Returns a number from 0 to `limit - 1`.
-pub fn Luck.below(self, limit: u16) -> Int {
+pub fn Luck.below(self, limit: Size) -> Int {
   require limit > 0
   claim 0 <= result < limit
 

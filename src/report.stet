@@ -27,6 +27,7 @@ pub data ShopWeek {
   known_by: Int = 0,
   // The households that learned of it this week. Each counts under the first of these that applies.
   learned_by_travel: Int = 0,
+  learned_from_neighbors: Int = 0,
   learned_by_mail: Int = 0,
   // Its vouchers that arrived this week.
   vouchers_received: Int = 0,
@@ -198,6 +199,7 @@ fn count_learners(edit shops: [ShopWeek], learned: Map<ShopId, Source>) {
   for id, source in learned {
     match source {
       :travel => shops[id].learned_by_travel += 1
+      :neighbors => shops[id].learned_from_neighbors += 1
       :mail => shops[id].learned_by_mail += 1
     }
   }

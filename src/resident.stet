@@ -11,6 +11,7 @@ import ./mail { Letter, Mailing }
 import ./planner { Planner, credit_changes_no_plan }
 import ./roads { DriveTimes }
 import ./rules
+import ./talk { Talk }
 import ./town { Behavior, Household, ShopId, Town }
 import ./trips { Trip }
 import ./vouchers { Wallet }
@@ -145,11 +146,11 @@ pub fn Resident.send(edit self, mailing: Mailing, week: WeekNumber) {
   @mailbox.push(Letter { shop: mailing.shop, voucher: mailing.voucher })
 }
 
+// Makes the week's trips. What it learns has to wait for `end_week`, when its neighbors have too.
 pub fn Resident.live_week(edit self, world: World) {
   claim keeps_rules(world.town, old self, self)
   claim accounts_for_errands(world, old self, self)
   claim balances_errands(world.week, old self, self)
-  claim learns_by_travel(world, old self, self)
   claim follow_visits(old @habits, @habits, @trips, world.town.shops)
   claim plans_well(world, old self, self)
   claim @has_timed_trips(world)
@@ -175,13 +176,17 @@ pub fn Resident.live_week(edit self, world: World) {
   @backlog.settle(satisfied_errands(@trips))
   proof good_visits_settle_errands(@planned_for, @trips, @backlog)
   @habits.remember_trips(@trips, world.town.shops, world.behavior)
-  @learn_of_shops(world)
+}
+
+// Learns of new shops, and sees to its vouchers and its mail.
+pub fn Resident.end_week(edit self, world: World, talk: Talk) {
+  @learn_of_shops(world, talk)
   @wallet.end_week(world.week, @trips, @mailbox)
   @mailbox = []
 }
 
 // One pass covers every source, so that a week's new shops are known in the town's order.
-fn Resident.learn_of_shops(edit self, world: World) {
+fn Resident.learn_of_shops(edit self, world: World, talk: Talk) {
   claim learns_by_travel(world, old self, self)
   claim every shop: ShopId { @habits.toward(shop) == (old @habits).toward(shop) }
 
@@ -200,6 +205,8 @@ fn Resident.learn_of_shops(edit self, world: World) {
     if @habits.knows(id) { continue }
     source: Source = if travels.notices(world.town, world.behavior, id, world.week, @luck) {
       :travel
+    } else if talk.reaches(@household.home, id, world.behavior.talk_chance, world.week, @luck) {
+      :neighbors
     } else if mailed.has(id) {
       :mail
     } else {

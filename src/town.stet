@@ -162,4 +162,7 @@ pub data Behavior {
   wasted_visit_loss: PerMille = 150,
   // The chance, on each stop at a center, of noticing each of its other open shops.
   notice_on_foot: PerMille = 250,
+  // The chance of hearing of a shop in a week when all of a household's neighbors made a good visit
+  // there. If only a share of them did, it's that share of this. Neighbors have the same `home`.
+  talk_chance: PerMille = 0,
 }

@@ -66,8 +66,10 @@ fn visits(weeks: [Week]) -> List<Int> {
   [old_grocer, new_grocer].map(id => weeks.sum(week => week.shops[id].visits))
 }
 
-// The households that learned of a shop by travel, and by mail.
-fn learners(shop: ShopWeek) -> List<Int> { [shop.learned_by_travel, shop.learned_by_mail] }
+// The households that learned of a shop by travel, from neighbors, and by mail.
+fn learners(shop: ShopWeek) -> List<Int> {
+  [shop.learned_by_travel, shop.learned_from_neighbors, shop.learned_by_mail]
+}
 
 fn knows(simulation: Simulation, household: Size, shop: Size) -> Bool {
   simulation.habits(household).any(habit => habit.shop == shop)
@@ -75,7 +77,8 @@ fn knows(simulation: Simulation, household: Size, shop: Size) -> Bool {
 
 test "a mailing makes a shop known, but doesn't break a habit" {
   weeks = first_year(two_grocers(), leaflet())
-  expect learners(weeks[0].shops[new_grocer]) == [0, 1] and weeks[0].shops[new_grocer].known_by == 1
+  expect learners(weeks[0].shops[new_grocer]) == [0, 0, 1]
+    and weeks[0].shops[new_grocer].known_by == 1
   expect visits(weeks) == [52, 0]
 
   var town = two_grocers()
@@ -88,7 +91,7 @@ test "a mailing teaches nobody who knows the shop, and leaves their habit alone"
   _ = simulation.run_week()
   simulation.send_mailing(leaflet())
   simulation.send_mailing(Mailing { ..leaflet(), shop: old_grocer })
-  expect simulation.run_week().shops.map(learners) == [[0, 0], [0, 0]]
+  expect simulation.run_week().shops.map(learners) == [[0, 0, 0], [0, 0, 0]]
   expect simulation.habits(0).map(habit => habit.strength) == [1000, 0]
 }
 
@@ -108,7 +111,8 @@ test "shops that are learned in one week are known in the town's order, and trav
   town.shops += [shop_in(0), shop_in(0), shop_in(1)]
   var simulation = Simulation.new(town, Behavior { notice_on_foot: 1000 }, 1)
   for shop in [4, 3, 1] { simulation.send_mailing(Mailing { ..leaflet(), shop }) }
-  expect simulation.run_week().shops.map(learners) == [[0, 0], [0, 1], [1, 0], [1, 0], [0, 1]]
+  expect simulation.run_week().shops.map(learners)
+    == [[0, 0, 0], [0, 0, 1], [1, 0, 0], [1, 0, 0], [0, 0, 1]]
   expect simulation.habits(0).map(habit => habit.shop) == [0, 1, 2, 3, 4]
 }
 
@@ -313,4 +317,87 @@ test "a voucher counts for a side stop, and in the week without the main shop" {
 
   lured = first_year(town, Mailing { ..with_voucher(20 * minute, 1), shop: 3 })
   expect lured[1].shops.map(shop => shop.main_visits) == [1, 0, 0, 1]
+}
+
+fn with_talk(town: Town, talk_chance: Int) -> Simulation {
+  Simulation.new(town, Behavior { whim_seconds: 0, talk_chance }, 1)
+}
+
+// The first households know only the new grocer, with no habit.
+fn with_customers(take town: Town, count: Size) -> Town {
+  for edit household in town.households[..count] {
+    household.habits = [Habit { shop: new_grocer, strength: 0 }]
+  }
+
+  town
+}
+
+// Households 0 and 1 are neighbors, and household 2 lives a minute from them.
+fn two_neighbors() -> Town {
+  var town = with_customers(two_grocers(3), 1)
+  town.roads.push(Road { from: 0, to: 3, seconds: minute })
+  town.households[2].home = 3
+  town
+}
+
+test "neighbors tell each other of their shops, and nobody at another junction" {
+  var simulation = with_talk(two_neighbors(), 1000)
+  expect simulation.run_week().shops.map(learners) == [[0, 1, 0], [0, 1, 0]]
+  expect knows(simulation, 1, new_grocer) and knows(simulation, 0, old_grocer)
+  _ = run(edit simulation, 51)
+  expect not knows(simulation, 2, new_grocer)
+}
+
+test "nobody talks of a wasted visit" {
+  var town = two_neighbors()
+  town.shops[new_grocer].reliability = 0
+  var simulation = with_talk(town, 1000)
+  expect run(edit simulation, 52).all(week => week.shops[new_grocer].known_by == 1)
+}
+
+test "nobody talks by default" {
+  var simulation = start(two_neighbors())
+  expect run(edit simulation, 52).all(week => week.shops.map(shop => shop.known_by) == [2, 1])
+}
+
+test "neighbors count before mail" {
+  var simulation = with_talk(two_neighbors(), 1000)
+  simulation.send_mailing(Mailing { ..leaflet(), households: [1, 2] })
+  expect learners(simulation.run_week().shops[new_grocer]) == [0, 1, 1]
+}
+
+test "travel counts before neighbors" {
+  var town = two_neighbors()
+  town.centers[1].notice_passing = 1000
+  town.centers[1].sight_seconds = 60 * minute
+  var simulation = with_talk(town, 1000)
+  expect learners(simulation.run_week().shops[new_grocer]) == [2, 0, 0]
+}
+
+test "the chance of hearing is the chance of talk, times the share who made a good visit" {
+  // A neighbor counts once, however often it went.
+  var town = with_customers(two_grocers(10_000), 5000)
+  errands_per_year: u16 = each(52, 104)
+  for edit household in town.households { household.errands_per_year = [errands_per_year] }
+  var simulation = with_talk(town, 200)
+  expect 420 <= simulation.run_week().shops[new_grocer].learned_from_neighbors <= 580
+}
+
+test "a share of less than a thousandth still spreads the word" {
+  // Only one household has errands, so each week about one of the 1,999 others should hear.
+  var town = with_customers(two_grocers(2000), 1)
+  for edit household in town.households[1..] { household.errands_per_year = [0] }
+  var simulation = with_talk(town, 1000)
+  expect 70
+    < run(edit simulation, 100).sum(week => week.shops[new_grocer].learned_from_neighbors)
+    < 130
+}
+
+test "a household isn't its own neighbor" {
+  // In each of these pairs, the one neighbor is the whole share.
+  var town = with_customers(two_grocers(200), 100)
+  for id, edit household in town.households { household.home = 10 + id % 100 }
+  town.roads += List.filled_by(100, pair => Road { from: 0, to: 10 + pair, seconds: minute })
+  var simulation = with_talk(town, 1000)
+  expect simulation.run_week().shops.map(learners) == [[0, 100, 0], [0, 100, 0]]
 }

@@ -63,8 +63,11 @@ pub fn Model.live_week(edit self) {
     if visit.outcome is :good { @waiting.retain(errand => errand != visit.errand) }
     @update_habits(visit)
   }
+}
 
-  @learn_of_shops()
+// This comes once every household has lived its week.
+pub fn Model.end_week(edit self, neighbors: [Model]) {
+  @learn_of_shops(neighbors)
   @update_vouchers()
   @mail = []
   @week += 1
@@ -74,9 +77,20 @@ fn Model.mail_read(self) -> List<Mailing> {
   @mail.filter(mailing => @luck.about(:mail).of(@week).below(1000) < mailing.read_chance)
 }
 
+fn Model.good_shops(self) -> List<Size> {
+  @visits().filter(visit => visit.outcome is :good).map(visit => visit.shop)
+}
+
+fn Model.shops_heard_of(self, neighbors: [Model]) -> List<Size> {
+  neighbors.flat_map(neighbor => neighbor.good_shops()).filter(shop => {
+    customers = neighbors.count(neighbor => neighbor.good_shops().has(shop))
+    @luck.about(:talk).of(@week).of(shop).below(1000) < @behavior.talk_chance
+      and @luck.about(:neighbor).of(@week).of(shop).below(neighbors.size) < customers
+  })
+}
+
 fn Model.update_vouchers(edit self) {
-  good_shops = @visits().filter(visit => visit.outcome is :good).map(visit => visit.shop)
-  @used = @vouchers.filter(voucher => good_shops.has(voucher.shop))
+  @used = @vouchers.filter(voucher => @good_shops().has(voucher.shop))
   @received = @mail_read().filter_map(mailing => mailing.voucher.map(offer => Voucher {
     shop: mailing.shop,
     worth_seconds: offer.worth_seconds,
@@ -95,8 +109,9 @@ fn Model.update_vouchers(edit self) {
   }
 }
 
-fn Model.learn_of_shops(edit self) {
+fn Model.learn_of_shops(edit self, neighbors: [Model]) {
   news = @noticed_shops().map(id => (id, Source.travel))
+    + @shops_heard_of(neighbors).map(id => (id, Source.neighbors))
     + @mail_read().map(mailing => (mailing.shop, Source.mail))
   @learned = []
   for (shop, source) in news.sorted_by(each => each.0) {

@@ -110,6 +110,7 @@ fn expected_week(shop: Size, models: [Model]) -> ShopWeek {
     wasted_visits: visits.count(visit => visit.outcome is :wasted),
     known_by: models.count(model => model.habits.any(habit => habit.shop == shop)),
     learned_by_travel: models.count(model => model.learned.has((shop, :travel))),
+    learned_from_neighbors: models.count(model => model.learned.has((shop, :neighbors))),
     learned_by_mail: models.count(model => model.learned.has((shop, :mail))),
     vouchers_received: models.sum(model => model.received.count(voucher => voucher.shop == shop)),
     vouchers_used: models.sum(model => model.used.count(voucher => voucher.shop == shop)),
@@ -140,8 +141,11 @@ fn open_or_close_a_shop(edit rng: Rng, edit simulation: Simulation, edit models:
 fn compare_week(edit simulation: Simulation, edit models: [Model]) -> Week {
   week = simulation.run_week()
   expect week.number == models[0].week
-  for id, edit model in models {
-    model.live_week()
+  for edit model in models { model.live_week() }
+  for id in 0..models.size {
+    others = models[..id] + models[id + 1..]
+    edit model = models[id]
+    model.end_week(others.filter(other => other.household.home == model.household.home))
     expect simulation.trips(id) == model.trips
     expect simulation.waiting_errands(id) == model.waiting
     expect simulation.habits(id) == model.habits
@@ -204,11 +208,22 @@ test "the library still agrees with the model after five years" {
   expect late_trips > 1000
 }
 
-// Compares ten weeks with a few mailings before each, and returns their reports.
+// Its six households live at three junctions, so most have neighbors.
+fn crowded_town(edit rng: Rng) -> Town {
+  var town = random_town(edit rng)
+  town.households += List.filled_by(
+    3,
+    _ => random_household(edit rng, town.shop_types.size, town.shops.size),
+  )
+  for edit household in town.households { household.home = rng.below(3) }
+  town
+}
+
+// Compares ten weeks with talk and a few mailings before each, and returns their reports.
 fn compare_launch_with_model(seed: u64) -> List<Week> {
   var rng = random.new(seed)
-  town = random_town(edit rng)
-  behavior = random_behavior(edit rng)
+  town = crowded_town(edit rng)
+  behavior = Behavior { ..random_behavior(edit rng), talk_chance: chance(edit rng) }
   var simulation = Simulation.new(town, behavior, seed), models = models_of(town, behavior, seed)
   List.filled_by(10, _ => {
     open_or_close_a_shop(edit rng, edit simulation, edit models)
@@ -228,13 +243,29 @@ test "the library agrees with the model during a launch" (seed: u64) {
   _ = compare_launch_with_model(seed)
 }
 
+test "a launch's vouchers and learners add up, by the reports alone" (seed: u64) {
+  weeks = compare_launch_with_model(seed)
+  for number in 1..weeks.size {
+    for id, shop in weeks[number].shops {
+      was = weeks[number - 1].shops[id]
+      expect shop.vouchers_received
+        == shop.vouchers_used + shop.vouchers_lapsed + shop.vouchers_held - was.vouchers_held
+      expect shop.vouchers_used <= min(was.vouchers_held, shop.visits - shop.wasted_visits)
+      expect shop.learned_by_travel + shop.learned_from_neighbors + shop.learned_by_mail
+        == shop.known_by - was.known_by
+    }
+  }
+}
+
 test "the launches that are compared have some of everything that's counted" {
+  set_time_limit(120s)
   var shops = List<ShopWeek>()
   for seed in 0..200 {
     shops += compare_launch_with_model(u64(seed)).flat_map(week => week.shops)
   }
 
   expect shops.sum(shop => shop.learned_by_travel) > 500
+  expect shops.sum(shop => shop.learned_from_neighbors) > 100
   expect shops.sum(shop => shop.learned_by_mail) > 500
   expect shops.sum(shop => shop.vouchers_used) > 100
   expect shops.sum(shop => shop.vouchers_lapsed) > 500
