@@ -4,4 +4,8 @@ set -e
 
 stet build --lib rust errands.stet -o dist/rust
 cargo test --offline --quiet --manifest-path hosts/rust/Cargo.toml
-cargo run --offline --quiet --manifest-path hosts/rust/Cargo.toml -- 500 | grep "^Millbrook cafe .* 100% .* Millbrook supermarket$"
+output=$(cargo run --offline --quiet --manifest-path hosts/rust/Cargo.toml -- 500)
+echo "$output" | grep "^Millbrook cafe .* 100% .* Millbrook supermarket$"
+for launch in "no launch" "leaflet" "leaflet with vouchers" "talk alone"; do
+  echo "$output" | grep -E "^$launch +[0-9]+ +[0-9]+$"
+done

@@ -1,4 +1,5 @@
 //! A site team's caller of the library, which asks how a proposed center would fare.
+pub mod launch;
 pub mod map;
 
 use std::error::Error;
@@ -17,8 +18,7 @@ pub struct Study {
 }
 
 pub fn study(town: &Town, center: usize) -> Result<Study, Box<dyn Error>> {
-    let new_shops: Vec<usize> =
-        (0..town.shops.len()).filter(|&shop| town.shops[shop].center == center).collect();
+    let new_shops = shops_in(town, center);
     let anchor = *new_shops.first().ok_or("the center has no shops")?;
 
     // Habits have to form before there are any to break.
@@ -36,6 +36,10 @@ pub fn study(town: &Town, center: usize) -> Result<Study, Box<dyn Error>> {
         opened: run(&mut simulation, 2 * YEAR)?,
         without_anchor: run(&mut fork, 2 * YEAR)?,
     })
+}
+
+fn shops_in(town: &Town, center: usize) -> Vec<usize> {
+    (0..town.shops.len()).filter(|&shop| town.shops[shop].center == center).collect()
 }
 
 fn run(simulation: &mut Simulation, weeks: usize) -> Result<Vec<Week>, Box<dyn Error>> {

@@ -1,4 +1,6 @@
-//! Prints how slowly the proposed center wins its visits, and which of its shops depend on others.
+//! Prints how slowly the proposed center wins its visits, which of its shops depend on others, and
+//! what a launch would win.
+use site_study::launch::{launches, Launch};
 use site_study::{drawn_visits, map, study, visits, Study};
 use std::error::Error;
 use stet_errands::Town;
@@ -13,6 +15,8 @@ fn main() -> Result<(), Box<dyn Error>> {
     print_growth(&town, &study);
     println!();
     print_dependence(&town, &study);
+    println!();
+    print_launches(&launches(&town, map::PROPOSED)?);
     Ok(())
 }
 
@@ -51,5 +55,12 @@ fn print_dependence(town: &Town, study: &Study) {
             percent(visits(bare_year, &[shop]) - total, total),
             drawer.map_or("-".into(), |by| map::shop_name(&town.shops[by])),
         );
+    }
+}
+
+fn print_launches(launches: &[Launch]) {
+    println!("{:21}  first 13 weeks  second year", "visits to the center");
+    for Launch { name, first_13_weeks, second_year } in launches {
+        println!("{name:21}  {first_13_weeks:14}  {second_year:11}");
     }
 }

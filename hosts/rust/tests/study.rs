@@ -1,5 +1,7 @@
 //! The study's findings are the ones that the model is meant to show.
+use site_study::launch::launches;
 use site_study::{drawn_visits, map, study, visits};
+use stet_errands::{Behavior, Mailing, Simulation};
 
 #[test]
 fn a_new_center_wins_its_visits_slowly() {
@@ -28,4 +30,45 @@ fn the_cafe_depends_on_the_supermarket_and_the_hardware_shop_does_not() {
 fn a_town_with_no_households_has_no_visits() {
     let study = study(&map::town(0), map::PROPOSED).unwrap();
     assert_eq!(visits(&study.opened, &study.new_shops), 0);
+    for launch in launches(&map::town(0), map::PROPOSED).unwrap() {
+        assert_eq!((launch.first_13_weeks, launch.second_year), (0, 0));
+    }
+}
+
+#[test]
+fn each_launch_wins_visits_and_no_launch_is_the_study() {
+    let town = map::town(500);
+    let study = study(&town, map::PROPOSED).unwrap();
+    let [none, leaflet, vouchers, talk] = launches(&town, map::PROPOSED).unwrap();
+    assert_eq!(none.first_13_weeks, visits(&study.opened[..13], &study.new_shops));
+    assert_eq!(none.second_year, visits(&study.opened[52..], &study.new_shops));
+
+    for (less, more) in [(&none, &leaflet), (&leaflet, &vouchers), (&none, &talk)] {
+        assert!(less.first_13_weeks < more.first_13_weeks, "{}", more.name);
+        assert!(less.second_year < more.second_year, "{}", more.name);
+    }
+}
+
+/// The new supermarket's first 13 weeks, if the center's opening is announced with this chance.
+fn supermarket_visits(read_chance: i64) -> i64 {
+    let town = map::town(3380);
+    let shops: Vec<usize> = (0..town.shops.len()).filter(|&id| !town.shops[id].is_open).collect();
+    let mut simulation = Simulation::new(&town, &Behavior::with_defaults(), 1).unwrap();
+    for &shop in &shops {
+        let mailing = Mailing::with_defaults(shop, (0..3380).collect(), read_chance);
+        simulation.send_mailing(&mailing).unwrap();
+    }
+    for _ in 0..52 {
+        simulation.run_week().unwrap();
+    }
+    for &shop in &shops {
+        simulation.open_shop(shop).unwrap();
+    }
+    (0..13).map(|_| simulation.run_week().unwrap().shops[shops[0]].visits).sum()
+}
+
+/// The site team worked out both figures before there were mailings.
+#[test]
+fn a_mailing_that_everyone_reads_closes_the_gap_in_awareness() {
+    assert_eq!([0, 1000].map(supermarket_visits), [2562, 9644]);
 }
