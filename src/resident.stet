@@ -194,7 +194,7 @@ fn Resident.learn_of_shops(edit self, world: World, talk: Talk) {
   travels = Travels.new(world.town, around, @household.commute, @trips)
   mailed = Set.of(@mailbox.map(letter => letter.shop))
   spec outings = Outings { town: world.town, around, commute: @household.commute, trips: @trips }
-  @learned.clear()
+  @learned = Map()
   for id in 0..world.town.shops.size {
     invariant every shop: ShopId {
       @habits.strengths.has(shop)

@@ -28,7 +28,7 @@ pub fn Wallet.list(self) -> List<Voucher> { @held.values().sorted_by(voucher => 
 
 // Gives up the vouchers that this week used or outlasted, and then takes in those of its letters.
 pub fn Wallet.end_week(edit self, week: WeekNumber, trips: [Trip], letters: [Letter]) {
-  @events.clear()
+  @events = []
   for shop in @held.keys() { @settle(shop, week, trips) }
   for letter in letters { @receive(letter, week) }
 }
