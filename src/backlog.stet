@@ -45,7 +45,18 @@ pub fn Backlog.new() -> Backlog { Backlog { waiting: [], next_id: 0, held_back: 
 
 // Whether this is the one that has waited longest, of those of its type.
 pub fn Backlog.is_oldest(self, errand: Errand) -> Bool {
+  claim result == @has_none_before(errand)
+
   @waiting.first_where(other => other.shop_type == errand.shop_type) == errand
+}
+
+// The errand is waiting, and none of its type that came up before it still is.
+pub spec fn Backlog.has_none_before(self, errand: Errand) -> Bool {
+  opaque
+
+  @waiting.has(errand) and every other in @waiting {
+    if other.shop_type == errand.shop_type { errand.id <= other.id }
+  }
 }
 
 const weeks_per_year = 52

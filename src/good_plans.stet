@@ -140,14 +140,20 @@ spec fn Planner.allows(self, search: Search, id: Int, leg: Int) -> Bool {
     and search.trip.added_seconds(@town, @around, leg, id) <= search.spare_seconds
 }
 
-// Appeal, habit and a whim that's drawn for this very week, less the travel that the stop adds.
+// Appeal, any voucher, habit and a whim that's drawn for this very week, less the travel that the
+// stop adds.
 spec fn Planner.score(self, search: Search, id: ShopId, leg: Int) -> Int {
   luck = @luck.about(:whim).of(@week).of(search.errand.id).of(id)
   whim = luck.find_whim(@behavior.whim_seconds) else 0
   (@town.shops.get(id)?.appeal_seconds else 0)
+    + @voucher_seconds(id, search.errand)
     + @habits.toward(id) * @behavior.habit_seconds / 1000
     + whim
     - search.trip.added_travel(@town, @around, leg, id)
+}
+
+spec fn Planner.voucher_seconds(self, id: ShopId, errand: Errand) -> Int {
+  if @backlog.has_none_before(errand) { @wallet.held.get(id)?.worth_seconds else 0 } else { 0 }
 }
 
 spec fn Planner.is_option_or_none(self, search: Search, best: Choice?) -> Bool {
