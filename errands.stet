@@ -4,13 +4,13 @@ import ./src/backlog { Errand }
 import ./src/habits { follow_visits }
 import ./src/luck { Luck }
 import ./src/mail { Mailing }
+import ./src/neighbors { end_week, hears_from_neighbors }
 import ./src/report { Week, counts_households, counts_visits, sum_up }
 import ./src/resident {
-  Resident, World, accounts_for_errands, balances_errands, keeps_rules, learns_by_travel,
-  plans_well,
+  Resident, World, ending_undoes_nothing, keeps_its_week, accounts_for_errands, balances_errands,
+  keeps_rules, learns_of, plans_well,
 }
 import ./src/roads { DriveTimes }
-import ./src/talk { Talk }
 import ./src/town { BadTown, Behavior, Habit, HouseholdId, Shop, ShopId, Town }
 import ./src/trips { Trip }
 import ./src/vouchers { Voucher }
@@ -61,7 +61,10 @@ export fn Simulation.run_week(edit self) -> Week uses nothing {
   }
 
   claim every id, resident in @residents {
-    learns_by_travel(old @world, (old @residents)[id], resident)
+    every shop: ShopId {
+      is_told = hears_from_neighbors(resident, shop, old @world, @residents)
+      learns_of(shop, old @world, is_told, (old @residents)[id], resident)
+    }
   }
 
   claim every id, resident in @residents {
@@ -70,24 +73,27 @@ export fn Simulation.run_week(edit self) -> Week uses nothing {
 
   claim every id, resident in @residents { plans_well(old @world, (old @residents)[id], resident) }
 
+  claim every resident in @residents { resident.mailbox.is_empty() }
   claim every resident in @residents { resident.has_timed_trips(old @world) }
   claim result.shops.size == @world.town.shops.size and counts_visits(result.shops, @residents)
   claim result.shop_types.size == @world.town.shop_types.size
   claim counts_households(result, @residents)
 
   for edit resident in @residents { resident.live_week(@world) }
-  talk = talk_among(@residents, @world.behavior)
-  for edit resident in @residents { resident.end_week(@world, talk) }
+  spec lived = @residents
+  end_week(edit @residents, @world)
+  prove every id, resident in @residents {
+    before = (old @residents)[id]
+    plans_well(@world, before, resident)
+      and resident.has_timed_trips(@world)
+      and follow_visits(before.habits, resident.habits, resident.trips, @world.town.shops)
+  } by {
+    ending_undoes_nothing(@world, (old @residents)[id], lived[id], resident)
+  }
+
   week = sum_up(@world.week, @world.town, @residents)
   @world.week += 1
   week
-}
-
-fn talk_among(residents: [Resident], behavior: Behavior) -> Talk {
-  var talk = Talk.new()
-  if behavior.talk_chance == 0 { return talk }
-  for resident in residents { talk.add(resident.household.home, resident.trips) }
-  talk
 }
 
 // A separate copy, for trying another proposal from the same past. Both go on to meet the same

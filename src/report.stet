@@ -132,6 +132,7 @@ pub fn sum_up(number: WeekNumber, town: Town, residents: [Resident]) -> Week {
     every trip in resident.trips { has_one_main_purpose(trip) }
   }
 
+  claim result.number == number
   claim result.shops.size == town.shops.size and counts_visits(result.shops, residents)
   claim result.shop_types.size == town.shop_types.size and counts_households(result, residents)
 

@@ -11,7 +11,7 @@ import ./mail { Letter, Mailing }
 import ./planner { Planner, credit_changes_no_plan }
 import ./roads { DriveTimes }
 import ./rules
-import ./talk { Talk }
+import ./talk { Talk, word_spreads }
 import ./town { Behavior, Household, ShopId, Town }
 import ./trips { Trip }
 import ./vouchers { Wallet }
@@ -29,7 +29,7 @@ pub type Resident {
   // The shops that it learned of in the latest week, and how.
   pub readonly learned: Map<ShopId, Source>,
   // The letters that it will read at the end of the next week, in the order sent.
-  mailbox: List<Letter>,
+  pub readonly mailbox: List<Letter>,
   luck: Luck,
   // What the latest trips were planned for: the backlog once that week's errands had come up.
   planned_for: ProofOnly<Backlog>,
@@ -56,6 +56,8 @@ pub spec fn Resident.is_new(self, household: Household, luck: Luck) -> Bool {
     and @backlog.waiting.is_empty()
     and @backlog.next_id == 0
     and @trips.is_empty()
+    and @wallet.held.is_empty()
+    and @mailbox.is_empty()
     and @luck == luck
 }
 
@@ -96,13 +98,21 @@ pub spec fn balances_errands(week: Int, before: Resident, after: Resident) -> Bo
 
 // Each trip's time is that of its whole route.
 pub spec fn Resident.has_timed_trips(self, world: World) -> Bool {
+  opaque
+
   world.drive_times.find_around(@household) is some(around)
     and every trip in @trips { trip.is_timed(world.town, around) }
 }
 
-// It knows the shops that it knew, those that this week's commute and trips showed it, and no
-// others.
-pub spec fn learns_by_travel(world: World, before: Resident, after: Resident) -> Bool {
+// It knows a shop if it did before, or if this week's commute and trips showed it, its neighbors
+// told of it, or a letter did. The first of those gets the credit.
+pub spec fn learns_of(
+  shop: ShopId,
+  world: World,
+  is_told: Bool,
+  before: Resident,
+  after: Resident,
+) -> Bool {
   opaque
 
   around = world.drive_times.find_around(after.household) else return false
@@ -113,15 +123,43 @@ pub spec fn learns_by_travel(world: World, before: Resident, after: Resident) ->
     trips: after.trips,
   }
 
-  every shop: ShopId {
-    after.habits.strengths.has(shop)
-      == (before.habits.strengths.has(shop)
-        or outings.show_shop(shop, world.behavior, world.week, after.luck))
+  is_known = before.habits.strengths.has(shop)
+  source: Source? = if is_known or shop >= world.town.shops.size {
+    none
+  } else if outings.show_shop(shop, world.behavior, world.week, after.luck) {
+    :travel
+  } else if is_told {
+    :neighbors
+  } else if any letter in before.mailbox { letter.shop == shop } {
+    :mail
+  } else {
+    none
   }
+
+  after.learned.get(shop) == source
+    and after.habits.strengths.has(shop) == (is_known or source is not none)
+}
+
+// Whether its neighbors tell it of a shop, given the households and the customers at its junction.
+pub spec fn Resident.hears_of(
+  self,
+  shop: ShopId,
+  world: World,
+  households: Int,
+  customers: Int,
+) -> Bool {
+  word_spreads(households - 1, customers, shop, world.behavior.talk_chance, world.week, @luck)
+}
+
+pub spec fn Resident.hears_in(self, talk: Talk, shop: ShopId, world: World) -> Bool {
+  home = @household.home
+  @hears_of(shop, world, talk.households_at(home), talk.customers_at(home, shop))
 }
 
 // It went out for the errands that were due, while it had the time, each time to its best shop.
 pub spec fn plans_well(world: World, before: Resident, after: Resident) -> Bool {
+  opaque
+
   around = world.drive_times.find_around(before.household) else return false
   planner = Planner {
     town: world.town,
@@ -140,6 +178,32 @@ pub spec fn plans_well(world: World, before: Resident, after: Resident) -> Bool 
     and planner.misses_no_stop(after.planned_for.waiting, after.trips)
 }
 
+// The end of a week leaves its errands and trips alone, and the strength of every habit.
+pub spec fn keeps_its_week(lived: Resident, after: Resident) -> Bool {
+  identical(after, Resident {
+    ..lived,
+    habits: after.habits,
+    wallet: after.wallet,
+    learned: after.learned,
+    mailbox: after.mailbox,
+  }) and every shop: ShopId { after.habits.toward(shop) == lived.habits.toward(shop) }
+}
+
+// So what was true once its trips were made still is.
+pub proof fn ending_undoes_nothing(
+  world: World,
+  before: Resident,
+  lived: Resident,
+  after: Resident,
+) {
+  require keeps_its_week(lived, after)
+  claim if plans_well(world, before, lived) { plans_well(world, before, after) }
+  claim if lived.has_timed_trips(world) { after.has_timed_trips(world) }
+  claim if follow_visits(before.habits, lived.habits, lived.trips, world.town.shops) {
+    follow_visits(before.habits, after.habits, after.trips, world.town.shops)
+  }
+}
+
 // Sends it a copy that arrives at the end of this week. One that it won't read needn't be kept.
 pub fn Resident.send(edit self, mailing: Mailing, week: WeekNumber) {
   if not mailing.is_read(week, @luck) { return }
@@ -152,6 +216,10 @@ pub fn Resident.live_week(edit self, world: World) {
   claim accounts_for_errands(world, old self, self)
   claim balances_errands(world.week, old self, self)
   claim follow_visits(old @habits, @habits, @trips, world.town.shops)
+  claim every shop: ShopId {
+    @habits.strengths.has(shop) == (old @habits).strengths.has(shop)
+  }
+
   claim plans_well(world, old self, self)
   claim @has_timed_trips(world)
 
@@ -180,6 +248,13 @@ pub fn Resident.live_week(edit self, world: World) {
 
 // Learns of new shops, and sees to its vouchers and its mail.
 pub fn Resident.end_week(edit self, world: World, talk: Talk) {
+  claim every shop: ShopId {
+    learns_of(shop, world, @hears_in(talk, shop, world), old self, self)
+  }
+
+  claim keeps_its_week(old self, self)
+  claim @mailbox.is_empty()
+
   @learn_of_shops(world, talk)
   @wallet.end_week(world.week, @trips, @mailbox)
   @mailbox = []
@@ -187,19 +262,23 @@ pub fn Resident.end_week(edit self, world: World, talk: Talk) {
 
 // One pass covers every source, so that a week's new shops are known in the town's order.
 fn Resident.learn_of_shops(edit self, world: World, talk: Talk) {
-  claim learns_by_travel(world, old self, self)
+  claim every shop: ShopId {
+    learns_of(shop, world, @hears_in(talk, shop, world), old self, self)
+  }
+
   claim every shop: ShopId { @habits.toward(shop) == (old @habits).toward(shop) }
 
   around = world.drive_times.around(@household)
   travels = Travels.new(world.town, around, @household.commute, @trips)
   mailed = Set.of(@mailbox.map(letter => letter.shop))
-  spec outings = Outings { town: world.town, around, commute: @household.commute, trips: @trips }
   @learned = Map()
   for id in 0..world.town.shops.size {
     invariant every shop: ShopId {
-      @habits.strengths.has(shop)
-        == ((old @habits).strengths.has(shop)
-          or (shop < id and outings.show_shop(shop, world.behavior, world.week, @luck)))
+      if shop < id {
+        learns_of(shop, world, @hears_in(talk, shop, world), old self, self)
+      } else {
+        @habits.strengths.has(shop) == (old @habits).strengths.has(shop) and not @learned.has(shop)
+      }
     }
 
     if @habits.knows(id) { continue }

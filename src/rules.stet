@@ -72,6 +72,12 @@ pub spec fn is_satisfied(errand: Errand, trips: [Trip]) -> Bool {
   }
 }
 
+pub spec fn is_customer(trips: [Trip], shop: Int) -> Bool {
+  any trip in trips {
+    any visit in trip.visits { visit.shop == shop and visit.outcome is :good }
+  }
+}
+
 pub spec fn differs_only_in_credit(before: Trip, after: Trip) -> Bool {
   after.start == before.start
     and after.seconds == before.seconds

@@ -2,6 +2,7 @@
 
 import ./backlog { WeekNumber }
 import ./luck { Luck }
+import ./rules { is_customer }
 import ./town { Junction, PerMille, ShopId }
 import ./trips { Trip }
 
@@ -11,16 +12,62 @@ data Neighborhood { households: Size = 0, customers: Map<ShopId, Size> = Map() }
 // What there is to talk about in one week.
 pub type Talk { neighborhoods: Map<Junction, Neighborhood> }
 
+pub spec fn Talk.households_at(self, home: Junction) -> Int {
+  @neighborhoods.get(home)?.households else 0
+}
+
+pub spec fn Talk.customers_at(self, home: Junction, shop: ShopId) -> Int {
+  neighborhood = @neighborhoods.get(home) else return 0
+  neighborhood.customers.get(shop) else 0
+}
+
+// This week's two draws for the shop come up: one at the chance of talk, and one at the share of
+// the neighbors who are its customers.
+pub spec fn word_spreads(
+  neighbors: Int,
+  customers: Int,
+  shop: ShopId,
+  chance: PerMille,
+  week: WeekNumber,
+  luck: Luck,
+) -> Bool {
+  Size.of(neighbors) is some(count)
+    and count > 0
+    and luck.about(:talk).of(week).of(shop).happens(chance)
+    and luck.about(:neighbor).of(week).of(shop).below(count) < customers
+}
+
 pub fn Talk.new() -> Talk { Talk { neighborhoods: Map() } }
 
 // Counts one household, with its week's trips.
 pub fn Talk.add(edit self, home: Junction, trips: [Trip]) {
+  claim every at: Junction {
+    @households_at(at) == (old self).households_at(at) + Int(at == home)
+  }
+
+  claim every at: Junction {
+    every shop: ShopId {
+      @customers_at(at, shop)
+        == (old self).customers_at(at, shop) + Int(at == home and is_customer(trips, shop))
+    }
+  }
+
   edit neighborhood = @neighborhoods.get_or_insert(home, Neighborhood {})
   neighborhood.households += 1
-  for shop in good_shops(trips) { neighborhood.customers.get_or_insert(shop, 0) += 1 }
+  neighborhood.add_customer(good_shops(trips))
+}
+
+fn Neighborhood.add_customer(edit self, shops: Set<ShopId>) {
+  claim every shop: ShopId {
+    (@customers.get(shop) else 0) == ((old @customers).get(shop) else 0) + Int(shops.has(shop))
+  }
+
+  for shop in shops { @customers.get_or_insert(shop, 0) += 1 }
 }
 
 fn good_shops(trips: [Trip]) -> Set<ShopId> {
+  claim every shop: ShopId { result.has(shop) == is_customer(trips, shop) }
+
   var shops = Set<ShopId>()
   for trip in trips {
     for visit in trip.visits {
@@ -40,6 +87,9 @@ pub fn Talk.reaches(
   week: WeekNumber,
   luck: Luck,
 ) -> Bool {
+  claim result
+    == word_spreads(@households_at(home) - 1, @customers_at(home, shop), shop, chance, week, luck)
+
   neighborhood = @neighborhoods.get(home) else return false
   customers = neighborhood.customers.get(shop) else return false
   neighbors = neighborhood.households - 1
