@@ -7,7 +7,7 @@ import ./src/mail { Mailing }
 import ./src/neighbors { end_week, hears_from_neighbors }
 import ./src/report { Week, counts_households, counts_visits, sum_up }
 import ./src/resident {
-  Resident, World, ending_undoes_nothing, keeps_its_week, accounts_for_errands, balances_errands,
+  Resident, World, ending_undoes_nothing, is_sent, accounts_for_errands, balances_errands,
   keeps_rules, learns_of, plans_well,
 }
 import ./src/roads { DriveTimes }
@@ -137,8 +137,29 @@ spec fn only_sets_open(before: Simulation, after: Simulation, shop: ShopId, is_o
 export fn Simulation.send_mailing(edit self, mailing: Mailing) {
   require mailing.shop < @world.town.shops.size, "the town has no such shop"
   require mailing.households.all(id => id < @residents.size), "the town has no such household"
+  claim identical(@world, old @world) and @residents.size == (old @residents).size
+  claim every id, resident in @residents {
+    before = (old @residents)[id]
+    if mailing.households.has(id) {
+      is_sent(mailing, @world.week, before, resident)
+    } else {
+      identical(resident, before)
+    }
+  }
 
-  for id in Set.of(mailing.households) { @residents[id].send(mailing, @world.week) }
+  recipients = Set.of(mailing.households)
+  for listed in recipients {
+    invariant @residents.size == (old @residents).size and every id, resident in @residents {
+      before = (old @residents)[id]
+      if mailing.households.has(id) and not _rest.has(id) {
+        is_sent(mailing, @world.week, before, resident)
+      } else {
+        identical(resident, before)
+      }
+    }
+
+    @residents[listed].send(mailing, @world.week)
+  }
 }
 
 // A household's trips in the latest week.

@@ -30,5 +30,23 @@ pub data Letter { shop: ShopId, voucher: Offer? }
 
 // The draw leaves out the shop, so that a week's mailings at one chance are read as one leaflet.
 pub fn Mailing.is_read(self, week: WeekNumber, luck: Luck) -> Bool {
+  claim result == reads_mail(luck, week, @read_chance)
+
   luck.about(:mail).of(week).happens(@read_chance)
+}
+
+// A household's luck is its seed and its id, so nothing else has a say in this.
+pub spec fn reads_mail(luck: Luck, week: WeekNumber, chance: PerMille) -> Bool {
+  luck.about(:mail).of(week).below(1000) < chance
+}
+
+// Whatever the two mailings' shops, lists and vouchers are.
+pub proof fn a_higher_chance_loses_no_reader(
+  lower: Mailing,
+  higher: Mailing,
+  week: WeekNumber,
+  luck: Luck,
+) {
+  require lower.read_chance <= higher.read_chance
+  claim if lower.is_read(week, luck) { higher.is_read(week, luck) }
 }

@@ -7,7 +7,7 @@ import ./balance { good_visits, good_visits_settle_errands }
 import ./contacts { Outings }
 import ./habits { Habits, follow_visits }
 import ./luck { Luck }
-import ./mail { Letter, Mailing }
+import ./mail { Letter, Mailing, reads_mail }
 import ./planner { Planner, credit_changes_no_plan }
 import ./roads { DriveTimes }
 import ./rules
@@ -204,8 +204,20 @@ pub proof fn ending_undoes_nothing(
   }
 }
 
+// It has one more letter if it reads this mailing, and all else is as it was.
+pub spec fn is_sent(mailing: Mailing, week: WeekNumber, before: Resident, after: Resident) -> Bool {
+  opaque
+
+  letter = Letter { shop: mailing.shop, voucher: mailing.voucher }
+  is_read = reads_mail(before.luck, week, mailing.read_chance)
+  after.mailbox == (if is_read { before.mailbox + [letter] } else { before.mailbox })
+    and identical(after, Resident { ..before, mailbox: after.mailbox })
+}
+
 // Sends it a copy that arrives at the end of this week. One that it won't read needn't be kept.
 pub fn Resident.send(edit self, mailing: Mailing, week: WeekNumber) {
+  claim is_sent(mailing, week, old self, self)
+
   if not mailing.is_read(week, @luck) { return }
   @mailbox.push(Letter { shop: mailing.shop, voucher: mailing.voucher })
 }
