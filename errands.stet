@@ -8,7 +8,7 @@ import ./src/neighbors { end_week, hears_from_neighbors }
 import ./src/report { Week, counts_households, counts_visits, sum_up }
 import ./src/resident {
   Resident, World, ending_undoes_nothing, is_sent, accounts_for_errands, balances_errands,
-  keeps_rules, learns_of, plans_well,
+  keeps_rules, keeps_vouchers, learns_of, plans_well,
 }
 import ./src/roads { DriveTimes }
 import ./src/town { BadTown, Behavior, Habit, HouseholdId, Shop, ShopId, Town }
@@ -72,6 +72,15 @@ export fn Simulation.run_week(edit self) -> Week uses nothing {
   }
 
   claim every id, resident in @residents { plans_well(old @world, (old @residents)[id], resident) }
+
+  claim every id, resident in @residents {
+    keeps_vouchers(old @world.week, (old @residents)[id], resident)
+  }
+
+  // No voucher is kept into a week that it isn't valid for.
+  claim every resident in @residents {
+    every _, voucher in resident.wallet.held { voucher.last_week >= @world.week }
+  }
 
   claim every resident in @residents { resident.mailbox.is_empty() }
   claim every resident in @residents { resident.has_timed_trips(old @world) }
@@ -189,6 +198,9 @@ export fn Simulation.habits(self, household: HouseholdId) -> List<Habit> {
 // The vouchers that a household holds, in the town's order of shops.
 export fn Simulation.vouchers(self, household: HouseholdId) -> List<Voucher> {
   require household < @residents.size, "the town has no such household"
+  claim every voucher: Voucher {
+    result.has(voucher) == (@residents[household].wallet.held.get(voucher.shop) == voucher)
+  }
 
   @residents[household].wallet.list()
 }

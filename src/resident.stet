@@ -14,7 +14,7 @@ import ./rules
 import ./talk { Talk, word_spreads }
 import ./town { Behavior, Household, ShopId, Town }
 import ./trips { Trip }
-import ./vouchers { Wallet }
+import ./vouchers { Wallet, accounts_for_vouchers }
 
 // All that a week depends on, apart from the household itself.
 pub data World { town: Town, behavior: Behavior, drive_times: DriveTimes, week: WeekNumber }
@@ -156,6 +156,13 @@ pub spec fn Resident.hears_in(self, talk: Talk, shop: ShopId, world: World) -> B
   @hears_of(shop, world, talk.households_at(home), talk.customers_at(home, shop))
 }
 
+// Its vouchers followed from the week's trips, and from the letters that were on their way.
+pub spec fn keeps_vouchers(week: WeekNumber, before: Resident, after: Resident) -> Bool {
+  every shop: ShopId {
+    accounts_for_vouchers(shop, week, after.trips, before.mailbox, before.wallet, after.wallet)
+  }
+}
+
 // It went out for the errands that were due, while it had the time, each time to its best shop.
 pub spec fn plans_well(world: World, before: Resident, after: Resident) -> Bool {
   opaque
@@ -264,6 +271,7 @@ pub fn Resident.end_week(edit self, world: World, talk: Talk) {
     learns_of(shop, world, @hears_in(talk, shop, world), old self, self)
   }
 
+  claim keeps_vouchers(world.week, old self, self)
   claim keeps_its_week(old self, self)
   claim @mailbox.is_empty()
 

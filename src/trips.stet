@@ -2,6 +2,7 @@
 
 import ./backlog { Errand }
 import ./roads { Place, Surroundings }
+import ./rules { is_customer }
 import ./town { ShopId, Town }
 
 // Where a trip begins. Every trip ends at home.
@@ -47,6 +48,8 @@ pub fn Trip.main_visit(self) -> Visit {
 }
 
 pub fn has_good_visit(trips: [Trip], shop: ShopId) -> Bool {
+  claim result == is_customer(trips, shop)
+
   trips.any(trip => trip.visits.any(visit => visit.shop == shop and visit.outcome is :good))
 }
 
