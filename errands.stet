@@ -2,6 +2,7 @@
 
 import ./src/backlog { Errand }
 import ./src/habits { follow_visits }
+import ./src/launch_balance { launch_adds_up, totals_add_up }
 import ./src/luck { Luck }
 import ./src/mail { Mailing }
 import ./src/neighbors { end_week, hears_from_neighbors }
@@ -77,16 +78,13 @@ export fn Simulation.run_week(edit self) -> Week uses nothing {
     keeps_vouchers(old @world.week, (old @residents)[id], resident)
   }
 
-  // No voucher is kept into a week that it isn't valid for.
-  claim every resident in @residents {
-    every _, voucher in resident.wallet.held { voucher.last_week >= @world.week }
-  }
-
+  claim every resident in @residents { resident.wallet.is_valid_in(@world.week) }
   claim every resident in @residents { resident.mailbox.is_empty() }
   claim every resident in @residents { resident.has_timed_trips(old @world) }
   claim result.shops.size == @world.town.shops.size and counts_visits(result.shops, @residents)
   claim result.shop_types.size == @world.town.shop_types.size
   claim counts_households(result, @residents)
+  claim every id, shop in result.shops { launch_adds_up(shop, id, old @residents) }
 
   for edit resident in @residents { resident.live_week(@world) }
   spec lived = @residents
@@ -101,6 +99,10 @@ export fn Simulation.run_week(edit self) -> Week uses nothing {
   }
 
   week = sum_up(@world.week, @world.town, @residents)
+  prove every id, shop in week.shops { launch_adds_up(shop, id, old @residents) } by {
+    totals_add_up(id, old @residents, @residents)
+  }
+
   @world.week += 1
   week
 }

@@ -1,6 +1,6 @@
 // Ends a week for all the households at once, since each may learn from its neighbors' visits.
 
-import ./resident { Resident, World, keeps_its_week, keeps_vouchers, learns_of }
+import ./resident { Resident, World, balances_launch, keeps_its_week, keeps_vouchers, learns_of }
 import ./rules { is_customer }
 import ./talk { Talk }
 import ./town { Behavior, HouseholdId, Junction, ShopId }
@@ -38,7 +38,14 @@ spec fn counts(talk: Talk, residents: [Resident]) -> Bool {
 }
 
 pub fn end_week(edit residents: [Resident], world: World) {
-  claim every resident in residents { resident.mailbox.is_empty() }
+  claim every resident in residents {
+    resident.mailbox.is_empty() and resident.wallet.is_valid_in(world.week + 1)
+  }
+
+  claim every id, resident in residents {
+    every shop: ShopId { balances_launch(shop, (old residents)[id], resident) }
+  }
+
   claim every id, resident in residents {
     keeps_vouchers(world.week, (old residents)[id], resident)
   }

@@ -7,7 +7,7 @@ import ./resident { Resident }
 import ./rules { has_one_main_purpose }
 import ./town { ShopId, Town }
 import ./trips { Reason, Trip, Visit }
-import ./vouchers { Wallet }
+import ./vouchers { VoucherEvent, Wallet }
 
 // One shop's week.
 pub data ShopWeek {
@@ -110,6 +110,8 @@ pub spec fn counts_households(week: Week, residents: [Resident]) -> Bool {
   week.trips == residents.sum(resident => resident.trips.size)
     and week.waiting_errands == residents.sum(resident => resident.backlog.waiting.size)
     and counts_knowers(week.shops, residents)
+    and counts_learners(week.shops, residents)
+    and counts_vouchers(week.shops, residents)
     and counts_errands(week.shop_types, residents)
 }
 
@@ -127,6 +129,49 @@ spec fn counts_knowers(shops: [ShopWeek], residents: [Resident]) -> Bool {
   }
 }
 
+pub spec fn ShopWeek.learners(self, source: Source) -> Int {
+  match source {
+    :travel => @learned_by_travel
+    :neighbors => @learned_from_neighbors
+    :mail => @learned_by_mail
+  }
+}
+
+pub spec fn town_learners(residents: [Resident], shop: Int, source: Source) -> Int {
+  residents.count(resident => resident.learned.get(shop) == source)
+}
+
+spec fn counts_learners(shops: [ShopWeek], residents: [Resident]) -> Bool {
+  every id, shop in shops {
+    every source: Source {
+      shop.learners(source) == town_learners(residents, id, source)
+    }
+  }
+}
+
+pub spec fn ShopWeek.vouchers(self, event: VoucherEvent) -> Int {
+  match event {
+    :received => @vouchers_received
+    :used => @vouchers_used
+    :lapsed => @vouchers_lapsed
+  }
+}
+
+pub spec fn town_vouchers(residents: [Resident], shop: Int, event: VoucherEvent) -> Int {
+  residents.sum(resident => resident.wallet.count(shop, event))
+}
+
+pub spec fn holders(residents: [Resident], shop: Int) -> Int {
+  residents.count(resident => resident.wallet.held.has(shop))
+}
+
+spec fn counts_vouchers(shops: [ShopWeek], residents: [Resident]) -> Bool {
+  every id, shop in shops {
+    shop.vouchers_held == holders(residents, id)
+      and every event: VoucherEvent { shop.vouchers(event) == town_vouchers(residents, id, event) }
+  }
+}
+
 pub fn sum_up(number: WeekNumber, town: Town, residents: [Resident]) -> Week {
   proved require every resident in residents {
     every trip in resident.trips { has_one_main_purpose(trip) }
@@ -141,6 +186,8 @@ pub fn sum_up(number: WeekNumber, town: Town, residents: [Resident]) -> Week {
   for at, resident in residents {
     invariant shops.size == town.shops.size and counts_visits(shops, residents[..at])
     invariant counts_knowers(shops, residents[..at])
+    invariant counts_learners(shops, residents[..at])
+    invariant counts_vouchers(shops, residents[..at])
     invariant counts_errands(shop_types, residents[..at])
 
     for done, trip in resident.trips {
@@ -197,22 +244,58 @@ fn count_known_shops(edit shops: [ShopWeek], habits: Habits) {
 }
 
 fn count_learners(edit shops: [ShopWeek], learned: Map<ShopId, Source>) {
-  for id, source in learned {
-    match source {
-      :travel => shops[id].learned_by_travel += 1
-      :neighbors => shops[id].learned_from_neighbors += 1
-      :mail => shops[id].learned_by_mail += 1
+  claim every id, shop in shops {
+    every source: Source {
+      shop.learners(source) == (old shops)[id].learners(source) + Int(learned.get(id) == source)
+    }
+  }
+
+  for known, how in learned {
+    invariant every id, shop in shops {
+      every source: Source {
+        shop.learners(source)
+          == (old shops)[id].learners(source) + Int(learned.get(id) == source and not _rest.has(id))
+      }
+    }
+
+    match how {
+      :travel => shops[known].learned_by_travel += 1
+      :neighbors => shops[known].learned_from_neighbors += 1
+      :mail => shops[known].learned_by_mail += 1
     }
   }
 }
 
 fn count_vouchers(edit shops: [ShopWeek], wallet: Wallet) {
-  for id, _ in wallet.held { shops[id].vouchers_held += 1 }
-  for (id, event) in wallet.events {
-    match event {
-      :received => shops[id].vouchers_received += 1
-      :used => shops[id].vouchers_used += 1
-      :lapsed => shops[id].vouchers_lapsed += 1
+  claim every id, shop in shops {
+    was = (old shops)[id]
+    shop.vouchers_held == was.vouchers_held + Int(wallet.held.has(id))
+      and every event: VoucherEvent {
+        shop.vouchers(event) == was.vouchers(event) + wallet.count(id, event)
+      }
+  }
+
+  for held, _ in wallet.held {
+    invariant every id, shop in shops {
+      shop.vouchers_held
+        == (old shops)[id].vouchers_held + Int(wallet.held.has(id) and not _rest.has(id))
+    }
+
+    shops[held].vouchers_held += 1
+  }
+
+  for at, (issuer, happened) in wallet.events {
+    invariant every id, shop in shops {
+      every event: VoucherEvent {
+        shop.vouchers(event) - (old shops)[id].vouchers(event)
+          == wallet.events[..at].count(each => each.0 == id and each.1 == event)
+      }
+    }
+
+    match happened {
+      :received => shops[issuer].vouchers_received += 1
+      :used => shops[issuer].vouchers_used += 1
+      :lapsed => shops[issuer].vouchers_lapsed += 1
     }
   }
 }

@@ -14,7 +14,7 @@ import ./rules
 import ./talk { Talk, word_spreads }
 import ./town { Behavior, Household, ShopId, Town }
 import ./trips { Trip }
-import ./vouchers { Wallet, accounts_for_vouchers }
+import ./vouchers { Wallet, accounts_for_vouchers, balances }
 
 // All that a week depends on, apart from the household itself.
 pub data World { town: Town, behavior: Behavior, drive_times: DriveTimes, week: WeekNumber }
@@ -163,6 +163,13 @@ pub spec fn keeps_vouchers(week: WeekNumber, before: Resident, after: Resident) 
   }
 }
 
+// Its vouchers for this shop add up, and it counts as a learner just if it has come to know it.
+pub spec fn balances_launch(shop: ShopId, before: Resident, after: Resident) -> Bool {
+  balances(shop, before.wallet, after.wallet)
+    and Int(after.learned.has(shop))
+      == Int(after.habits.strengths.has(shop)) - Int(before.habits.strengths.has(shop))
+}
+
 // It went out for the errands that were due, while it had the time, each time to its best shop.
 pub spec fn plans_well(world: World, before: Resident, after: Resident) -> Bool {
   opaque
@@ -272,6 +279,8 @@ pub fn Resident.end_week(edit self, world: World, talk: Talk) {
   }
 
   claim keeps_vouchers(world.week, old self, self)
+  claim every shop: ShopId { balances_launch(shop, old self, self) }
+  claim @wallet.is_valid_in(world.week + 1)
   claim keeps_its_week(old self, self)
   claim @mailbox.is_empty()
 

@@ -33,6 +33,13 @@ pub fn Wallet.list(self) -> List<Voucher> {
   @held.values().sorted_by(voucher => voucher.shop)
 }
 
+// It holds no voucher whose last week is over by then.
+pub spec fn Wallet.is_valid_in(self, week: Int) -> Bool {
+  opaque
+
+  every _, voucher in @held { voucher.last_week >= week }
+}
+
 pub spec fn Wallet.count(self, shop: Int, event: VoucherEvent) -> Int {
   @events.count(each => each.0 == shop and each.1 == event)
 }
@@ -89,6 +96,7 @@ pub spec fn balances(shop: Int, before: Wallet, after: Wallet) -> Bool {
 
 // Gives up the vouchers that this week used or outlasted, and then takes in those of its letters.
 pub fn Wallet.end_week(edit self, week: WeekNumber, trips: [Trip], letters: [Letter]) {
+  claim @is_valid_in(week + 1)
   claim every shop: ShopId {
     accounts_for_vouchers(shop, week, trips, letters, old self, self)
   }
