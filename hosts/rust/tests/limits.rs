@@ -1,6 +1,6 @@
 //! The ends of every range, and a large town, run without a panic or an overflow.
 use site_study::map;
-use stet_errands::{Behavior, Habit, Shop, ShopType, Simulation};
+use stet_errands::{Behavior, Habit, Mailing, Offer, Shop, ShopType, Simulation};
 
 const WEEK: i64 = 7 * 24 * 3600;
 
@@ -48,6 +48,48 @@ fn a_hundred_thousand_households_live_a_month() {
         assert!(week.trips >= 100_000);
         assert_eq!(week.shops.iter().map(|shop| shop.main_visits).sum::<i64>(), week.trips);
     }
+}
+
+#[test]
+fn the_largest_voucher_is_handled() {
+    let mut town = map::town(1);
+    town.households[0].allowance_seconds = WEEK;
+    town.households[0].errands_per_year.fill(u16::MAX);
+    for shop in &mut town.shops {
+        shop.appeal_seconds = WEEK;
+    }
+    let mut simulation = Simulation::new(&town, &Behavior::with_defaults(), 1).unwrap();
+    simulation.run_week().unwrap();
+    for shop in 0..town.shops.len() {
+        let voucher = Some(Offer { worth_seconds: WEEK, weeks: 1 << 56 });
+        let mailing = Mailing { shop, households: vec![0; 100_000], read_chance: 1000, voucher };
+        simulation.send_mailing(&mailing).unwrap();
+    }
+    assert!(simulation.run_week().unwrap().shops.iter().all(|shop| shop.vouchers_received == 1));
+    assert!(simulation.run_week().unwrap().shops.iter().any(|shop| shop.vouchers_used == 1));
+    assert_eq!(simulation.vouchers(0).unwrap().last().unwrap().last_week, (1 << 56) + 1);
+}
+
+#[test]
+fn a_hundred_thousand_neighbors_have_a_launch() {
+    let mut town = map::town(100_000);
+    for household in &mut town.households {
+        household.home = 85;
+    }
+    let behavior = Behavior { talk_chance: 1000, ..Behavior::with_defaults() };
+    let mut simulation = Simulation::new(&town, &behavior, 1).unwrap();
+    let shop = town.shops.iter().position(|shop| shop.center == map::PROPOSED).unwrap();
+    let voucher = Some(Offer { worth_seconds: WEEK, weeks: 1 });
+    let households = (0..100_000).step_by(2).collect();
+    simulation.send_mailing(&Mailing { shop, households, read_chance: 1000, voucher }).unwrap();
+    assert_eq!(simulation.run_week().unwrap().shops[shop].learned_by_mail, 50_000);
+
+    // Every reader goes, and 95% of the visits are good. So 47.5% of the others should hear.
+    simulation.open_shop(shop).unwrap();
+    let opening = &simulation.run_week().unwrap().shops[shop];
+    assert_eq!(opening.vouchers_used + opening.vouchers_lapsed, 50_000);
+    let unaware = 50_000 - opening.learned_by_travel;
+    assert!((465..490).contains(&(1000 * opening.learned_from_neighbors / unaware)), "{opening:?}");
 }
 
 /// A week that's short of time is planned again for each different pull, one call deeper each time.
