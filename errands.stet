@@ -8,7 +8,7 @@ import ./src/mail { Mailing }
 import ./src/neighbors { end_week, hears_from_neighbors }
 import ./src/report { Week, counts_households, counts_visits, sum_up }
 import ./src/resident {
-  Resident, World, ending_undoes_nothing, is_sent, accounts_for_errands, balances_errands,
+  Resident, World, accounts_for_errands, balances_errands, ending_undoes_nothing, is_sent,
   keeps_rules, keeps_vouchers, learns_of, plans_well,
 }
 import ./src/roads { DriveTimes }

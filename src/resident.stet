@@ -300,6 +300,10 @@ fn Resident.learn_of_shops(edit self, world: World, talk: Talk) {
   around = world.drive_times.around(@household)
   travels = Travels.new(world.town, around, @household.commute, @trips)
   mailed = Set.of(@mailbox.map(letter => letter.shop))
+
+  // Most weeks have neither, and looking up each unknown shop in both would slow them down.
+  has_talk = world.behavior.talk_chance > 0
+  has_mail = not mailed.is_empty()
   @learned = Map()
   for id in 0..world.town.shops.size {
     invariant every shop: ShopId {
@@ -313,9 +317,10 @@ fn Resident.learn_of_shops(edit self, world: World, talk: Talk) {
     if @habits.knows(id) { continue }
     source: Source = if travels.notices(world.town, world.behavior, id, world.week, @luck) {
       :travel
-    } else if talk.reaches(@household.home, id, world.behavior.talk_chance, world.week, @luck) {
+    } else if has_talk
+        and talk.reaches(@household.home, id, world.behavior.talk_chance, world.week, @luck) {
       :neighbors
-    } else if mailed.has(id) {
+    } else if has_mail and mailed.has(id) {
       :mail
     } else {
       continue
