@@ -1,7 +1,7 @@
 # errands
 A library for Rust programs. It lets invented households combine errands and form habits across
-shopping centers, to show how slowly a new site wins visits, and which shops depend on their
-neighbors. The default behavior is plausible, but isn't fitted to any survey.
+shopping centers, to show how slowly a new site wins visits, which shops depend on their neighbors,
+and what a launch would win. The default behavior is plausible, but isn't fitted to any survey.
 
 ## Build it and run the caller
 ```sh
@@ -29,6 +29,12 @@ Millbrook barber         9161    42%          -90%  Millbrook supermarket
 Millbrook pharmacy      18647    23%          -98%  Millbrook supermarket
 Millbrook bakery        42353    13%          -89%  Millbrook supermarket
 Millbrook cafe          37304   100%          -97%  Millbrook supermarket
+
+visits to the center   first 13 weeks  second year
+no launch                        8414       202994
+leaflet                         16476       225510
+leaflet with vouchers           22617       229204
+talk alone                       9733       258827
 ```
 `drawn` is the share of visits that the shop gained only because another shop drew the trip, with
 households' habits as they are. `if no anchor` is the change in a fork where the supermarket never
@@ -42,6 +48,10 @@ same customers. To measure that, fork the simulation and close the neighbor.
 type that it knows, and a wasted visit leaves its errand to be tried again. So a worse shop can get
 more visits. In the caller's town with 1,690 households, the new hardware shop's second year has 4,676
 at 95% reliability, and 6,251 at 70%. Less the wasted ones, that's 4,464 and 4,336.
+
+The last table counts all six shops. The leaflet names them all, goes to every household in time for
+opening day, and is read by 30%. Its vouchers are one for each shop, worth 10 minutes for 4 weeks. Talk
+is at 20%. Those numbers are invented, and are at the top of hosts/rust/src/launch.rs.
 
 ## Call it
 Add `stet_errands = { path = "dist/rust" }` to your dependencies.
@@ -71,6 +81,12 @@ fn main() -> Result<(), Box<dyn std::error::Error>> {
     };
 
     let mut simulation = Simulation::new(&town, &Behavior::with_defaults(), 1)?;
+    simulation.send_mailing(&Mailing {
+        shop: 1,
+        households: (0..100).collect(),
+        read_chance: 300,
+        voucher: Some(Offer { worth_seconds: 300, weeks: 4 }), // Or None.
+    })?;
     simulation.open_shop(1)?;
     for _ in 0..8 {
         let cafe = &simulation.run_week()?.shops[1];
@@ -80,22 +96,25 @@ fn main() -> Result<(), Box<dyn std::error::Error>> {
 }
 ```
 Times are in seconds, and chances in thousandths. Junctions are any numbers that you like, and other
-ids are positions in the town's lists. src/town.stet explains each field, as does `cargo doc`.
+ids are positions in the town's lists. src/town.stet and src/mail.stet explain each field, as does
+`cargo doc`.
 
 | Call | What it does |
 |-|-|
 | `Simulation::new(town, behavior, seed)` | Starts a simulation, or says what's wrong with the town |
-| `run_week()` | Returns each shop's visits: main, own choice and drawn, and who drew them. For each shop type, it counts the errands that are waiting, and those held back |
+| `run_week()` | Returns each shop's visits: main, own choice and drawn, and who drew them. It counts the households that learned of the shop by travel, from neighbors and by mail, and its vouchers: received, used, lapsed and held. For each shop type, it counts the errands that are waiting, and those held back |
 | `open_shop(id)`, `close_shop(id)` | Take effect from the next week |
-| `fork()` | Makes a copy that meets the same luck, for comparing proposals |
-| `trips(id)`, `waiting_errands(id)`, `habits(id)` | Show one household |
+| `send_mailing(mailing)` | Arrives at the end of the next week that's run. To announce an opening, send it a week ahead |
+| `fork()` | Makes a copy that meets the same luck, for comparing proposals. It takes along vouchers and undelivered mail |
+| `trips(id)`, `waiting_errands(id)`, `habits(id)`, `vouchers(id)` | Show one household |
 
 ## A household's week
 1. **Errands build up** at their yearly rates. One is due when its type's patience runs out. Once a
    household has as many of a type waiting as its patience and two more weeks bring, any more are held
    back. They never come up, so add up each week's `held_back_errands` to see the demand that was lost.
 2. **Each due errand leads a trip,** those with most pull first. It goes to the best open, known shop
-   that there's time for, going by appeal, habit, travel and a random whim.
+   that there's time for, going by appeal, habit, travel and a random whim. A voucher adds to its
+   shop's appeal, for just the oldest errand of that type.
 3. **Other errands join it,** at that center or within a short detour, unless a separate trip would
    suit the household better. A due errand that then gets no trip joins one after all, if it fits.
 4. **More pull comes first.** If the errands of least pull cost a due errand with more its try, the
@@ -103,11 +122,19 @@ ids are positions in the town's lists. src/town.stet explains each field, as doe
 5. **Habits change.** A good visit satisfies its errand and builds a habit. A wasted one leaves the
    errand waiting, and wears the habit down.
 6. **Awareness spreads.** Each time that a commute or a trip passes a center or stops there, the
-   household may notice its open shops.
+   household may notice its open shops. If the behavior has a `talk_chance`, it may also hear of those
+   where its neighbors, who have the same home junction, made a good visit.
+7. **Vouchers go, and mail arrives.** A good visit uses up the voucher for its shop, and one that's
+   unused in its last week lapses. Then the readers of each mailing know its shop, and hold its voucher
+   in place of any older one for that shop.
 
 On one core, a week of 100,000 households takes about 3 seconds and 1 GB, with 400 shops of 12 types
 in 40 centers on 10,000 junctions, if each household starts out knowing 40 of the shops. If each knows
 all 400, it takes 18 seconds and 4 GB. Forks can run on separate threads.
+
+In the first of those towns, talk at 20% makes a week about a fifth slower. With a voucher for each of
+10 shops in every household too, it takes about 1.4 times as long, and 1.4 GB. With one for each of all
+400, it takes about 5 times as long, and 8.5 GB.
 
 A household's week takes longer to work out if it has no time for a due errand, as it is or without a
 trip's main shop. It's then planned again, up to twice for each different pull among its errands. With
@@ -126,7 +153,8 @@ For every town, and every call that runs to its end, in any week however late:
 - A town is accepted only if every id in it refers to something, even in a closed shop, and each
   household has one rate for each shop type and at most one habit for each shop. Such a town is
   refused for nothing but `no_route`.
-- A simulation starts in week 0, with the given town, behavior and habits, and with no errands.
+- A simulation starts in week 0, with the given town, behavior and habits, and with no errands,
+  vouchers or mail.
 - Opening or closing a shop changes only whether that shop is open. Running a week moves the week on
   by one, and changes nothing about the town, the behavior or the drive times. A fork is an exact copy.
 
@@ -136,7 +164,8 @@ For every town, and every call that runs to its end, in any week however late:
 - Its trips add up to no more than its allowance, and each trip's time is all of its driving, parking
   and shopping, less any commute that it replaces. Just its first `errand_days` trips start from work.
 - Every trip has exactly one main purpose. That errand is due, and no other open, known shop that
-  there was time for scores better for it, by appeal, habit, travel and that week's whim.
+  there was time for scores better for it, by appeal, habit, travel and that week's whim. A voucher
+  adds its worth to that score just if the errand is the oldest waiting one of its type.
 - An errand that's due is tried, unless at some point in the week no open, known shop could fit a
   trip for it in the time that was left. Nor does it go untried if, in the time left at the end, it
   could join by a short detour a trip that has no errand of its type.
@@ -153,17 +182,34 @@ For every town, and every call that runs to its end, in any week however late:
 - No errand is satisfied twice, in one week or in different ones.
 
 **Awareness and habits**
-- A household learns of a shop only in a week when it's open, and a commute or a trip passes its
-  center or stops there. Each pass and each stop gets one draw, and it learns if any of them comes up.
-  It never forgets a shop.
+- A household learns of a shop just when travel, its neighbors or a mailing that it read tell it, and
+  the first of those gets the credit. Learning changes no habit, and it never forgets a shop.
+- Travel tells it only in a week when the shop is open, and a commute or a trip passes its center or
+  stops there. Each pass and each stop gets one draw, and it learns if any of them comes up.
+- Its neighbors tell it when two draws come up: one at the chance of talk, and one at the share of the
+  others at its junction who made a good visit there that week. So it hears nothing unless there's
+  talk, and one of them did.
 - A habit only grows by a good visit to a shop of its type. It only fades by a wasted visit to its own
   shop, or by a good one to a rival.
+
+**Mailings and vouchers**
+- A mailing gives one copy to each listed household that reads it, and changes nothing else. Each copy
+  arrives once, at the end of the next week.
+- Who reads it depends only on the seed, the household, the week and the chance. A higher chance never
+  loses a reader.
+- Every reader receives its voucher. A household holds it until a good visit to the shop in a later
+  week, the end of its last week or a newer one for that shop, and no longer.
+- A voucher counts as used just if it was held as the week began, and the household made a good visit
+  to its shop. It's then gone, so none is used twice.
 
 **The report**
 - Each shop's main, own-choice, drawn and wasted counts are exactly the visits of those kinds in the
   households' trips, and the first three add up to its total.
 - `drawn_by` credits each drawn visit to the main shop of its trip, and to no other.
-- `known_by`, `trips` and `waiting_errands` are exact counts over the households.
+- `known_by`, `trips` and `waiting_errands` are exact counts over the households. So are each shop's
+  learners of each kind, and its vouchers.
+- For each shop and week, the vouchers received equal those used, plus those lapsed, plus the change in
+  those held. Its three counts of learners add up to the rise in the households that know it.
 - Every shop type is listed, in the town's order, with exact counts of its errands that are waiting
   and that were held back.
 
@@ -172,10 +218,10 @@ The claims take two things from the code, so a bug in these could leave them tru
 - **Drive times** (src/roads.stet). Trips and passes are proved against the table of drive times. That
   it holds the quickest drives, that a household is given its own, and that `no_route` is reported
   just when it should be, are only tested.
-- **Luck** (src/luck.stet). Whims, noticing and the spacing of errands are proved to use the draws for
-  the right household, week, errand and shop. Changing any one of those, or the seed, is proved to
-  change the number that a draw is made from, so those numbers never fall into a cycle. That the
-  draws are unrelated, and come up as often as they should, is only tested.
+- **Luck** (src/luck.stet). Whims, noticing, reading, talk and the spacing of errands are proved to use
+  the draws for the right household, week, errand and shop. Changing any one of those, or the seed, is
+  proved to change the number that a draw is made from, so those numbers never fall into a cycle. That
+  the draws are unrelated, and come up as often as they should, is only tested.
 
 The proofs rely on the claims of Stet's own libraries. They don't say that a call runs to its end:
 ranges and ids are checked as they come in, and indexes and sums inside are checked at run time where
@@ -186,13 +232,16 @@ they aren't proved. A bug there would fail the call, and might close the simulat
 - That a week keeps its first plan unless that costs a due errand its try, and that errands which
   aren't due get a share of the time that's left.
 - Which side stops count as drawn, and which visits are wasted.
+- That a voucher counts for side stops, and in the week without a trip's main shop.
+- That a week's new shops, and a household's vouchers, are listed in the town's order.
 - That a visit moves a habit at all, and how far.
 - That a seed repeats, though the compiler checks that starting and running use no clock, file or
   other outside source.
-- Which id a refusal names, and the Rust caller.
+- Which id a refusal names, that a refused mailing sends nothing, and the Rust caller.
 
 Worked examples cover these, and random towns are compared week by week with a plain model in tests/,
-some of them for five years. The model shares only the library's types and random draws. Its drive
-times are also compared with the library's on random maps, which may be cut off or too slow.
+some of them for five years, and some with mailings, vouchers and talk. The model shares only the
+library's types and random draws. Its drive times are also compared with the library's on random maps,
+which may be cut off or too slow.
 tests/long_runs.tests does without it, and checks whims, awareness and a long closure over three to
 ten years. Random towns are also compared each week with forks whose shops of less pull are closed.

@@ -44,7 +44,8 @@ export fn Simulation.new(town: Town, behavior: Behavior, seed: u64) -> Simulatio
   Simulation { world: World { town, behavior, drive_times, week: 0 }, residents }
 }
 
-// Lets every household live one week, and returns the visits by shop and the unmet errands by type.
+// Lets every household live one week, and delivers the mail at its end. Returns each shop's visits,
+// learners and vouchers, and the unmet errands by type.
 export fn Simulation.run_week(edit self) -> Week uses nothing {
   claim @residents.size == (old @residents).size
   claim @world.week == old @world.week + 1 and result.number == old @world.week
