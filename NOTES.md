@@ -1,7 +1,11 @@
 # Notes
 
 ## Open questions
-None.
+- **Should a household try next door when it has no time left?** The ticket "Try next door after a
+  wasted visit" gives every wasted visit a second one if there's a shop for it, and lets that change no
+  other visit. For a busy household, that would break rule 2. So the allowance wins: a second visit is
+  made only if it fits in the time that the week's other visits leave. Where not all of them fit, the
+  earlier ones get the time, whatever their pull.
 
 ## Rules that must always hold
 1. A household visits only shops that are open, and that it knows about. It knows only those that it
@@ -27,6 +31,9 @@ None.
     those lapsed, plus the change in those held.
 15. For each shop and week, the households that learned of it by travel, from neighbors and by mail add
     up to the rise in those that know it.
+16. An errand gets a second visit in a week only straight after a wasted one, at another shop of its
+    type in the same center. It gets none unless the behavior has `tries_next_door`, and never a third.
+17. A second visit changes none of that week's other visits, or how they're marked.
 
 ## Other rules
 - Not every side stop is drawn. One is if the household wouldn't have picked that shop for that errand
@@ -49,7 +56,7 @@ None.
   home.
 - The main shop is chosen for its own errand, without regard to what else its center offers.
 - A trip has at most one errand of a type, and takes the oldest that no other trip has taken. An
-  errand gets one try in a week.
+  errand is taken on at most one trip in a week.
 - A week is first planned a trip at a time, each with its side stops. That plan stands if it tries
   every due errand for which the household knows an open shop, or at least each one that the week
   would try without its errands of least pull.
@@ -99,3 +106,16 @@ None.
   that week. A neighbor counts once however often it went, and the share isn't rounded.
 - A household that learns of a shop in several ways in one week counts under the first of travel,
   neighbors and mail.
+
+### Trying next door
+- With `tries_next_door`, which is off by default, a wasted visit leads to a second one for the same
+  errand, whether it was the main purpose or a side stop, and whether or not the errand is due.
+- It's to the best other open, known shop of that type in the same center, by appeal, voucher, habit and
+  whim. Another center at the same junction doesn't count. If there's no such shop, the errand waits.
+- It takes the type's usual time in the shop, with no more driving or parking, and so gives no more
+  chances to notice shops.
+- The week is planned and marked first, with no time set aside. Second visits then get the time that's
+  left, in the order that they're made. One that doesn't fit is skipped, though a later, shorter one may
+  still be made. The week without a trip's main shop has none.
+- It always counts as drawn, and is credited to the trip's main shop, even if that's the rival that just
+  failed. In all else it's a visit like any other.
