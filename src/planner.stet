@@ -1,6 +1,6 @@
 // Turns one household's waiting errands into a week's trips.
 
-part good_plans, most_pull_first
+part good_plans, most_pull_first, next_door
 
 import ./backlog { Backlog, Errand, WeekNumber }
 import ./habits { Habits }
@@ -427,7 +427,7 @@ fn Planner.appeal(self, shop: ShopId, errand: Errand) -> Int {
   if @backlog.is_oldest(errand) { usual + voucher.worth_seconds } else { usual }
 }
 
-// The outcome is drawn here, but no choice this week looks at it.
+// The outcome is drawn here, but nothing looks at it until the whole week is planned.
 fn Planner.visit(self, shop: ShopId, errand: Errand, reason: Reason) -> Visit {
   luck = @luck.about(:outcome).of(@week).of(errand.id).of(shop)
   is_good = luck.happens(@town.shops[shop].reliability)

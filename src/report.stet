@@ -17,11 +17,11 @@ pub data ShopWeek {
   main_visits: Int = 0,
   // Side stops by households that would have picked this shop anyway.
   own_choice_visits: Int = 0,
-  // Side stops that it gained only because another shop drew the trip.
+  // Side stops and second visits that it gained only because another shop drew the trip.
   drawn_visits: Int = 0,
   // The drawn visits, by the shop that drew the trip.
   drawn_by: Map<ShopId, Int> = Map(),
-  // The visits that left their errand waiting.
+  // The visits that didn't satisfy their errand.
   wasted_visits: Int = 0,
   // The households that know about it at the end of the week.
   known_by: Int = 0,

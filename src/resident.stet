@@ -267,6 +267,7 @@ pub fn Resident.live_week(edit self, world: World) {
   spec planned = @trips
   mark_drawn_visits(edit @trips, planner, @backlog.waiting)
   proof credit_changes_no_plan(planner, @backlog.waiting, planned, @trips)
+  planner.try_next_door(edit @trips)
   @backlog.settle(satisfied_errands(@trips))
   proof good_visits_settle_errands(@planned_for, @trips, @backlog)
   @habits.remember_trips(@trips, world.town.shops, world.behavior)

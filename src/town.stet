@@ -165,4 +165,7 @@ pub data Behavior {
   // The chance of hearing of a shop in a week when all of a household's neighbors made a good visit
   // there. If only a share of them did, it's that share of this. Neighbors have the same `home`.
   talk_chance: PerMille = 0,
+  // Whether a wasted visit leads straight to a second one, at another shop of its type in the same
+  // center. That takes only the time which the week's other visits leave.
+  tries_next_door: Bool = false,
 }

@@ -16,9 +16,10 @@ pub type Reason =
   | own_choice
   // A side stop that the shop gained only because another shop drew the trip. Either the household
   // wouldn't have come for this errand alone, or it wouldn't have with the main shop closed.
+  // A second visit for an errand, straight after a wasted one, always counts as drawn too.
   | drawn
 
-// A good visit satisfies its errand, and a wasted one leaves it waiting.
+// A good visit satisfies its errand, and a wasted one doesn't.
 pub type Outcome = good | wasted
 
 pub data Visit { shop: ShopId, errand: Errand, reason: Reason, outcome: Outcome }

@@ -14,6 +14,7 @@ fn the_largest_numbers_are_handled() {
         wasted_visit_loss: 1000,
         notice_on_foot: 1000,
         talk_chance: 1000,
+        tries_next_door: true,
     };
     for seconds in [0, WEEK / 2, WEEK] {
         let mut town = map::town(1);

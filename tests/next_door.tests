@@ -1,0 +1,206 @@
+// Rival shops that stand side by side, in a town that's small enough to work out by hand.
+
+import /errands { Simulation }
+import /src/mail { Mailing, Offer }
+import /src/samples { minute }
+import /src/town { Behavior, Center, Habit, Household, Road, Shop, ShopType, Town }
+
+// The grocers, and then the pharmacies.
+const a = 0
+const b = 1
+const c = 2
+const p = 3
+const q = 4
+
+// One center is 5 minutes from home. Every visit to grocer A is wasted, and none to B or C. The
+// household needs groceries once a week. It has a settled habit for A, and also knows B.
+fn three_grocers() -> Town {
+  Town {
+    roads: [Road { from: 0, to: 1, seconds: 5 * minute }],
+    centers: [
+      Center { junction: 1, parking_seconds: 2 * minute, sight_seconds: 0, notice_passing: 0 },
+    ],
+    shop_types: [ShopType { visit_seconds: 30 * minute, pull: 9, patience_weeks: 0 }],
+    shops: [shop(0, reliability: 0), shop(0), shop(0)],
+    households: [
+      Household {
+        home: 0,
+        commute: none,
+        allowance_seconds: 600 * minute,
+        errands_per_year: [52],
+        habits: [Habit { shop: a, strength: 1000 }, Habit { shop: b, strength: 0 }],
+      },
+    ],
+  }
+}
+
+// It also needs medicine once a week. Its habit is for P, where every visit is wasted.
+fn with_pharmacies() -> Town {
+  var town = three_grocers()
+  town.shop_types.push(ShopType { visit_seconds: 10 * minute, pull: 5, patience_weeks: 0 })
+  town.shops += [shop(1, reliability: 0), shop(1)]
+  town.households[0].errands_per_year.push(52)
+  town.households[0].habits += [Habit { shop: p, strength: 1000 }, Habit { shop: q, strength: 0 }]
+  town
+}
+
+fn shop(shop_type: Size, reliability: Int = 1000) -> Shop {
+  Shop { center: 0, shop_type, appeal_seconds: 0, reliability, is_open: true }
+}
+
+const switch_off = Behavior { whim_seconds: 0, notice_on_foot: 0 }
+const switch_on = Behavior { ..switch_off, tries_next_door: true }
+
+fn start(town: Town, behavior: Behavior = switch_on) -> Simulation {
+  Simulation.new(town, behavior, 1)
+}
+
+// The minutes and the shops of each of the first household's latest trips.
+fn routes(simulation: Simulation) -> List<(Int, List<Size>)> {
+  simulation.trips(0).map(trip => {
+    expect trip.seconds % minute == 0
+    (trip.seconds / minute, trip.visits.map(visit => visit.shop))
+  })
+}
+
+fn first_routes(town: Town) -> List<(Int, List<Size>)> {
+  var simulation = start(town)
+  _ = simulation.run_week()
+  routes(simulation)
+}
+
+fn strengths(simulation: Simulation) -> List<Int> {
+  simulation.habits(0).map(habit => Int(habit.strength))
+}
+
+test "a wasted visit leads next door, and the shop that failed gets the credit" {
+  var simulation = start(three_grocers())
+  week = simulation.run_week()
+  expect routes(simulation) == [(72, [a, b])]
+  expect simulation.trips(0)[0].visits.map(visit => visit.reason) == [:main_purpose, :drawn]
+  expect week.shops[b].visits == 1 and week.shops[b].drawn_by == Map.of_pairs([(a, 1)])
+  expect week.waiting_errands == 0 and strengths(simulation) == [630, 100]
+}
+
+test "with the switch off, as it is by default, the errand waits" {
+  var simulation = start(three_grocers(), switch_off)
+  expect simulation.run_week().waiting_errands == 1
+  expect routes(simulation) == [(42, [a])] and strengths(simulation) == [700, 0]
+}
+
+test "a second visit takes a wasted one, and an open, known rival in the very same center" {
+  var town = three_grocers()
+  match each(0..4) {
+    0 => town.shops[a].reliability = 1000
+    1 => town.shops[b].is_open = false
+    2 => town.households[0].habits.truncate(1)
+    else => {
+      town.centers.push(town.centers[0])
+      town.shops[b].center = 1
+    }
+  }
+
+  expect first_routes(town) == [(42, [a])]
+}
+
+test "another center isn't next door, even if it takes no time to get there" {
+  var town = three_grocers()
+  town.centers.push(Center { ..town.centers[0], parking_seconds: 0 })
+  town.shops[b].center = 1
+  expect first_routes(town) == [(42, [a])]
+}
+
+test "the best rival gets the visit, or else the one known longest, and there's no third try" {
+  var town = three_grocers()
+  town.households[0].habits.insert(1, Habit { shop: c, strength: 0 })
+  expect first_routes(town) == [(72, [a, c])]
+  town.shops[b].appeal_seconds = 1
+  expect first_routes(town) == [(72, [a, b])]
+
+  town.shops[b].reliability = 0
+  var simulation = start(town)
+  week = simulation.run_week()
+  expect routes(simulation) == [(72, [a, b])]
+  expect week.shops[c].visits == 0 and week.waiting_errands == 1
+  expect strengths(simulation) == [700, 0, -150]
+}
+
+test "a voucher sways the second visit, which uses it" {
+  var simulation = start(three_grocers())
+  voucher = Offer { worth_seconds: 2 * minute, weeks: 4 }
+  simulation.send_mailing(Mailing { shop: c, households: [0], read_chance: 1000, voucher })
+  _ = simulation.run_week()
+  expect routes(simulation) == [(72, [a, b])]
+  expect simulation.run_week().shops[c].vouchers_used == 1
+  expect routes(simulation) == [(72, [a, c])] and simulation.vouchers(0).is_empty()
+}
+
+test "a wasted side stop leads next door too, and keeps its own mark" {
+  var town = with_pharmacies()
+  town.shops[a].reliability = 1000
+  var simulation = start(town), without = start(town, switch_off)
+  shops = simulation.run_week().shops
+  expect routes(simulation) == [(62, [p, q, a])]
+  expect shops[p].own_choice_visits == 1 and without.run_week().shops[p].own_choice_visits == 1
+  expect shops[q].visits == 1 and shops[q].drawn_by == Map.of_pairs([(a, 1)])
+}
+
+test "each of a week's errands gets its own second visit" {
+  var town = three_grocers()
+  town.households[0].errands_per_year = [104]
+  var simulation = start(town)
+  rival = simulation.run_week().shops[b]
+  expect routes(simulation) == [(72, [a, b]), (72, [a, b])]
+  expect rival.visits == 2 and rival.drawn_by == Map.of_pairs([(a, 2)])
+  expect strengths(simulation) == [346, 190]
+}
+
+test "a good second visit is talked about" {
+  var town = three_grocers()
+  town.households.push(Household { ..town.households[0], errands_per_year: [0], habits: [] })
+  var simulation = start(town, Behavior { ..switch_on, talk_chance: 1000 })
+  expect simulation.run_week().shops.map(each => each.learned_from_neighbors) == [0, 1, 0]
+  expect simulation.habits(1) == [Habit { shop: b, strength: 0 }]
+}
+
+test "of 10,000 households, just those whose visit was wasted go next door" {
+  var town = three_grocers()
+  for id in [a, b] { town.shops[id].reliability = 800 }
+  town.households = List.filled(10_000, town.households[0])
+  var simulation = start(town), without = start(town, switch_off)
+  week = simulation.run_week()
+  wasted = without.run_week().shops[a].wasted_visits
+  expect week.shops[a].visits == 10_000 and week.shops[a].wasted_visits == wasted
+  expect week.shops[b].visits == wasted
+  expect 320 <= week.waiting_errands <= 480
+}
+
+test "a second visit may use the very last second of the allowance, and no more" {
+  var town = three_grocers()
+  town.households[0].allowance_seconds = 72 * minute
+  expect first_routes(town) == [(72, [a, b])]
+  town.households[0].allowance_seconds -= 1
+  expect first_routes(town) == [(42, [a])]
+}
+
+test "a second visit never takes a later trip's time, and an earlier one comes first" {
+  var town = three_grocers()
+  town.households[0].errands_per_year = [104]
+  town.households[0].allowance_seconds = 114 * minute - 1
+  expect first_routes(town) == [(42, [a]), (42, [a])]
+  town.households[0].allowance_seconds += 1
+  expect first_routes(town) == [(72, [a, b]), (42, [a])]
+}
+
+test "the time that's left goes to the earliest second visits that fit, whatever their pull" {
+  var town = with_pharmacies()
+  town.households[0].allowance_seconds = 92 * minute
+  expect first_routes(town) == [(92, [p, q, a, b])]
+  town.households[0].allowance_seconds -= 1
+  expect first_routes(town) == [(62, [p, q, a])]
+
+  // Now groceries are the side stop and come first, but their second visit is too long.
+  town.shop_types[1].pull = 10
+  town.households[0].allowance_seconds = 62 * minute
+  expect first_routes(town) == [(62, [a, p, q])]
+}
