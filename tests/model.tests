@@ -59,6 +59,7 @@ pub fn Model.live_week(edit self) {
   @raise_errands()
   @plan_trips()
   @trips = @trips.map(trip => @credited(trip))
+  if @behavior.tries_next_door { @try_next_door() }
   for visit in @visits() {
     if visit.outcome is :good { @waiting.retain(errand => errand != visit.errand) }
     @update_habits(visit)
@@ -208,6 +209,23 @@ fn Model.credited(self, take trip: Trip) -> Trip {
   }
 
   trip
+}
+
+// Goes through the week's wasted visits in order, and tries every way to add each one's errand to
+// its trip again.
+fn Model.try_next_door(edit self) {
+  for wasted in @visits().filter(visit => visit.outcome is :wasted) {
+    number = @trips.find_where(trip => trip.visits.has(wasted)) else panic("it's on a trip")
+    trip = @trips[number]
+    options = @options(trip, wasted.errand, @trips[..number] + @trips[number + 1..])
+    rival = best(options.filter(option => {
+      trip.visits.get(option.leg - 1) == wasted
+        and option.shop != wasted.shop
+        and @town.shops[option.shop].center == @town.shops[wasted.shop].center
+    })) else continue
+
+    @trips[number] = @extended(trip, rival.leg, rival.shop, wasted.errand, :drawn)
+  }
 }
 
 fn Model.visits(self) -> List<Visit> { @trips.flat_map(trip => trip.visits) }

@@ -7,7 +7,7 @@ import /src/luck { Luck }
 import /src/mail { Mailing, Offer }
 import /src/report { ShopTypeWeek, ShopWeek, Week }
 import /src/town { Behavior, Center, Commute, Habit, Household, Road, Shop, ShopType, Town }
-import /src/trips { Trip }
+import /src/trips { Trip, Visit }
 import ./model { Model, all_drives, junction_count }
 
 // Times are a few whole minutes, including none, so that ties and exact fits are common.
@@ -219,11 +219,15 @@ fn crowded_town(edit rng: Rng) -> Town {
   town
 }
 
-// Compares ten weeks with talk and a few mailings before each, and returns their reports.
 fn compare_launch_with_model(seed: u64) -> List<Week> {
   var rng = random.new(seed)
   town = crowded_town(edit rng)
   behavior = Behavior { ..random_behavior(edit rng), talk_chance: chance(edit rng) }
+  compare_with_mailings(edit rng, town, behavior, seed)
+}
+
+// Compares ten weeks with a few mailings before each, and returns their reports.
+fn compare_with_mailings(edit rng: Rng, town: Town, behavior: Behavior, seed: u64) -> List<Week> {
   var simulation = Simulation.new(town, behavior, seed), models = models_of(town, behavior, seed)
   List.filled_by(10, _ => {
     open_or_close_a_shop(edit rng, edit simulation, edit models)
@@ -290,11 +294,13 @@ fn without_lesser_shops(simulation: Simulation, town: Town, pull: u8) -> Simulat
 test "no due errand goes untried that would have been tried with the shops of less pull closed" {
   set_time_limit(120s)
   mailings_per_week = each(0, 3)
+  tries_next_door = each(false, true)
   var compared = 0
   for seed in 0..500 {
     var rng = random.new(u64(seed))
     town = random_town(edit rng)
-    var simulation = Simulation.new(town, random_behavior(edit rng), u64(seed))
+    behavior = Behavior { ..random_behavior(edit rng), tries_next_door }
+    var simulation = Simulation.new(town, behavior, u64(seed))
     for week in 0..10 {
       for _ in 0..mailings_per_week { simulation.send_mailing(random_mailing(edit rng, town)) }
       var forks = town.shop_types.map(each => without_lesser_shops(simulation, town, each.pull))
@@ -319,7 +325,8 @@ test "no due errand goes untried that would have been tried with the shops of le
 test "a year's errands are all met, held back or waiting, by the reports alone" (seed: u64) {
   var rng = random.new(seed)
   town = random_town(edit rng)
-  var simulation = Simulation.new(town, random_behavior(edit rng), seed)
+  behavior = Behavior { ..random_behavior(edit rng), tries_next_door: each(false, true) }
+  var simulation = Simulation.new(town, behavior, seed)
   weeks = List.filled_by(52, _ => simulation.run_week())
   for id, last in weeks[51].shop_types {
     var met = 0
@@ -331,4 +338,77 @@ test "a year's errands are all met, held back or waiting, by the reports alone" 
     expect met + weeks.sum(week => week.shop_types[id].held_back_errands) + last.waiting_errands
       == town.households.sum(household => Int(household.errands_per_year[id]))
   }
+}
+
+// Half of its shops are given a rival next door, which most households know.
+fn town_of_rivals(edit rng: Rng) -> Town {
+  var town = crowded_town(edit rng)
+  for shop in copy town.shops {
+    if rng.chance(0.5) { continue }
+    for edit household in town.households {
+      if rng.chance(0.7) {
+        household.habits.push(Habit { shop: town.shops.size, strength: 0 })
+      }
+    }
+
+    town.shops.push(Shop { ..shop, reliability: chance(edit rng) })
+  }
+
+  town
+}
+
+test "the library agrees with the model when households try next door" (seed: u64) {
+  var rng = random.new(seed)
+  town = town_of_rivals(edit rng)
+  behavior = Behavior {
+    ..random_behavior(edit rng),
+    talk_chance: chance(edit rng),
+    tries_next_door: true,
+  }
+
+  _ = compare_with_mailings(edit rng, town, behavior, seed)
+}
+
+// The visits that a trip has beyond those that were planned. Each has to follow a wasted one.
+fn second_visits(town: Town, planned: Trip, made: Trip) -> List<Visit> {
+  var added = List<Visit>()
+  for at, visit in made.visits {
+    if planned.visits.has(visit) { continue }
+    first = made.visits[at - 1]
+    expect planned.visits.has(first) and first.outcome is :wasted
+    expect visit.errand == first.errand and visit.shop != first.shop and visit.reason is :drawn
+    expect town.shops[visit.shop].center == town.shops[first.shop].center
+    expect town.shops[visit.shop].shop_type == town.shops[first.shop].shop_type
+    added.push(visit)
+  }
+
+  expect planned == Trip {
+    start: made.start,
+    visits: made.visits.filter(visit => not added.has(visit)),
+    seconds: made.seconds
+      - added.sum(visit => Int(town.shop_types[visit.errand.shop_type].visit_seconds)),
+  }
+
+  added
+}
+
+// Only the first weeks can be compared, since second visits go on to change habits and errands.
+test "the switch adds second visits to a week, within the allowance, and changes no others" {
+  var added = List<Visit>()
+  for seed in 0..1000 {
+    var rng = random.new(u64(seed))
+    town = town_of_rivals(edit rng)
+    behavior = random_behavior(edit rng)
+    var off = Simulation.new(town, behavior, u64(seed))
+    var on = Simulation.new(town, Behavior { ..behavior, tries_next_door: true }, u64(seed))
+    expect on.run_week().trips == off.run_week().trips
+    for id, household in town.households {
+      trips = on.trips(id)
+      expect trips.sum(trip => trip.seconds) <= household.allowance_seconds
+      for at, planned in off.trips(id) { added += second_visits(town, planned, trips[at]) }
+    }
+  }
+
+  expect added.count(visit => visit.outcome is :good) > 500
+  expect added.count(visit => visit.outcome is :wasted) > 500
 }
