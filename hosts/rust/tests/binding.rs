@@ -144,3 +144,18 @@ fn forks_run_side_by_side_on_their_own_threads() {
     assert_eq!(visits, [52, 0, 52, 0]);
     assert!(original.trips(0).unwrap().is_empty());
 }
+
+#[test]
+fn a_household_tries_next_door_only_if_the_switch_is_set() {
+    let mut town = village();
+    town.shops.push(Shop { ..town.shops[0] });
+    town.shops[0].reliability = 0;
+    town.households[0].allowance_seconds = 2 * 3600;
+    town.households[0].habits =
+        vec![Habit { shop: 0, strength: 1000 }, Habit { shop: 1, strength: -1000 }];
+    assert_eq!(start(&town).unwrap().run_week().unwrap().shops[1].visits, 0);
+
+    let behavior = Behavior { tries_next_door: true, ..Behavior::with_defaults() };
+    let week = Simulation::new(&town, &behavior, 1).unwrap().run_week().unwrap();
+    assert_eq!((week.shops[1].drawn_by.get(&0), week.waiting_errands), (Some(&1), 0));
+}

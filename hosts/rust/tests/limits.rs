@@ -1,6 +1,6 @@
 //! The ends of every range, and a large town, run without a panic or an overflow.
 use site_study::map;
-use stet_errands::{Behavior, Habit, Mailing, Offer, Shop, ShopType, Simulation};
+use stet_errands::{Behavior, Habit, Mailing, Offer, Shop, ShopType, Simulation, Town};
 
 const WEEK: i64 = 7 * 24 * 3600;
 
@@ -105,4 +105,50 @@ fn a_busy_household_has_errands_of_every_pull() {
 
     let week = Simulation::new(&town, &Behavior::with_defaults(), 1).unwrap().run_week().unwrap();
     assert_eq!((week.shops[255].visits, week.shops[0].visits), (2, 0));
+}
+
+/// Every shop has a rival next door that every household knows, and every visit is wasted.
+fn town_of_empty_shelves(household_count: usize) -> Town {
+    let mut town = map::town(household_count);
+    town.shops.extend(town.shops.clone());
+    for shop in &mut town.shops {
+        shop.reliability = 0;
+    }
+    for household in &mut town.households {
+        household.habits = (0..town.shops.len()).map(|shop| Habit { shop, strength: 0 }).collect();
+    }
+    town
+}
+
+/// The first week's visits with the switch off, and with it on.
+fn visits_by_switch(town: &Town) -> [i64; 2] {
+    [false, true].map(|tries_next_door| {
+        let behavior = Behavior { tries_next_door, ..Behavior::with_defaults() };
+        let week = Simulation::new(town, &behavior, 1).unwrap().run_week().unwrap();
+        week.shops.iter().map(|shop| shop.visits).sum()
+    })
+}
+
+#[test]
+fn a_hundred_thousand_households_try_next_door() {
+    let mut town = town_of_empty_shelves(100_000);
+    for household in &mut town.households {
+        household.allowance_seconds = WEEK;
+    }
+    let [off, on] = visits_by_switch(&town);
+    assert!(off >= 100_000);
+    assert_eq!(on, 2 * off);
+}
+
+#[test]
+fn the_most_errands_all_get_a_second_visit() {
+    let mut town = town_of_empty_shelves(1);
+    town.households[0].allowance_seconds = WEEK;
+    town.households[0].errands_per_year.fill(u16::MAX);
+    for shop_type in &mut town.shop_types {
+        shop_type.visit_seconds = 0;
+    }
+    let [off, on] = visits_by_switch(&town);
+    assert!(off >= 1000);
+    assert_eq!(on, 2 * off);
 }
