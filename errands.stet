@@ -12,6 +12,7 @@ import ./src/resident {
   keeps_rules, keeps_vouchers, learns_of, plans_well,
 }
 import ./src/roads { DriveTimes }
+import ./src/rules { tries_again_only_next_door }
 import ./src/town { BadTown, Behavior, Habit, HouseholdId, Shop, ShopId, Town }
 import ./src/trips { Trip }
 import ./src/vouchers { Voucher }
@@ -52,6 +53,10 @@ export fn Simulation.run_week(edit self) -> Week uses nothing {
   claim identical(@world, World { ..old @world, week: @world.week })
   claim every id, resident in @residents {
     keeps_rules(@world.town, (old @residents)[id], resident)
+  }
+
+  claim every resident in @residents {
+    tries_again_only_next_door(resident.trips, @world.town, @world.behavior)
   }
 
   claim every id, resident in @residents {

@@ -15,7 +15,7 @@ spec fn is_good_for(visit: Visit, shop_type: Int) -> Bool {
 // Each good visit leaves exactly one errand fewer of its type waiting.
 pub proof fn good_visits_settle_errands(before: Backlog, trips: [Trip], after: Backlog) {
   require rules.leaves_the_rest_waiting(before, trips, after)
-  require every id: Size { rules.tries(trips, id) <= 1 }
+  require every id: Size { rules.successes(trips, id) <= 1 }
   claim every shop_type: Size {
     before.waiting_for(shop_type) - after.waiting_for(shop_type) == good_visits(trips, shop_type)
   } by {
@@ -27,7 +27,7 @@ pub proof fn good_visits_settle_errands(before: Backlog, trips: [Trip], after: B
 
 spec fn all_visits(trips: [Trip]) -> [Visit] {
   claim every id: Size {
-    result.count(visit => visit.errand.id == id) == rules.tries(trips, id)
+    result.count(visit => satisfies(visit, id)) == rules.successes(trips, id)
   }
 
   claim every shop_type: Size {
@@ -46,20 +46,26 @@ spec fn all_visits(trips: [Trip]) -> [Visit] {
   all_visits(trips[..trips.size - 1]) + last.visits
 }
 
+spec fn satisfies(visit: Visit, errand_id: Int) -> Bool {
+  visit.errand.id == errand_id and visit.outcome is :good
+}
+
 spec fn meets(visits: [Visit], errand: Errand) -> Bool {
   any visit in visits { visit.errand == errand and visit.outcome is :good }
 }
 
 proof fn each_settles_one(backlog: Backlog, visits: [Visit], shop_type: Size) {
   require every visit in visits { backlog.waiting.has(visit.errand) }
-  require every id: Size { visits.count(visit => visit.errand.id == id) <= 1 }
+  require every id: Size { visits.count(visit => satisfies(visit, id)) <= 1 }
   claim backlog.waiting.count(errand => errand.shop_type == shop_type and not meets(visits, errand))
     == backlog.waiting_for(shop_type) - visits.count(visit => is_good_for(visit, shop_type))
 
   if visits.last() is some(last) and backlog.waiting.find(last.errand) is some(at) {
     spec earlier = visits[..visits.size - 1]
     each_settles_one(backlog, earlier, shop_type)
-    prove earlier.count(visit => visit.errand.id == last.errand.id) == 0
-    prove not meets(earlier, last.errand)
+    if last.outcome is :good {
+      prove earlier.count(visit => satisfies(visit, last.errand.id)) == 0
+      prove not meets(earlier, last.errand)
+    }
   }
 }

@@ -140,16 +140,19 @@ spec fn Planner.allows(self, search: Search, id: Int, leg: Int) -> Bool {
     and search.trip.added_seconds(@town, @around, leg, id) <= search.spare_seconds
 }
 
-// Appeal, any voucher, habit and a whim that's drawn for this very week, less the travel that the
-// stop adds.
+// The shop's worth, less the travel that the stop adds.
 spec fn Planner.score(self, search: Search, id: ShopId, leg: Int) -> Int {
-  luck = @luck.about(:whim).of(@week).of(search.errand.id).of(id)
+  @worth(id, search.errand) - search.trip.added_travel(@town, @around, leg, id)
+}
+
+// Appeal, any voucher, habit and a whim that's drawn for this very week.
+spec fn Planner.worth(self, id: ShopId, errand: Errand) -> Int {
+  luck = @luck.about(:whim).of(@week).of(errand.id).of(id)
   whim = luck.find_whim(@behavior.whim_seconds) else 0
   (@town.shops.get(id)?.appeal_seconds else 0)
-    + @voucher_seconds(id, search.errand)
+    + @voucher_seconds(id, errand)
     + @habits.toward(id) * @behavior.habit_seconds / 1000
     + whim
-    - search.trip.added_travel(@town, @around, leg, id)
 }
 
 spec fn Planner.voucher_seconds(self, id: ShopId, errand: Errand) -> Int {

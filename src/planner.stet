@@ -1,6 +1,6 @@
 // Turns one household's waiting errands into a week's trips.
 
-part good_plans, most_pull_first, next_door
+part good_plans, good_second_visits, most_pull_first, next_door
 
 import ./backlog { Backlog, Errand, WeekNumber }
 import ./habits { Habits }
@@ -8,7 +8,7 @@ import ./luck { Luck }
 import ./roads { Surroundings }
 import ./rules
 import ./town { Behavior, Household, ShopId, ShopType, ShopTypeId, Strength, Town }
-import ./trips { Reason, Start, Trip, Visit, visit_seconds }
+import ./trips { Reason, Start, Trip, Visit, seconds_inside, visit_seconds }
 import ./vouchers { Wallet }
 
 // What a household goes by as it plans a week.

@@ -8,7 +8,7 @@ import ./contacts { Outings }
 import ./habits { Habits, follow_visits }
 import ./luck { Luck }
 import ./mail { Letter, Mailing, reads_mail }
-import ./planner { Planner, credit_changes_no_plan }
+import ./planner { Planner, credit_changes_no_plan, second_visits_keep_rules }
 import ./roads { DriveTimes }
 import ./rules
 import ./talk { Talk, word_spreads }
@@ -33,6 +33,8 @@ pub type Resident {
   luck: Luck,
   // What the latest trips were planned for: the backlog once that week's errands had come up.
   planned_for: ProofOnly<Backlog>,
+  // The latest trips as they were planned and marked, before any second visits.
+  planned: ProofOnly<List<Trip>>,
 }
 
 pub fn Resident.new(household: Household, luck: Luck) -> Resident {
@@ -46,6 +48,7 @@ pub fn Resident.new(household: Household, luck: Luck) -> Resident {
     mailbox: [],
     luck,
     planned_for: proof_only(Backlog.new()),
+    planned: proof_only([]),
   }
 }
 
@@ -170,7 +173,8 @@ pub spec fn balances_launch(shop: ShopId, before: Resident, after: Resident) -> 
       == Int(after.habits.strengths.has(shop)) - Int(before.habits.strengths.has(shop))
 }
 
-// It went out for the errands that were due, while it had the time, each time to its best shop.
+// It went out for the errands that were due, while it had the time, each time to its best shop. It
+// kept to that plan, apart from trying next door.
 pub spec fn plans_well(world: World, before: Resident, after: Resident) -> Bool {
   opaque
 
@@ -187,9 +191,10 @@ pub spec fn plans_well(world: World, before: Resident, after: Resident) -> Bool 
     luck: before.luck,
   }
 
-  planner.leads_well(after.trips)
-    and planner.tries_due_errands(after.planned_for.waiting, after.trips)
-    and planner.misses_no_stop(after.planned_for.waiting, after.trips)
+  planner.leads_well(after.planned)
+    and planner.tries_due_errands(after.planned_for.waiting, after.planned)
+    and planner.misses_no_stop(after.planned_for.waiting, after.planned)
+    and planner.follows_plan(after.planned, after.trips)
 }
 
 // The end of a week leaves its errands and trips alone, and the strength of every habit.
@@ -239,6 +244,7 @@ pub fn Resident.send(edit self, mailing: Mailing, week: WeekNumber) {
 // Makes the week's trips. What it learns has to wait for `end_week`, when its neighbors have too.
 pub fn Resident.live_week(edit self, world: World) {
   claim keeps_rules(world.town, old self, self)
+  claim rules.tries_again_only_next_door(@trips, world.town, world.behavior)
   claim accounts_for_errands(world, old self, self)
   claim balances_errands(world.week, old self, self)
   claim follow_visits(old @habits, @habits, @trips, world.town.shops)
@@ -267,7 +273,9 @@ pub fn Resident.live_week(edit self, world: World) {
   spec planned = @trips
   mark_drawn_visits(edit @trips, planner, @backlog.waiting)
   proof credit_changes_no_plan(planner, @backlog.waiting, planned, @trips)
+  @planned = proof_only(@trips)
   planner.try_next_door(edit @trips)
+  proof second_visits_keep_rules(planner, @backlog.waiting, @planned, @trips)
   @backlog.settle(satisfied_errands(@trips))
   proof good_visits_settle_errands(@planned_for, @trips, @backlog)
   @habits.remember_trips(@trips, world.town.shops, world.behavior)

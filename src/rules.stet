@@ -2,7 +2,7 @@
 
 import ./backlog { Backlog, Errand }
 import ./habits { Habits }
-import ./town { Town }
+import ./town { Behavior, Town }
 import ./trips { Trip, Visit }
 
 // Each visit is to a shop that's open, that the household knows, and that's right for the errand.
@@ -30,10 +30,50 @@ pub spec fn tries(trips: [Trip], errand_id: Int) -> Int {
   trips.sum(trip => visits_for(trip, errand_id))
 }
 
+pub spec fn good_visits_for(trip: Trip, errand_id: Int) -> Int {
+  trip.visits.count(visit => visit.errand.id == errand_id and visit.outcome is :good)
+}
+
+// How many of those visits are good.
+pub spec fn successes(trips: [Trip], errand_id: Int) -> Int {
+  trips.sum(trip => good_visits_for(trip, errand_id))
+}
+
+// An errand gets a second visit in a week only if the behavior allows it, and only on the same
+// trip.
+pub spec fn tries_again_only_next_door(trips: [Trip], town: Town, behavior: Behavior) -> Bool {
+  opaque
+
+  (every id: Size {
+    tries(trips, id) <= (if behavior.tries_next_door { 2 } else { 1 })
+      and trips.count(trip => visits_for(trip, id) > 0) <= 1
+  }) and every trip in trips { repeats_only_next_door(trip.visits, town) }
+}
+
+// Of two visits for one errand, the second is straight after the first, which was wasted. It's at
+// another shop of that type in the same center, and counts as drawn.
+pub spec fn repeats_only_next_door(visits: [Visit], town: Town) -> Bool {
+  opaque
+
+  every at, second in visits {
+    every earlier in 0..at {
+      first = visits[earlier]
+      if first.errand.id == second.errand.id {
+        at == earlier + 1
+          and first.outcome is :wasted
+          and second.reason is :drawn
+          and second.shop != first.shop
+          and town.shops.get(second.shop)?.shop_type == first.errand.shop_type
+          and town.shops.get(second.shop)?.center == town.shops.get(first.shop)?.center
+      }
+    }
+  }
+}
+
 // Over a week with these trips, no errand is satisfied twice, or satisfied after it's over. One
 // that's satisfied is over, and stays so.
 pub spec fn satisfies_errands_once(before: Backlog, trips: [Trip], after: Backlog) -> Bool {
-  (every id: Size { tries(trips, id) <= 1 })
+  (every id: Size { successes(trips, id) <= 1 })
     and (every id: Int {
       if before.is_over(id) { after.is_over(id) }
     })

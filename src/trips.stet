@@ -151,7 +151,7 @@ pub spec fn Trip.origin(self) -> Place {
 
 spec fn stop_of(town: Town, shop: Int) -> Place { :center(town.shops.get(shop)?.center else 0) }
 
-spec fn seconds_inside(town: Town, id: Int) -> Int {
+pub spec fn seconds_inside(town: Town, id: Int) -> Int {
   shop = town.shops.get(id) else return 0
   town.shop_types.get(shop.shop_type)?.visit_seconds else 0
 }
