@@ -146,6 +146,8 @@ proof fn nothing_repeats(visits: [Visit], town: Town) {
 
   if visits.last() is some(last) {
     spec earlier = visits[..visits.size - 1]
+
+    // The last visit is the only one for its errand.
     prove earlier.count(visit => visit.errand.id == last.errand.id) == 0
     nothing_repeats(earlier, town)
   }

@@ -39,7 +39,6 @@ fn Planner.add_second_visits(self, edit trip: Trip, edit seconds_left: Int) {
     invariant @follows_visits(planned[..at], trip.visits[..leg], seconds_left)
     invariant 0 <= seconds_left == old seconds_left - (trip.seconds - old trip.seconds)
     invariant trip.seconds - old trip.seconds == @shopping(trip.visits) - @shopping(planned)
-    invariant if (old trip).is_timed(@town, @around) { trip.is_timed(@town, @around) }
 
     leg += 1
     second = @second_visit(first, seconds_left) else continue
