@@ -49,6 +49,12 @@ type that it knows, and a wasted visit leaves its errand to be tried again. So a
 more visits. In the caller's town with 1,690 households, the new hardware shop's second year has 4,676
 at 95% reliability, and 6,251 at 70%. Less the wasted ones, that's 4,464 and 4,336.
 
+**To see what a shop gains by opening beside a rival,** set the behavior's `tries_next_door`, which the
+caller leaves off. Take 10,000 households with a habit for one of two grocers in a center, each 80%
+reliable. In a week, about 2,000 of them then go on to the other, and about 400 go home with nothing.
+Those visits are in its `drawn_by`, under each trip's main shop. A household whose allowance has no
+room for a second visit makes none.
+
 The last table counts all six shops. The leaflet names them all, goes to every household in time for
 opening day, and is read by 30%. Its vouchers are one for each shop, worth 10 minutes for 4 weeks. Talk
 is at 20%. Those numbers are invented, and are at the top of hosts/rust/src/launch.rs.
@@ -119,12 +125,16 @@ ids are positions in the town's lists. src/town.stet and src/mail.stet explain e
    suit the household better. A due errand that then gets no trip joins one after all, if it fits.
 4. **More pull comes first.** If the errands of least pull cost a due errand with more its try, the
    week is planned without them, and they get the time that's left, as side stops or as trips.
-5. **Habits change.** A good visit satisfies its errand and builds a habit. A wasted one leaves the
-   errand waiting, and wears the habit down.
-6. **Awareness spreads.** Each time that a commute or a trip passes a center or stops there, the
+5. **A wasted visit may lead next door.** If the behavior has `tries_next_door`, the household goes
+   straight on to the best other open, known shop of that type in the same center. That counts as
+   drawn, and there's no third try. Second visits get only the time that the week's other visits leave,
+   earliest first.
+6. **Habits change.** A good visit satisfies its errand and builds a habit. A wasted one wears the
+   habit down. An errand with no good visit goes on waiting.
+7. **Awareness spreads.** Each time that a commute or a trip passes a center or stops there, the
    household may notice its open shops. If the behavior has a `talk_chance`, it may also hear of those
    where its neighbors, who have the same home junction, made a good visit.
-7. **Vouchers go, and mail arrives.** A good visit uses up the voucher for its shop, and one that's
+8. **Vouchers go, and mail arrives.** A good visit uses up the voucher for its shop, and one that's
    unused in its last week lapses. Then the readers of each mailing know its shop, and hold its voucher
    in place of any older one for that shop.
 
@@ -171,6 +181,18 @@ For every town, and every call that runs to its end, in any week however late:
   could join by a short detour a trip that has no errand of its type.
 - The planner tries every due errand that it would try were all the errands with less pull left out.
   That closing their shops for a week comes to the same, in a whole simulation, is only tested.
+
+**Trying next door**
+- With the switch off, an errand gets at most one visit in a week. With it on, it gets at most two. The
+  second is straight after a wasted one, on the same trip, at another shop of its type in the same
+  center, and counts as drawn.
+- A wasted visit that was planned gets a second one just if the switch is on, the household knows such
+  a shop that's open, and the visit fits in the time that the plan and the earlier second visits leave.
+- No other such shop scores better for the errand, by appeal, voucher, habit and whim.
+- The week's trips are those that were planned, with the same visits, order and marks. A second visit
+  adds just its time in the shop. What's said above of choosing a main shop and of trying due errands
+  holds of the plan, so no second visit takes their time. That the plan is the one that the household
+  would make with the switch off is only tested.
 
 **Errands**
 - Any 52 weeks in a row bring exactly a household's yearly number of each type. Each of them comes up
@@ -240,8 +262,9 @@ they aren't proved. A bug there would fail the call, and might close the simulat
 - Which id a refusal names, that a refused mailing sends nothing, and the Rust caller.
 
 Worked examples cover these, and random towns are compared week by week with a plain model in tests/,
-some of them for five years, and some with mailings, vouchers and talk. The model shares only the
-library's types and random draws. Its drive times are also compared with the library's on random maps,
-which may be cut off or too slow.
+some of them for five years, and some with mailings, vouchers, talk and second visits. The model shares
+only the library's types and random draws. Its drive times are also compared with the library's on
+random maps, which may be cut off or too slow.
 tests/long_runs.tests does without it, and checks whims, awareness and a long closure over three to
-ten years. Random towns are also compared each week with forks whose shops of less pull are closed.
+ten years. Random towns are also compared each week with forks whose shops of less pull are closed, and
+their first weeks with and without `tries_next_door`.
