@@ -157,7 +157,8 @@ second with 50 workplaces, and 20 seconds with one at every junction. With 16,00
 junctions it takes 100 seconds, so start once and fork.
 
 ## What's proved
-For every town, and every call that runs to its end, in any week however late:
+These hold for every town, and every call that runs to its end, in any week however late. The two
+sections after them say what they leave out.
 
 **Towns and shops**
 - A town is accepted only if every id in it refers to something, even in a closed shop, and each
@@ -172,45 +173,49 @@ For every town, and every call that runs to its end, in any week however late:
 - A household visits only shops that are open, that it knew about when the week began, and that are
   of the errand's type.
 - Its trips add up to no more than its allowance, and each trip's time is all of its driving, parking
-  and shopping, less any commute that it replaces. Just its first `errand_days` trips start from work.
-- Every trip has exactly one main purpose. That errand is due, and no other open, known shop that
-  there was time for scores better for it, by appeal, habit, travel and that week's whim. A voucher
-  adds its worth to that score just if the errand is the oldest waiting one of its type.
-- An errand that's due is tried, unless at some point in the week no open, known shop could fit a
-  trip for it in the time that was left. Nor does it go untried if, in the time left at the end, it
-  could join by a short detour a trip that has no errand of its type.
-- The planner tries every due errand that it would try were all the errands with less pull left out.
-  That closing their shops for a week comes to the same, in a whole simulation, is only tested.
+  and shopping, less any commute that it replaces. Its first `errand_days` trips start from work, and
+  the rest from home.
+- Every trip has exactly one main purpose, and that errand is due.
+
+**The week's plan,** which is a household's trips before any second visits are added
+- Each trip's main shop is the best open, known one that fits in the time that the earlier trips leave,
+  by appeal, habit, travel and that week's whim. A voucher adds its worth for the oldest waiting errand
+  of its type, and for no other.
+- A due errand goes without a visit only if the plan has no room for it. At some point, the time left
+  was too short for a trip to any open, known shop. And at the end, no trip without an errand of its
+  type could take it as a side stop, within the detour limit and the time left.
+- Errands with less pull never cost a due errand its first visit, though they can cost it a second one.
+  This is proved of the planning step alone. That it holds in a whole simulation, against the same week
+  with their shops closed, is only tested.
 
 **Trying next door**
 - With the switch off, an errand gets at most one visit in a week. With it on, it gets at most two. The
   second is straight after a wasted one, on the same trip, at another shop of its type in the same
   center, and counts as drawn.
-- A wasted visit that was planned gets a second one just if the switch is on, the household knows such
-  a shop that's open, and the visit fits in the time that the plan and the earlier second visits leave.
+- With the switch on, a wasted first visit gets a second one exactly when the household knows such a
+  shop that's open, and the visit fits in the time that the plan and the earlier second visits leave.
 - No other such shop scores better for the errand, by appeal, voucher, habit and whim.
-- The week's trips are those that were planned, with the same visits, order and marks. A second visit
-  adds just its time in the shop. What's said above of choosing a main shop and of trying due errands
-  holds of the plan, so no second visit takes their time. That the plan is the one that the household
-  would make with the switch off is only tested.
+- A second visit adds only its time in the shop. The plan's visits are all made, in the same order, and
+  each still counts as main, own choice or drawn as it did. That the plan is the same with the switch
+  on and off is only tested.
 
 **Errands**
 - Any 52 weeks in a row bring exactly a household's yearly number of each type. Each of them comes up
   in its week, whichever shops are open, unless the household is already waiting with as many of that
   type as its patience and two more weeks bring. Then it's counted as held back.
-- For each household, type and week, the errands that fell equal the good visits, plus those held
+- For each household and type, the errands that a week brings equal its good visits, plus those held
   back, plus the change in those waiting.
 - An errand that has come up waits until a good visit satisfies it, whether or not it's ever tried.
 - No errand is satisfied twice, in one week or in different ones.
 
 **Awareness and habits**
-- A household learns of a shop just when travel, its neighbors or a mailing that it read tell it, and
-  the first of those gets the credit. Learning changes no habit, and it never forgets a shop.
+- A household learns of a shop exactly when travel, its neighbors or a mailing that it read tell it.
+  The first of those gets the credit. Learning changes no habit, and it never forgets a shop.
 - Travel tells it only in a week when the shop is open, and a commute or a trip passes its center or
-  stops there. Each pass and each stop gets one draw, and it learns if any of them comes up.
-- Its neighbors tell it when two draws come up: one at the chance of talk, and one at the share of the
-  others at its junction who made a good visit there that week. So it hears nothing unless there's
-  talk, and one of them did.
+  stops there. Each pass and each stop is one chance to notice it.
+- Its neighbors tell it when two chances both come up: the chance of talk, and the share of the others
+  at its junction who made a good visit there that week. So it hears nothing unless there's talk, and
+  one of them made such a visit.
 - A habit only grows by a good visit to a shop of its type. It only fades by a wasted visit to its own
   shop, or by a good one to a rival.
 
@@ -219,10 +224,10 @@ For every town, and every call that runs to its end, in any week however late:
   arrives once, at the end of the next week.
 - Who reads it depends only on the seed, the household, the week and the chance. A higher chance never
   loses a reader.
-- Every reader receives its voucher. A household holds it until a good visit to the shop in a later
-  week, the end of its last week or a newer one for that shop, and no longer.
-- A voucher counts as used just if it was held as the week began, and the household made a good visit
-  to its shop. It's then gone, so none is used twice.
+- Every reader receives the mailing's voucher, and holds it until the first of these: a good visit to
+  the shop in a later week, the end of the voucher's last week, or a newer voucher for that shop.
+- A voucher counts as used exactly when it was held as the week began, and the household made a good
+  visit to its shop. It's then gone, so none is used twice.
 
 **The report**
 - Each shop's main, own-choice, drawn and wasted counts are exactly the visits of those kinds in the
@@ -239,24 +244,29 @@ For every town, and every call that runs to its end, in any week however late:
 The claims take two things from the code, so a bug in these could leave them true:
 - **Drive times** (src/roads.stet). Trips and passes are proved against the table of drive times. That
   it holds the quickest drives, that a household is given its own, and that `no_route` is reported
-  just when it should be, are only tested.
+  exactly when it should be, are only tested.
 - **Luck** (src/luck.stet). Whims, noticing, reading, talk and the spacing of errands are proved to use
-  the draws for the right household, week, errand and shop. Changing any one of those, or the seed, is
-  proved to change the number that a draw is made from, so those numbers never fall into a cycle. That
-  the draws are unrelated, and come up as often as they should, is only tested.
+  the random number for the right household, week, errand and shop. Changing any one of those, or the
+  seed, is proved to change that number, so the numbers never fall into a cycle. That they're unrelated,
+  that chances come up as often as they should, and that whims are as large as `whim_seconds` says, are
+  only tested.
 
 The proofs rely on the claims of Stet's own libraries. They don't say that a call runs to its end:
 ranges and ids are checked as they come in, and indexes and sums inside are checked at run time where
 they aren't proved. A bug there would fail the call, and might close the simulation.
 
 ## What's only tested
-- Which errand goes first, which side stops join a trip and where, and how ties are broken.
+- Which side stops count as drawn, and which visits are wasted. The report is proved to add up the
+  visits as they're marked, whether or not those marks are right.
+- Which side stops join a trip, at which shops and in what order, and that they keep to the detour
+  limit.
+- Which errand goes first, and how ties are broken.
 - That a week keeps its first plan unless that costs a due errand its try, and that errands which
   aren't due get a share of the time that's left.
-- Which side stops count as drawn, and which visits are wasted.
 - That a voucher counts for side stops, and in the week without a trip's main shop.
 - That a week's new shops, and a household's vouchers, are listed in the town's order.
-- That a visit moves a habit at all, and how far.
+- That a good visit builds its shop's habit and fades its rivals', that a wasted one wears it down, and
+  by how much.
 - That a seed repeats, though the compiler checks that starting and running use no clock, file or
   other outside source.
 - Which id a refusal names, that a refused mailing sends nothing, and the Rust caller.
