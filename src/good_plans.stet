@@ -55,6 +55,23 @@ spec fn Planner.fits_no_trip(self, errand: Errand, trips: [Trip], seconds_left: 
   }
 }
 
+// The trip has an errand of this type already, or each stop for one that fits the detour and the
+// time has less than this score.
+spec fn Planner.has_only_worse_stops(
+  self,
+  trip: Trip,
+  errand: Errand,
+  seconds_left: Int,
+  score: Int,
+) -> Bool {
+  search = @search_beside(trip, errand, seconds_left)
+  (any visit in trip.visits { visit.errand.shop_type == errand.shop_type }) or every shop: ShopId {
+    every leg: Size {
+      if @allows(search, shop, leg) { @score(search, shop, leg) < score }
+    }
+  }
+}
+
 // What holds of a plan for these errands all through its making.
 spec fn Planner.is_sound(self, errands: [Errand], plan: Plan) -> Bool {
   (every trip in plan.trips {

@@ -156,8 +156,7 @@ fn Planner.add_trips(self, edit plan: Plan, errands: [Errand]) {
     slot = Slot { number: plan.trips.size, seconds_left: plan.seconds_left }
     prove plan.trips[..plan.trips.size] == plan.trips
     choice = @choose_alone(errand, slot) else continue
-    var trip = Trip.empty(@start_of(slot))
-    trip.add(@town, @around, choice.leg, @visit(choice.shop, errand, :main_purpose))
+    var trip = @new_trip(plan, errand, choice)
     plan.tried.add(errand.id)
     @add_side_stops(edit trip, edit plan.tried, agenda, slot)
 
@@ -169,6 +168,18 @@ fn Planner.add_trips(self, edit plan: Plan, errands: [Errand]) {
   }
 
   @add_late_stops(edit plan, agenda)
+}
+
+// Starts the plan's next trip. Every trip begins here, so none is made where a side stop would do.
+fn Planner.new_trip(self, plan: Plan, errand: Errand, choice: Choice) -> Trip {
+  proved require every trip in plan.trips {
+    @has_only_worse_stops(trip, errand, plan.seconds_left, choice.score)
+  }
+
+  var trip =
+    Trip.empty(@start_of(Slot { number: plan.trips.size, seconds_left: plan.seconds_left }))
+  trip.add(@town, @around, choice.leg, @visit(choice.shop, errand, :main_purpose))
+  trip
 }
 
 // A trip's place in the week: how many came before it, and the time that they left.

@@ -169,7 +169,8 @@ fn Model.add_stops_with(edit self, pull: u8) {
 
 fn Model.add_trips(edit self) {
   while @untried().first_where(errand => @can_lead(errand)) is some(main) {
-    @trips.push(@chain(main))
+    own_trip = @alone(main, @trips.size, @trips) else panic("it can lead a trip")
+    @trips = @with_stop(main, own_trip) else (@trips + [@chain(main, own_trip)])
   }
 
   while @untried().filter_map(errand => @with_late_stop(errand)).first() is some(trips) {
@@ -177,13 +178,18 @@ fn Model.add_trips(edit self) {
   }
 }
 
-// The week's trips with this errand on the first that has room for it, if it's due.
 fn Model.with_late_stop(self, errand: Errand) -> List<Trip>? {
-  if not @is_due(errand) { return none }
+  if @is_due(errand) { @with_stop(errand, none) } else { none }
+}
+
+// The week's trips with this errand on the first that has room for it, and that suits it as well as
+// any trip of its own.
+fn Model.with_stop(self, errand: Errand, own_trip: Option?) -> List<Trip>? {
   for at, trip in @trips {
     if trip.visits.any(visit => visit.errand.shop_type == errand.shop_type) { continue }
     others = @trips[..at] + @trips[at + 1..]
     side = @side_stop(trip, errand, others) else continue
+    if own_trip is some(option) and option.score > side.score { continue }
     alone = best(@options(Trip { ..trip, visits: [], seconds: 0 }, errand, others))
     reason: Reason = if alone?.shop == side.shop { :own_choice } else { :drawn }
     return @trips[..at] + [@extended(trip, side.leg, side.shop, errand, reason)] + @trips[at + 1..]
@@ -252,8 +258,7 @@ fn Model.can_lead(self, errand: Errand) -> Bool {
   @is_due(errand) and @alone(errand, @trips.size, @trips) is not none
 }
 
-fn Model.chain(self, main: Errand) -> Trip {
-  first = @alone(main, @trips.size, @trips) else panic("it can lead a trip")
+fn Model.chain(self, main: Errand, first: Option) -> Trip {
   trip = @extended(@empty_trip(@trips.size), first.leg, first.shop, main, :main_purpose)
   @with_side_stops(trip, @trips.size, @untried(), @trips)
 }

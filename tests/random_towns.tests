@@ -322,6 +322,37 @@ test "no due errand goes untried that would have been tried with the shops of le
   expect compared > 10_000
 }
 
+// A later errand may add another center to the earlier trip, but its main shop was always on it.
+test "no trip goes back to an earlier one's main center, for an errand that it could have taken" {
+  set_time_limit(120s)
+  var returns = 0
+  for seed in 0..2000 {
+    var rng = random.new(u64(seed))
+    var town = random_town(edit rng)
+    for edit shop in town.shops { shop.appeal_seconds = minutes(edit rng, 30) }
+    var simulation = Simulation.new(town, random_behavior(edit rng), u64(seed))
+    for _ in 0..10 {
+      _ = simulation.run_week()
+      for id in 0..town.households.size {
+        trips = simulation.trips(id)
+        for at, trip in trips {
+          main = trip.main_visit()
+          for earlier in trips[..at] {
+            if town.shops[earlier.main_visit().shop].center != town.shops[main.shop].center {
+              continue
+            }
+
+            expect earlier.visits.any(visit => visit.errand.shop_type == main.errand.shop_type)
+            returns += 1
+          }
+        }
+      }
+    }
+  }
+
+  expect returns > 10_000
+}
+
 test "a year's errands are all met, held back or waiting, by the reports alone" (seed: u64) {
   var rng = random.new(seed)
   town = random_town(edit rng)
