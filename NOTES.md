@@ -34,6 +34,7 @@
 16. An errand gets a second visit in a week only straight after a wasted one, at another shop of its
     type in the same center. It gets none unless the behavior has `tries_next_door`, and never a third.
 17. A second visit changes none of that week's other visits, or how they're marked.
+18. No errand leads a trip when a side stop on a trip already planned would suit it as well.
 
 ## Other rules
 - Not every side stop is drawn. One is if the household wouldn't have picked that shop for that errand
@@ -57,6 +58,9 @@
 - The main shop is chosen for its own errand, without regard to what else its center offers.
 - A trip has at most one errand of a type, and takes the oldest that no other trip has taken. An
   errand is taken on at most one trip in a week.
+- A due errand that has time for a trip of its own sets that against the trips already planned, as they
+  stand at its turn. It joins the first whose best side stop is at least as good, by the usual rules for
+  side stops. Stops that are added to those trips afterward don't reopen the choice.
 - A week is first planned a trip at a time, each with its side stops. That plan stands if it tries
   every due errand for which the household knows an open shop, or at least each one that the week
   would try without its errands of least pull.
@@ -66,8 +70,8 @@
 - Between errands of equal pull, a side stop may take the time that a trip needed.
 - The week without a trip's main shop is planned by the same rules, even where the real week has time
   for everything. A stop's mark as drawn follows that plan.
-- Time that's left once the trips are planned goes to the due errands that got none, those with most
-  pull first. Each joins the first trip that can take it.
+- Time that's left once the trips are planned goes to the due errands that had no time for one, those
+  with most pull first. Each joins the first trip that can take it.
 - Between equally good shops, the one known longest wins. Between errands of equal pull, the earlier
   shop type goes first. Between equally quick orders of stops, the newer stop comes first.
 - A side stop whose errand would only be put off until it's due, were the main shop closed, isn't

@@ -122,7 +122,8 @@ ids are positions in the town's lists. src/town.stet and src/mail.stet explain e
    that there's time for, going by appeal, habit, travel and a random whim. A voucher adds to its
    shop's appeal, for just the oldest errand of that type.
 3. **Other errands join it,** at that center or within a short detour, unless a separate trip would
-   suit the household better. A due errand that then gets no trip joins one after all, if it fits.
+   suit the household better. When such an errand's own turn comes, it joins an earlier trip after all
+   if that now suits it as well. So does a due errand that gets no trip, if it fits.
 4. **More pull comes first.** If the errands of least pull cost a due errand with more its try, the
    week is planned without them, and they get the time that's left, as side stops or as trips.
 5. **A wasted visit may lead next door.** If the behavior has `tries_next_door`, the household goes
@@ -181,6 +182,9 @@ sections after them say what they leave out.
 - Each trip's main shop is the best open, known one that fits in the time that the earlier trips leave,
   by appeal, habit, travel and that week's whim. A voucher adds its worth for the oldest waiting errand
   of its type, and for no other.
+- An errand leads a trip only if that scores more than every side stop for it on the trips already
+  planned, as they stand at its turn. That covers the trips with no errand of its type, and the stops
+  within the detour limit and the time left.
 - A due errand goes without a visit only if the plan has no room for it. At some point, the time left
   was too short for a trip to any open, known shop. And at the end, no trip without an errand of its
   type could take it as a side stop, within the detour limit and the time left.

@@ -72,6 +72,12 @@ spec fn Planner.has_only_worse_stops(
   }
 }
 
+// The stop is at an open, known shop, and fits the detour and the time.
+spec fn Planner.can_take(self, trips: [Trip], stop: LateStop, seconds_left: Int) -> Bool {
+  trip = trips.get(stop.trip_number) else return false
+  @allows(@search_beside(trip, stop.errand, seconds_left), stop.choice.shop, stop.choice.leg)
+}
+
 // What holds of a plan for these errands all through its making.
 spec fn Planner.is_sound(self, errands: [Errand], plan: Plan) -> Bool {
   (every trip in plan.trips {

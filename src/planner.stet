@@ -139,7 +139,9 @@ fn Planner.agenda(self, errands: [Errand]) -> List<Errand> {
   errands.sorted_by(errand => (-Int(@type_of(errand).pull), errand.shop_type))
 }
 
-// Adds a trip for each untried errand that's due, while there's time, and then the late stops.
+// Adds a trip for each untried errand that's due, while there's time, and then the late stops. An
+// errand joins an earlier trip instead if that suits it as well, since the trip that it passed up a
+// stop for may have lost its time or its errand day.
 fn Planner.add_trips(self, edit plan: Plan, errands: [Errand]) {
   proved require @is_sound(errands, plan)
   claim @is_sound(errands, plan)
@@ -156,6 +158,11 @@ fn Planner.add_trips(self, edit plan: Plan, errands: [Errand]) {
     slot = Slot { number: plan.trips.size, seconds_left: plan.seconds_left }
     prove plan.trips[..plan.trips.size] == plan.trips
     choice = @choose_alone(errand, slot) else continue
+    if @find_stop(plan.trips, errand, plan.seconds_left, choice.score) is some(stop) {
+      @add_late_stop(edit plan, agenda, stop)
+      continue
+    }
+
     var trip = @new_trip(plan, errand, choice)
     plan.tried.add(errand.id)
     @add_side_stops(edit trip, edit plan.tried, agenda, slot)
@@ -277,18 +284,30 @@ fn Planner.add_late_stops(self, edit plan: Plan, agenda: [Errand]) {
     invariant @is_sound(agenda, plan) and @tries_due_errands(agenda, plan.trips)
 
     stop = @find_late_stop(plan.trips, agenda, plan.tried, plan.seconds_left) else return
-    spec before = plan.trips
-    edit trip = plan.trips[stop.trip_number]
-    slot = Slot { number: stop.trip_number, seconds_left: plan.seconds_left + trip.seconds }
-    @add_side_stop(edit trip, stop.errand, stop.choice, slot)
-    plan.tried.add(stop.errand.id)
-    plan.seconds_left = slot.seconds_left - trip.seconds
-    proof one_longer_trip(self, before, plan.trips, stop.trip_number)
+    @add_late_stop(edit plan, agenda, stop)
   }
 }
 
-// A side stop that's added to a trip once all of the week's trips are planned.
+// A side stop that's added to a trip which is already planned.
 data LateStop { errand: Errand, trip_number: Size, choice: Choice }
+
+fn Planner.add_late_stop(self, edit plan: Plan, agenda: [Errand], stop: LateStop) {
+  proved require @is_sound(agenda, plan), @can_take(plan.trips, stop, plan.seconds_left)
+  proved require agenda.has(stop.errand), not plan.tried.has(stop.errand.id)
+  claim @is_sound(agenda, plan), @is_seen_to(stop.errand, plan.trips)
+  claim every errand: Errand {
+    if @is_seen_to(errand, old plan.trips) { @is_seen_to(errand, plan.trips) }
+  }
+
+  claim every id in old plan.tried { plan.tried.has(id) }
+
+  edit trip = plan.trips[stop.trip_number]
+  slot = Slot { number: stop.trip_number, seconds_left: plan.seconds_left + trip.seconds }
+  @add_side_stop(edit trip, stop.errand, stop.choice, slot)
+  plan.tried.add(stop.errand.id)
+  plan.seconds_left = slot.seconds_left - trip.seconds
+  proof one_longer_trip(self, old plan.trips, plan.trips, stop.trip_number)
+}
 
 // The first untried errand that's due and that some trip can take in, and the first such trip.
 fn Planner.find_late_stop(
@@ -301,12 +320,7 @@ fn Planner.find_late_stop(
   claim if result is some(stop) {
     agenda.has(stop.errand)
       and not tried.has(stop.errand.id)
-      and stop.trip_number < trips.size
-      and @allows(
-        @search_beside(trips[stop.trip_number], stop.errand, seconds_left),
-        stop.choice.shop,
-        stop.choice.leg,
-      )
+      and @can_take(trips, stop, seconds_left)
   }
 
   claim if result is none {
@@ -328,12 +342,35 @@ fn Planner.find_late_stop(
     }
 
     offered_types.push(errand.shop_type)
+    if @find_stop(trips, errand, seconds_left, none) is some(stop) { return stop }
+  }
 
-    for trip_number, trip in trips {
-      if trip.visits.any(visit => visit.errand.shop_type == errand.shop_type) { continue }
-      choice = @choose(trip, errand, seconds_left, @behavior.detour_seconds) else continue
-      return LateStop { errand, trip_number, choice }
-    }
+  none
+}
+
+// The errand's best stop on the first trip that can take it in. If it could make a trip of its own,
+// the stop has to score at least as much.
+fn Planner.find_stop(
+  self,
+  trips: [Trip],
+  errand: Errand,
+  seconds_left: Int,
+  own_score: Int?,
+) -> LateStop? {
+  claim if result is some(stop) {
+    stop.errand == errand and @can_take(trips, stop, seconds_left)
+  }
+
+  claim if result is none and own_score is none { @fits_no_trip(errand, trips, seconds_left) }
+  claim if result is none and own_score is some(score) {
+    every trip in trips { @has_only_worse_stops(trip, errand, seconds_left, score) }
+  }
+
+  for trip_number, trip in trips {
+    if trip.visits.any(visit => visit.errand.shop_type == errand.shop_type) { continue }
+    choice = @choose(trip, errand, seconds_left, @behavior.detour_seconds) else continue
+    if own_score is some(score) and score > choice.score { continue }
+    return LateStop { errand, trip_number, choice }
   }
 
   none
