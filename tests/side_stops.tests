@@ -1,6 +1,7 @@
 // A pharmacy beside the grocer and a rival across town, in towns that can be worked out by hand.
 
 import /errands { Simulation }
+import /src/mail { Mailing, Offer }
 import /src/report { Week }
 import /src/samples { minute }
 import /src/town { Behavior, Center, Commute, Habit, Household, Road, Shop, ShopType, Town }
@@ -168,4 +169,40 @@ test "an errand joins the first trip whose stop is as good as its own trip, and 
   expect first_routes(town) == [(52, [grocer, p]), (52, [barber, barbers_cafe])]
   town.shops[third].appeal_seconds += 1
   expect first_routes(town) == [(42, [grocer]), (62, [barber, barbers_cafe, third])]
+}
+
+// Both centers are 5 minutes away. The voucher for Q is valid in weeks 1 to 4.
+fn with_voucher(patience_weeks: u8, q_center: Size = 1) -> Simulation {
+  var town = two_pharmacies([5, 5])
+  town.shop_types[town.shops[p].shop_type].patience_weeks = patience_weeks
+  town.shops[q].center = q_center
+  var simulation = start(town)
+  voucher = Offer { worth_seconds: 30 * minute, weeks: 4 }
+  simulation.send_mailing(Mailing { shop: q, households: [0], read_chance: 1000, voucher })
+  simulation
+}
+
+fn first_year(take simulation: Simulation) -> List<Week> {
+  List.filled_by(52, _ => simulation.run_week())
+}
+
+test "a voucher that lapses before its errand is due costs a rival nothing" {
+  weeks = first_year(with_voucher(patience_weeks: each(4, 8)))
+  expect weeks.all(week => week.shops[p].visits == 1)
+  expect visits(weeks, p) == (0, 52, 0) and visits(weeks, q) == (0, 0, 0)
+  expect weeks[4].shops[q].vouchers_lapsed == 1
+}
+
+test "a voucher wins a trip if its errand is due in its last week" {
+  weeks = first_year(with_voucher(patience_weeks: 3))
+  expect weeks[4].shops[q].main_visits == 1 and weeks[4].shops[q].vouchers_used == 1
+  expect weeks.sum(week => week.shops[p].visits) == 48 and visits(weeks, q) == (1, 0, 0)
+}
+
+test "a voucher still wins a side stop, which is drawn if it would lapse before the errand's trip" {
+  lapsing = first_year(with_voucher(patience_weeks: each(4, 8), q_center: 0))[1..2]
+  expect visits(lapsing, q) == (0, 0, 1) and lapsing[0].shops[q].vouchers_used == 1
+
+  lasting = first_year(with_voucher(patience_weeks: 3, q_center: 0))[1..2]
+  expect visits(lasting, q) == (0, 1, 0) and lasting[0].shops[q].vouchers_used == 1
 }
