@@ -313,7 +313,7 @@ fn Model.options(self, trip: Trip, errand: Errand, others: [Trip]) -> List<Optio
     shop = @town.shops[habit.shop]
     if not shop.is_open or shop.shop_type != errand.shop_type { continue }
     whim = @luck.about(:whim).of(@week).of(errand.id).of(habit.shop).whim(@behavior.whim_seconds)
-    appeal = shop.appeal_seconds + @voucher_worth(habit.shop, errand)
+    appeal = shop.appeal_seconds + @voucher_worth(habit.shop, errand, trip)
     worth = appeal + @behavior.habit_seconds * habit.strength / 1000 + whim
     for leg in 0..=trip.visits.size {
       seconds = @extended(trip, leg, habit.shop, errand, :drawn).seconds
@@ -326,12 +326,17 @@ fn Model.options(self, trip: Trip, errand: Errand, others: [Trip]) -> List<Optio
   options
 }
 
-fn Model.voucher_worth(self, shop: Size, errand: Errand) -> Int {
+fn Model.voucher_worth(self, shop: Size, errand: Errand, trip: Trip) -> Int {
   if @waiting.any(other => other.shop_type == errand.shop_type and other.id < errand.id) {
     return 0
   }
 
-  @vouchers.filter(voucher => voucher.shop == shop).sum(voucher => Int(voucher.worth_seconds))
+  // A trip with no stops yet would be the errand's own, which has to wait until it's due.
+  due = errand.raised_week + @town.shop_types[errand.shop_type].patience_weeks
+  week = if trip.visits.is_empty() { max(@week, due) } else { @week }
+  @vouchers
+    .filter(voucher => voucher.shop == shop and week <= voucher.last_week)
+    .sum(voucher => Int(voucher.worth_seconds))
 }
 
 fn Model.extended(

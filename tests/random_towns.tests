@@ -353,6 +353,46 @@ test "no trip goes back to an earlier one's main center, for an errand that it c
   expect returns > 10_000
 }
 
+// A fork that has run the first week in which this mailing's voucher is valid.
+fn with_voucher(simulation: Simulation, mailing: Mailing, voucher: Offer) -> Simulation {
+  var fork = simulation.fork()
+  fork.send_mailing(Mailing { ..mailing, voucher })
+  for _ in 0..2 { _ = fork.run_week() }
+  fork
+}
+
+fn routes(trips: [Trip]) -> List<List<Size>> {
+  trips.map(trip => trip.visits.map(visit => visit.shop))
+}
+
+// The households have ample time. A busy one may plan a stop for the voucher and then drop it.
+test "a voucher that lapses before any errand for it is due either wins a stop or moves none" {
+  set_time_limit(120s)
+  var won = 0, unused = 0
+  for seed in 0..2000 {
+    var rng = random.new(u64(seed))
+    var town = random_town(edit rng)
+    shop = rng.below(town.shops.size)
+    weeks = rng.between(1, 4)
+    town.shop_types[town.shops[shop].shop_type].patience_weeks = u8(weeks + rng.between(1, 4))
+    for edit household in town.households { household.allowance_seconds = 24 * 3600 }
+    simulation = Simulation.new(town, random_behavior(edit rng), u64(seed))
+    mailing = Mailing { shop, households: [0, 1, 2], read_chance: 1000 }
+    worthless = with_voucher(simulation, mailing, Offer { worth_seconds: 0, weeks })
+    valuable = with_voucher(simulation, mailing, Offer { worth_seconds: 30 * 60, weeks })
+    for id in mailing.households {
+      if routes(valuable.trips(id)).any(route => route.has(shop)) {
+        won += 1
+      } else {
+        expect routes(valuable.trips(id)) == routes(worthless.trips(id))
+        unused += 1
+      }
+    }
+  }
+
+  expect won > 500 and unused > 500
+}
+
 test "a year's errands are all met, held back or waiting, by the reports alone" (seed: u64) {
   var rng = random.new(seed)
   town = random_town(edit rng)
