@@ -98,9 +98,9 @@
 - Each week, a voucher adds to its shop's appeal for one errand, the oldest of that type once the week's
   errands have come up. If that errand goes elsewhere, the next doesn't get the extra appeal. It gives
   no extra time, and makes no errand due.
-- That appeal counts wherever shops are compared, including the week without a trip's main shop. So an
-  errand may pass up a side stop at a rival for a trip of its own to the voucher's shop, even if it
-  won't be due until the voucher has lapsed.
+- That appeal always counts toward side stops and second visits. It counts toward a trip of the errand's
+  own only if the errand is due by the voucher's last week. That goes for passing up a side stop, for
+  marking one as drawn, and in the week without a trip's main shop.
 - Any good visit to its shop uses a valid voucher up, whichever errand it was for. A wasted one doesn't.
   Unused, it lapses at the end of its last week, even if the shop was closed.
 - A household holds at most one voucher for each shop. A newer one replaces the older, even if it's

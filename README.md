@@ -120,7 +120,8 @@ ids are positions in the town's lists. src/town.stet and src/mail.stet explain e
    back. They never come up, so add up each week's `held_back_errands` to see the demand that was lost.
 2. **Each due errand leads a trip,** those with most pull first. It goes to the best open, known shop
    that there's time for, going by appeal, habit, travel and a random whim. A voucher adds to its
-   shop's appeal, for just the oldest errand of that type.
+   shop's appeal, for just the oldest errand of that type. It counts toward a trip of that errand's own
+   only if the errand is due by the voucher's last week.
 3. **Other errands join it,** at that center or within a short detour, unless a separate trip would
    suit the household better. When such an errand's own turn comes, it joins an earlier trip after all
    if that now suits it as well. So does a due errand that gets no trip, if it fits.

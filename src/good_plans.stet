@@ -163,9 +163,20 @@ spec fn Planner.allows(self, search: Search, id: Int, leg: Int) -> Bool {
     and search.trip.added_seconds(@town, @around, leg, id) <= search.spare_seconds
 }
 
-// The shop's worth, less the travel that the stop adds.
+// The shop's worth, less the travel that the stop adds. A trip of the errand's own gets nothing for
+// a voucher that will have lapsed.
 spec fn Planner.score(self, search: Search, id: ShopId, leg: Int) -> Int {
-  @worth(id, search.errand) - search.trip.added_travel(@town, @around, leg, id)
+  is_too_late = search.trip.visits.is_empty() and not @is_due_in_time(id, search.errand)
+  @worth(id, search.errand)
+    - (if is_too_late { @voucher_seconds(id, search.errand) } else { 0 })
+    - search.trip.added_travel(@town, @around, leg, id)
+}
+
+// The errand is due by the last week of the household's voucher for this shop.
+spec fn Planner.is_due_in_time(self, id: ShopId, errand: Errand) -> Bool {
+  voucher = @wallet.held.get(id) else return false
+  shop_type = @town.shop_types.get(errand.shop_type) else return false
+  errand.raised_week + shop_type.patience_weeks <= voucher.last_week
 }
 
 // Appeal, any voucher, habit and a whim that's drawn for this very week.
@@ -226,6 +237,24 @@ proof fn one_longer_trip(planner: Planner, before: [Trip], after: [Trip], longer
 
   prove every at in 0..=before.size {
     planner.left_after(after[..at]) <= planner.left_after(before[..at])
+  }
+}
+
+// The best shop is still the best with less time to spare, so long as it fits.
+proof fn still_best(
+  planner: Planner,
+  errand: Errand,
+  shop: ShopId,
+  number: Int,
+  more: Int,
+  less: Int,
+) {
+  about planner.is_best_alone(errand, shop, number, more),
+    planner.is_best_alone(errand, shop, number, less)
+  claim if less <= more
+      and planner.is_best_alone(errand, shop, number, more)
+      and planner.allows(planner.search_alone(errand, number, less), shop, 0) {
+    planner.is_best_alone(errand, shop, number, less)
   }
 }
 

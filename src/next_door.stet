@@ -74,7 +74,7 @@ fn Planner.choose_next_door(self, first: Visit) -> ShopId? {
     if id == first.shop or @town.shops[id].center != center { continue }
     if not @is_open_for(id, first.errand) { continue }
 
-    score = @attraction(id, strength, first.errand)
+    score = @attraction(id, strength, first.errand, is_own_trip: false)
     if best is not none and best_score >= score { continue }
     best = id
     best_score = score

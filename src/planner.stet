@@ -435,6 +435,7 @@ fn Planner.choose(
     every leg: Size { @is_no_worse(search, result, id, leg) }
   }
 
+  is_own_trip = trip.visits.is_empty()
   var best: Choice? = none
   for id, strength in @habits.strengths {
     invariant @is_option_or_none(search, best)
@@ -453,7 +454,7 @@ fn Planner.choose(
       detour = trip.detour(@town, @around, leg, id)
       if detour > max_detour or detour + visit_seconds(@town, id) > spare_seconds { continue }
 
-      score = @attraction(id, strength, errand) - detour
+      score = @attraction(id, strength, errand, is_own_trip) - detour
       if best is some(other) and other.score >= score { continue }
       best = Choice { shop: id, leg, score }
     }
@@ -463,15 +464,24 @@ fn Planner.choose(
 }
 
 // How much travel this shop is worth for this errand, this week.
-fn Planner.attraction(self, shop: ShopId, strength: Strength, errand: Errand) -> Int {
+fn Planner.attraction(
+  self,
+  shop: ShopId,
+  strength: Strength,
+  errand: Errand,
+  is_own_trip: Bool,
+) -> Int {
   whim = @luck.about(:whim).of(@week).of(errand.id).of(shop).whim(@behavior.whim_seconds)
-  @appeal(shop, errand) + strength * @behavior.habit_seconds / 1000 + whim
+  @appeal(shop, errand, is_own_trip) + strength * @behavior.habit_seconds / 1000 + whim
 }
 
-// A voucher adds to its shop's appeal for just one errand in a week.
-fn Planner.appeal(self, shop: ShopId, errand: Errand) -> Int {
+// A voucher adds to its shop's appeal for just one errand in a week. A trip of that errand's own
+// has to wait until it's due, and the voucher may have lapsed by then.
+fn Planner.appeal(self, shop: ShopId, errand: Errand, is_own_trip: Bool) -> Int {
   usual = @town.shops[shop].appeal_seconds
   voucher = @wallet.held.get(shop) else return usual
+  due_week = errand.raised_week + @type_of(errand).patience_weeks
+  if is_own_trip and due_week > voucher.last_week { return usual }
   if @backlog.is_oldest(errand) { usual + voucher.worth_seconds } else { usual }
 }
 
