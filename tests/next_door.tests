@@ -192,15 +192,42 @@ test "a second visit never takes a later trip's time, and an earlier one comes f
   expect first_routes(town) == [(72, [a, b]), (42, [a])]
 }
 
-test "the time that's left goes to the earliest second visits that fit, whatever their pull" {
+test "the time that's left goes to the second visits with most pull that fit" {
   var town = with_pharmacies()
   town.households[0].allowance_seconds = 92 * minute
   expect first_routes(town) == [(92, [p, q, a, b])]
   town.households[0].allowance_seconds -= 1
-  expect first_routes(town) == [(62, [p, q, a])]
+  expect first_routes(town) == [(82, [p, a, b])]
 
-  // Now groceries are the side stop and come first, but their second visit is too long.
+  // Now groceries are the side stop and come first, but medicine has more pull.
   town.shop_types[1].pull = 10
-  town.households[0].allowance_seconds = 62 * minute
+  town.households[0].allowance_seconds = each(62, 91) * minute
   expect first_routes(town) == [(62, [a, p, q])]
+}
+
+// P and Q are cafes here, and coffee is never worth a trip.
+fn with_cafes(allowance_minutes: Int) -> Town {
+  var town = with_pharmacies()
+  town.shop_types[1].pull = 0
+  town.households[0].allowance_seconds = allowance_minutes * minute
+  town
+}
+
+test "a second try for groceries comes before one for coffee, which gets any time that it can't use" {
+  expect first_routes(with_cafes(61)) == [(52, [p, a])]
+  expect first_routes(with_cafes(each(62, 81))) == [(62, [p, q, a])]
+  expect first_routes(with_cafes(each(82, 91))) == [(82, [p, a, b])]
+  expect first_routes(with_cafes(92)) == [(92, [p, q, a, b])]
+}
+
+test "between equal pulls, the earlier visit gets its second try" {
+  var town = with_cafes(82)
+  town.shop_types[1].pull = 9
+  expect first_routes(town) == [(62, [p, q, a])]
+}
+
+test "a later trip's groceries come before an earlier trip's coffee" {
+  var town = with_cafes(52 + 42 + 2 * 30)
+  town.households[0].errands_per_year[0] = 104
+  expect first_routes(town) == [(82, [p, a, b]), (72, [a, b])]
 }
