@@ -217,10 +217,12 @@ fn Model.credited(self, take trip: Trip) -> Trip {
   trip
 }
 
-// Goes through the week's wasted visits in order, and tries every way to add each one's errand to
-// its trip again.
+// Takes the earliest wasted visit of most pull, until none is left, and tries every way to add its
+// errand to its trip again.
 fn Model.try_next_door(edit self) {
-  for wasted in @visits().filter(visit => visit.outcome is :wasted) {
+  var left = @visits().filter(visit => visit.outcome is :wasted)
+  while left.find_where(visit => left.all(other => @pull(other) <= @pull(visit))) is some(at) {
+    wasted = left.remove(at)
     number = @trips.find_where(trip => trip.visits.has(wasted)) else panic("it's on a trip")
     trip = @trips[number]
     options = @options(trip, wasted.errand, @trips[..number] + @trips[number + 1..])
@@ -233,6 +235,8 @@ fn Model.try_next_door(edit self) {
     @trips[number] = @extended(trip, rival.leg, rival.shop, wasted.errand, :drawn)
   }
 }
+
+fn Model.pull(self, visit: Visit) -> u8 { @town.shop_types[visit.errand.shop_type].pull }
 
 fn Model.visits(self) -> List<Visit> { @trips.flat_map(trip => trip.visits) }
 

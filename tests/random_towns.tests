@@ -483,3 +483,47 @@ test "the switch adds second visits to a week, within the allowance, and changes
   expect added.count(visit => visit.outcome is :good) > 500
   expect added.count(visit => visit.outcome is :wasted) > 500
 }
+
+// The wasted visits of a first week that led to no second one, despite an open, known rival next
+// door.
+fn given_up(town: Town, household: Household, visits: [Visit]) -> List<Visit> {
+  visits.filter(visit => {
+    shop = town.shops[visit.shop]
+    visit.outcome is :wasted
+      and visits.count(other => other.errand == visit.errand) == 1
+      and household.habits.any(habit => {
+        rival = town.shops[habit.shop]
+        habit.shop != visit.shop
+          and rival.is_open
+          and (rival.center, rival.shop_type) == (shop.center, shop.shop_type)
+      })
+  })
+}
+
+test "no errand goes without a second visit because second visits of less pull took the time" {
+  set_time_limit(120s)
+  var contested = 0
+  for seed in 0..3000 {
+    var rng = random.new(u64(seed))
+    town = town_of_rivals(edit rng)
+    behavior = Behavior { ..random_behavior(edit rng), tries_next_door: true }
+    var simulation = Simulation.new(town, behavior, u64(seed))
+    _ = simulation.run_week()
+    for id, household in town.households {
+      trips = simulation.trips(id)
+      visits = trips.flat_map(trip => trip.visits)
+      seconds_left = household.allowance_seconds - trips.sum(trip => trip.seconds)
+      retried = visits
+        .filter(visit => visits.first_where(first => first.errand == visit.errand) != visit)
+        .map(visit => town.shop_types[visit.errand.shop_type])
+      for visit in given_up(town, household, visits) {
+        wanted = town.shop_types[visit.errand.shop_type]
+        lesser = retried.filter(other => other.pull < wanted.pull)
+        expect wanted.visit_seconds > seconds_left + lesser.sum(other => Int(other.visit_seconds))
+        contested += lesser.size
+      }
+    }
+  }
+
+  expect contested > 50
+}
