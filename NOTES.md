@@ -1,12 +1,5 @@
 # Notes
 
-## Open questions
-- **Should a household try next door when it has no time left?** The ticket "Try next door after a
-  wasted visit" gives every wasted visit a second one if there's a shop for it, and lets that change no
-  other visit. For a busy household, that would break rule 2. So the allowance wins: a second visit is
-  made only if it fits in the time that the week's other visits leave. Where not all of them fit, the
-  earlier ones get the time, whatever their pull.
-
 ## Rules that must always hold
 1. A household visits only shops that are open, and that it knows about. It knows only those that it
    started with, and those that it learned of by travel, a neighbor's good visit or a mailing that it
@@ -118,8 +111,10 @@
   whim. Another center at the same junction doesn't count. If there's no such shop, the errand waits.
 - It takes the type's usual time in the shop, with no more driving or parking, and so gives no more
   chances to notice shops.
-- The week is planned and marked first, with no time set aside. Second visits then get the time that's
-  left, in the order that they're made. One that doesn't fit is skipped, though a later, shorter one may
-  still be made. The week without a trip's main shop has none.
+- The allowance wins. The week is planned and marked first, with no time set aside, and no planned stop
+  gives up its time to a second visit, whatever its pull. The week without a trip's main shop has none.
+- Second visits get the time that's left in order of their errands' pull, most first, across the whole
+  week. Between equal pulls, the earlier visit comes first. One that doesn't fit is skipped, and the next
+  is considered. Each is still made straight after its wasted visit.
 - It always counts as drawn, and is credited to the trip's main shop, even if that's the rival that just
   failed. In all else it's a visit like any other.

@@ -130,7 +130,7 @@ ids are positions in the town's lists. src/town.stet and src/mail.stet explain e
 5. **A wasted visit may lead next door.** If the behavior has `tries_next_door`, the household goes
    straight on to the best other open, known shop of that type in the same center. That counts as
    drawn, and there's no third try. Second visits get only the time that the week's other visits leave,
-   earliest first.
+   those with most pull first, and then the earliest.
 6. **Habits change.** A good visit satisfies its errand and builds a habit. A wasted one wears the
    habit down. An errand with no good visit goes on waiting.
 7. **Awareness spreads.** Each time that a commute or a trip passes a center or stops there, the
@@ -198,7 +198,8 @@ sections after them say what they leave out.
   second is straight after a wasted one, on the same trip, at another shop of its type in the same
   center, and counts as drawn.
 - With the switch on, a wasted first visit gets a second one exactly when the household knows such a
-  shop that's open, and the visit fits in the time that the plan and the earlier second visits leave.
+  shop that's open, and the visit fits in the time that's left at its turn. The turns come after the
+  plan has had its time, and go by pull, most first, and then by the order of the week's visits.
 - No other such shop scores better for the errand, by appeal, voucher, habit and whim.
 - A second visit adds only its time in the shop. The plan's visits are all made, in the same order, and
   each still counts as main, own choice or drawn as it did. That the plan is the same with the switch

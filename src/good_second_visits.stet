@@ -2,60 +2,97 @@
 
 part of planner
 
-// The week's trips are the planned ones, with just the second visits that they call for.
-pub spec fn Planner.follows_plan(self, planned: [Trip], made: [Trip]) -> Bool {
+// The week's trips are the planned ones, with just the second visits that they call for and that
+// there's time for.
+pub spec fn Planner.follows_plan(self, planned: [Trip], made: [Trip], missed: Missed) -> Bool {
   opaque
 
-  if not @behavior.tries_next_door { return made == planned }
-  made.size == planned.size and every at, trip in made {
-    @follows_trip(planned[at], trip, @left_once_made(planned, made, at + 1))
+  if not @behavior.tries_next_door { return made == planned and missed.is_empty() }
+  @shares_time(planned, missed)
+    and made.size == planned.size
+    and every at, trip in made { @follows_trip(planned[at], trip, missed) }
+}
+
+// The week's wasted visits take turns at the time that its plan leaves.
+spec fn Planner.shares_time(self, planned: [Trip], missed: Missed) -> Bool {
+  opaque
+
+  any turns: List<Visit> {
+    @is_in_turn(turns, planned) and @take_turns(turns, @left_after(planned), missed)
   }
 }
 
-// The time that the plan leaves, once this many of its trips have had their second visits.
-spec fn Planner.left_once_made(self, planned: [Trip], made: [Trip], count: Int) -> Int {
-  @left_after(planned)
-    + rules.total_seconds(planned.first_items(count))
-    - rules.total_seconds(made.first_items(count))
+// These are just the week's wasted visits, with most pull first, and then the earliest.
+spec fn Planner.is_in_turn(self, turns: [Visit], planned: [Trip]) -> Bool {
+  opaque
+
+  wasted = wasted_in(planned)
+  is_permutation(turns, wasted)
+    and turns.sorted((a, b) => @pull_of(a.errand) > @pull_of(b.errand))
+    and keeps_ties(turns, wasted, (a, b) => @pull_of(a.errand) > @pull_of(b.errand))
+}
+
+spec fn wasted_in(trips: [Trip]) -> [Visit] {
+  trips.flat_map(trip => trip.visits).filter(visit => visit.outcome is :wasted)
+}
+
+// A second visit is missed just if it doesn't fit in the time that those before its turn leave.
+spec fn Planner.take_turns(self, turns: [Visit], spare_seconds: Int, missed: Missed) -> Bool {
+  (every id in missed {
+    any first in turns { first.errand.id == id }
+  })
+    and every at, first in turns {
+      missed.has(first.errand.id)
+        == (@calls_for_a_second(first)
+          and @time_inside(first.errand) > spare_seconds - @time_next_door(turns[..at], missed))
+    }
+}
+
+// It was wasted, and there's a shop to try next door.
+spec fn Planner.calls_for_a_second(self, first: Visit) -> Bool {
+  opaque
+
+  first.outcome is :wasted and any id: ShopId { @is_next_door(id, first) }
+}
+
+spec fn Planner.goes_next_door(self, first: Visit, missed: Missed) -> Bool {
+  @calls_for_a_second(first) and not missed.has(first.errand.id)
+}
+
+// The time of the second visits that are made after these first ones.
+spec fn Planner.time_next_door(self, visits: [Visit], missed: Missed) -> Int {
+  visits.sum(first => @time_after(first, missed))
+}
+
+spec fn Planner.time_after(self, first: Visit, missed: Missed) -> Int {
+  if @goes_next_door(first, missed) { @time_inside(first.errand) } else { 0 }
+}
+
+spec fn Planner.time_inside(self, errand: Errand) -> Int {
+  @town.shop_types.get(errand.shop_type)?.visit_seconds else 0
 }
 
 // Its second visits add their time in the shop, and no driving or parking.
-spec fn Planner.follows_trip(self, planned: Trip, made: Trip, seconds_left: Int) -> Bool {
+spec fn Planner.follows_trip(self, planned: Trip, made: Trip, missed: Missed) -> Bool {
   opaque
 
   made.start == planned.start
-    and made.seconds - planned.seconds == @shopping(made.visits) - @shopping(planned.visits)
-    and @follows_visits(planned.visits, made.visits, seconds_left)
+    and made.seconds == planned.seconds + @time_next_door(planned.visits, missed)
+    and @follows_visits(planned.visits, made.visits, missed)
 }
 
-spec fn Planner.shopping(self, visits: [Visit]) -> Int {
-  visits.sum(visit => seconds_inside(@town, visit.shop))
-}
-
-// Each planned visit is made in its turn, and has a second one after it unless it goes no further.
-// `seconds_left` is the time that's spare after them all.
-spec fn Planner.follows_visits(self, planned: [Visit], made: [Visit], seconds_left: Int) -> Bool {
+// Each planned visit is made in its turn, with a second one straight after it if it goes next door.
+spec fn Planner.follows_visits(self, planned: [Visit], made: [Visit], missed: Missed) -> Bool {
   first = planned.last() else return made.is_empty()
   last = made.last() else return false
   earlier = planned[..planned.size - 1]
-  if last == first {
-    @goes_no_further(first, seconds_left)
-      and @follows_visits(earlier, made[..made.size - 1], seconds_left)
-  } else {
+  if @goes_next_door(first, missed) {
     made.size >= 2
       and made[made.size - 2] == first
       and @is_second_visit(first, last)
-      and @follows_visits(
-        earlier,
-        made[..made.size - 2],
-        seconds_left + seconds_inside(@town, last.shop),
-      )
-  }
-}
-
-spec fn Planner.goes_no_further(self, first: Visit, seconds_left: Int) -> Bool {
-  first.outcome is :good or every id: ShopId {
-    if @is_next_door(id, first) { seconds_inside(@town, id) > seconds_left }
+      and @follows_visits(earlier, made[..made.size - 2], missed)
+  } else {
+    last == first and @follows_visits(earlier, made[..made.size - 1], missed)
   }
 }
 
@@ -81,14 +118,55 @@ spec fn Planner.is_no_worse_next_door(self, best: ShopId?, id: ShopId, first: Vi
   }
 }
 
+proof fn each_has_one_turn(planner: Planner, planned: [Trip], turns: [Visit]) {
+  require planner.is_in_turn(turns, planned), every id: Size { rules.tries(planned, id) <= 1 }
+  claim every at, visit in turns {
+    every earlier in 0..at { turns[earlier].errand.id != visit.errand.id }
+  }
+
+  prove every id: Size { turns.count(visit => visit.errand.id == id) <= 1 } by {
+    few_are_wasted(planned, id)
+  }
+}
+
+proof fn few_are_wasted(trips: [Trip], id: Size) {
+  claim wasted_in(trips).count(visit => visit.errand.id == id) <= rules.tries(trips, id)
+
+  if trips.size > 0 { few_are_wasted(trips[..trips.size - 1], id) }
+}
+
+// Missing one second visit changes nothing for the turns before it.
+proof fn same_time(planner: Planner, turns: [Visit], before: Missed, after: Missed) {
+  require every first in turns { after.has(first.errand.id) == before.has(first.errand.id) }
+  claim planner.time_next_door(turns, after) == planner.time_next_door(turns, before)
+  claim every at in 0..turns.size {
+    planner.time_next_door(turns[..at], after) == planner.time_next_door(turns[..at], before)
+  }
+}
+
+proof fn same_time_in_turn(planner: Planner, planned: [Trip], turns: [Visit], missed: Missed) {
+  require planner.is_in_turn(turns, planned)
+  claim planner.time_next_door(turns, missed) == planner.time_next_door(wasted_in(planned), missed)
+
+  permutation_sum(turns, wasted_in(planned), first => planner.time_after(first, missed))
+}
+
+proof fn same_time_by_trip(planner: Planner, trips: [Trip], missed: Missed) {
+  claim planner.time_next_door(wasted_in(trips), missed)
+    == trips.sum(trip => planner.time_next_door(trip.visits, missed))
+
+  if trips.size > 0 { same_time_by_trip(planner, trips[..trips.size - 1], missed) }
+}
+
 // Second visits break none of the rules that their plan kept.
 pub proof fn second_visits_keep_rules(
   planner: Planner,
   waiting: [Errand],
   planned: [Trip],
   made: [Trip],
+  missed: Missed,
 ) {
-  require planner.follows_plan(planned, made)
+  require planner.follows_plan(planned, made, missed)
   require every trip in planned { planner.is_lawful(trip, waiting) }
   require every id: Size { rules.tries(planned, id) <= 1 }
   claim every trip in made { planner.is_lawful(trip, waiting) }
@@ -105,8 +183,7 @@ pub proof fn second_visits_keep_rules(
       and at_most_doubles(planned[at], trip)
   } by {
     if planner.behavior.tries_next_door {
-      spec left = planner.left_once_made(planned, made, at + 1)
-      only_adds_second_visits(planner, planned[at].visits, trip.visits, left)
+      only_adds_second_visits(planner, planned[at].visits, trip.visits, missed)
     } else {
       nothing_repeats(trip.visits, planner.town)
     }
@@ -159,8 +236,13 @@ spec fn Planner.is_lawful(self, trip: Trip, waiting: [Errand]) -> Bool {
     and every visit in trip.visits { waiting.has(visit.errand) }
 }
 
-proof fn only_adds_second_visits(planner: Planner, planned: [Visit], made: [Visit], left: Int) {
-  require planner.follows_visits(planned, made, left)
+proof fn only_adds_second_visits(
+  planner: Planner,
+  planned: [Visit],
+  made: [Visit],
+  missed: Missed,
+) {
+  require planner.follows_visits(planned, made, missed)
   require every id: Size { planned.count(visit => visit.errand.id == id) <= 1 }
   decreases planned.size
   claim every visit in made {
@@ -177,14 +259,13 @@ proof fn only_adds_second_visits(planner: Planner, planned: [Visit], made: [Visi
 
   claim rules.repeats_only_next_door(made, planner.town)
 
-  if planned.last() is some(first) and made.last() is some(last) {
+  if planned.last() is some(first) {
     spec earlier = planned[..planned.size - 1]
     prove earlier.count(visit => visit.errand.id == first.errand.id) == 0
-    if last == first {
-      only_adds_second_visits(planner, earlier, made[..made.size - 1], left)
+    if planner.goes_next_door(first, missed) {
+      only_adds_second_visits(planner, earlier, made[..made.size - 2], missed)
     } else {
-      spec was_left = left + seconds_inside(planner.town, last.shop)
-      only_adds_second_visits(planner, earlier, made[..made.size - 2], was_left)
+      only_adds_second_visits(planner, earlier, made[..made.size - 1], missed)
     }
   }
 }

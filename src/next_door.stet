@@ -2,57 +2,105 @@
 
 part of planner
 
+// The ids of the errands whose second visits there's no time for.
+pub type Missed = Set<Size>
+
 // Adds the second visits to a week that's already planned and marked, so that they change nothing
-// else in it. They get the time that it leaves, in the order that they're made.
-pub fn Planner.try_next_door(self, edit trips: List<Trip>) {
-  proved require @left_after(trips) >= 0
-  claim @follows_plan(old trips, trips), @left_after(trips) >= 0
+// else in it. They get only the time that it leaves.
+pub fn Planner.try_next_door(self, edit trips: List<Trip>) -> Missed {
+  proved require @left_after(trips) >= 0, every id: Size { rules.tries(trips, id) <= 1 }
+  claim @follows_plan(old trips, trips, result), @left_after(trips) >= 0
   claim every at, trip in trips {
     if (old trips)[at].is_timed(@town, @around) { trip.is_timed(@town, @around) }
   }
 
-  if not @behavior.tries_next_door { return }
+  if not @behavior.tries_next_door { return Missed() }
 
-  var seconds_left = @household.allowance_seconds - trips.sum(trip => trip.seconds)
+  missed = @find_missed(trips)
   for number in 0..trips.size {
     invariant trips.size == (old trips).size and trips[number..] == (old trips)[number..]
-    invariant 0 <= seconds_left == @left_once_made(old trips, trips, number)
+    invariant @left_after(trips)
+      == @left_after(old trips)
+        - (old trips)[..number].sum(trip => @time_next_door(trip.visits, missed))
     invariant every at in 0..number {
-      @follows_trip((old trips)[at], trips[at], @left_once_made(old trips, trips, at + 1))
+      @follows_trip((old trips)[at], trips[at], missed)
         and if (old trips)[at].is_timed(@town, @around) { trips[at].is_timed(@town, @around) }
     }
 
-    @add_second_visits(edit trips[number], edit seconds_left)
+    @add_second_visits(edit trips[number], missed)
   }
+
+  missed
 }
 
-fn Planner.add_second_visits(self, edit trip: Trip, edit seconds_left: Int) {
-  proved require seconds_left >= 0
-  claim @follows_trip(old trip, trip, seconds_left)
-  claim 0 <= seconds_left == old seconds_left - (trip.seconds - old trip.seconds)
+// Hands out the time that these trips leave, and returns the second visits that get none.
+fn Planner.find_missed(self, trips: [Trip]) -> Missed {
+  proved require @left_after(trips) >= 0, every id: Size { rules.tries(trips, id) <= 1 }
+  claim @shares_time(trips, result)
+  claim trips.sum(trip => @time_next_door(trip.visits, result)) <= @left_after(trips)
+
+  var seconds_left = @household.allowance_seconds - trips.sum(trip => trip.seconds)
+  var missed = Missed()
+  wasted = @wasted_by_pull(trips)
+  proof each_has_one_turn(self, trips, wasted)
+  for at, first in wasted {
+    invariant @take_turns(wasted[..at], @left_after(trips), missed)
+    invariant 0 <= seconds_left == @left_after(trips) - @time_next_door(wasted[..at], missed)
+
+    prove first.outcome is :wasted and not missed.has(first.errand.id)
+    prove @time_next_door(wasted[..at + 1], missed)
+      == @time_next_door(wasted[..at], missed) + @time_after(first, missed)
+    if @choose_next_door(first) is none { continue }
+    seconds = @type_of(first.errand).visit_seconds
+    prove @calls_for_a_second(first) and seconds == @time_inside(first.errand)
+    if seconds <= seconds_left {
+      seconds_left -= seconds
+    } else {
+      spec before = missed
+      missed.add(first.errand.id)
+      proof same_time(self, wasted[..at], before, missed)
+      prove @time_next_door(wasted[..at + 1], missed) == @time_next_door(wasted[..at], missed)
+    }
+  }
+
+  proof same_time_in_turn(self, trips, wasted, missed)
+  proof same_time_by_trip(self, trips, missed)
+  missed
+}
+
+fn Planner.wasted_by_pull(self, trips: [Trip]) -> List<Visit> {
+  claim @is_in_turn(result, trips)
+
+  trips
+    .flat_map(trip => trip.visits)
+    .filter(visit => visit.outcome is :wasted)
+    .sorted_by(visit => -Int(@type_of(visit.errand).pull))
+}
+
+fn Planner.add_second_visits(self, edit trip: Trip, missed: Missed) {
+  claim @follows_trip(old trip, trip, missed)
+  claim trip.seconds == old trip.seconds + @time_next_door(old trip.visits, missed)
   claim if (old trip).is_timed(@town, @around) { trip.is_timed(@town, @around) }
 
   planned = copy trip.visits
   var leg = 0
   for at, first in planned {
     invariant 0 <= leg <= trip.visits.size and trip.visits[leg..] == planned[at..]
-    invariant @follows_visits(planned[..at], trip.visits[..leg], seconds_left)
-    invariant 0 <= seconds_left == old seconds_left - (trip.seconds - old trip.seconds)
-    invariant trip.seconds - old trip.seconds == @shopping(trip.visits) - @shopping(planned)
+    invariant @follows_visits(planned[..at], trip.visits[..leg], missed)
+    invariant trip.seconds == old trip.seconds + @time_next_door(planned[..at], missed)
 
     leg += 1
-    second = @second_visit(first, seconds_left) else continue
+    second = @second_visit(first, missed) else continue
     trip.add(@town, @around, leg, second)
-    seconds_left -= visit_seconds(@town, second.shop)
     leg += 1
   }
 }
 
-fn Planner.second_visit(self, first: Visit, seconds_left: Int) -> Visit? {
-  claim (result is none) == @goes_no_further(first, seconds_left)
+fn Planner.second_visit(self, first: Visit, missed: Missed) -> Visit? {
+  claim (result is not none) == @goes_next_door(first, missed)
   claim if result is some(second) { @is_second_visit(first, second) }
 
-  if first.outcome is :good or @type_of(first.errand).visit_seconds > seconds_left { return none }
+  if first.outcome is :good or missed.has(first.errand.id) { return none }
   @visit(try @choose_next_door(first), first.errand, :drawn)
 }
 

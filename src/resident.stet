@@ -8,7 +8,7 @@ import ./contacts { Outings }
 import ./habits { Habits, follow_visits }
 import ./luck { Luck }
 import ./mail { Letter, Mailing, reads_mail }
-import ./planner { Planner, credit_changes_no_plan, second_visits_keep_rules }
+import ./planner { Missed, Planner, credit_changes_no_plan, second_visits_keep_rules }
 import ./roads { DriveTimes }
 import ./rules
 import ./talk { Talk, word_spreads }
@@ -26,6 +26,8 @@ pub type Resident {
   pub readonly wallet: Wallet,
   // The trips of the latest week.
   pub readonly trips: List<Trip>,
+  // The second visits that it had no time for in the latest week.
+  pub readonly missed: Missed,
   // The shops that it learned of in the latest week, and how.
   pub readonly learned: Map<ShopId, Source>,
   // The letters that it will read at the end of the next week, in the order sent.
@@ -44,6 +46,7 @@ pub fn Resident.new(household: Household, luck: Luck) -> Resident {
     habits: Habits.new(household.habits),
     wallet: Wallet.new(),
     trips: [],
+    missed: Missed(),
     learned: Map(),
     mailbox: [],
     luck,
@@ -194,7 +197,7 @@ pub spec fn plans_well(world: World, before: Resident, after: Resident) -> Bool 
   planner.leads_well(after.planned)
     and planner.tries_due_errands(after.planned_for.waiting, after.planned)
     and planner.misses_no_stop(after.planned_for.waiting, after.planned)
-    and planner.follows_plan(after.planned, after.trips)
+    and planner.follows_plan(after.planned, after.trips, after.missed)
 }
 
 // The end of a week leaves its errands and trips alone, and the strength of every habit.
@@ -274,8 +277,8 @@ pub fn Resident.live_week(edit self, world: World) {
   mark_drawn_visits(edit @trips, planner, @backlog.waiting)
   proof credit_changes_no_plan(planner, @backlog.waiting, planned, @trips)
   @planned = proof_only(@trips)
-  planner.try_next_door(edit @trips)
-  proof second_visits_keep_rules(planner, @backlog.waiting, @planned, @trips)
+  @missed = planner.try_next_door(edit @trips)
+  proof second_visits_keep_rules(planner, @backlog.waiting, @planned, @trips, @missed)
   @backlog.settle(satisfied_errands(@trips))
   proof good_visits_settle_errands(@planned_for, @trips, @backlog)
   @habits.remember_trips(@trips, world.town.shops, world.behavior)
