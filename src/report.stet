@@ -23,6 +23,9 @@ pub data ShopWeek {
   drawn_by: Map<ShopId, Int> = Map(),
   // The visits that didn't satisfy their errand.
   wasted_visits: Int = 0,
+  // The second visits that households would have made to it, had there been time. They aren't
+  // visits, so no other count has them.
+  missed_second_visits: Int = 0,
   // The households that know about it at the end of the week.
   known_by: Int = 0,
   // The households that learned of it this week. Each counts under the first of these that applies.

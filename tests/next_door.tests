@@ -231,3 +231,67 @@ test "a later trip's groceries come before an earlier trip's coffee" {
   town.households[0].errands_per_year[0] = 104
   expect first_routes(town) == [(82, [p, a, b]), (72, [a, b])]
 }
+
+// The shop of each second visit that was missed in the first week.
+fn first_missed(town: Town, behavior: Behavior = switch_on) -> List<Size> {
+  var simulation = start(town, behavior), missed = List<Size>()
+  for id, each in simulation.run_week().shops { missed.grow_by(each.missed_second_visits, id) }
+  missed
+}
+
+test "a second visit that there's no time for is counted as missed" {
+  expect first_missed(with_cafes(61)) == [b, q]
+  expect first_missed(with_cafes(each(62, 81))) == [b]
+  expect first_missed(with_cafes(each(82, 91))) == [q]
+  expect first_missed(with_cafes(92)).is_empty()
+}
+
+test "between equal pulls the later one is missed, and with the switch off none is" {
+  var town = with_cafes(82)
+  town.shop_types[1].pull = 9
+  expect first_missed(town) == [b]
+
+  var simulation = start(with_cafes(82), switch_off)
+  expect simulation.run_week().shops.all(each => each.missed_second_visits == 0)
+  expect routes(simulation) == [(52, [p, a])]
+}
+
+test "each errand's missed visit counts at just the shop that it would have picked, if any" {
+  var town = three_grocers()
+  town.households[0].errands_per_year = [104]
+  town.households[0].allowance_seconds = 2 * 42 * minute
+  town.households[0].habits.insert(1, Habit { shop: c, strength: 0 })
+  expect first_missed(town) == [c, c]
+  town.shops[b].appeal_seconds = 1
+  expect first_missed(town) == [b, b]
+  for id in [b, c] { town.shops[id].is_open = false }
+  expect first_missed(town).is_empty()
+}
+
+test "a missed visit changes nothing else, and is counted only in its week" {
+  var simulation = start(with_cafes(61)), without = start(with_cafes(61), switch_off)
+  var week = simulation.run_week()
+  for id in [b, q] { week.shops[id].missed_second_visits -= 1 }
+  expect week == without.run_week() and simulation.habits(0) == without.habits(0)
+
+  for id in [a, p] { simulation.close_shop(id) }
+  expect simulation.run_week().shops.all(each => each.missed_second_visits == 0)
+}
+
+test "of 10,000 households, the report shows those whose coffee left no time to go next door" {
+  var town = with_cafes(72)
+  for id in [a, b] { town.shops[id].reliability = 800 }
+  town.shops[p].reliability = 1000
+  town.shops.truncate(q)
+  town.households[0].habits = [a, b, p].map(id => Habit { shop: id, strength: 1000 * Int(id == a) })
+  town.households = List.filled(10_000, town.households[0])
+  var simulation = start(town), without_cafe = start(town)
+  without_cafe.close_shop(p)
+
+  busy = simulation.run_week().shops
+  wasted = busy[a].wasted_visits
+  expect 1800 <= wasted <= 2200
+  expect (busy[b].visits, busy[b].missed_second_visits) == (0, wasted)
+  rival = without_cafe.run_week().shops[b]
+  expect (rival.visits, rival.missed_second_visits) == (wasted, 0)
+}
