@@ -45,6 +45,8 @@ pub data Model {
   // The type of each errand that was held back this week.
   held_back: List<Size> = [],
   trips: List<Trip> = [],
+  // The shop of each second visit that it had no time for this week.
+  missed: List<Size> = [],
   // The mailings that list this household, and haven't arrived yet.
   mail: List<Mailing> = [],
   learned: List<(Size, Source)> = [],
@@ -220,20 +222,30 @@ fn Model.credited(self, take trip: Trip) -> Trip {
 // Takes the earliest wasted visit of most pull, until none is left, and tries every way to add its
 // errand to its trip again.
 fn Model.try_next_door(edit self) {
+  @missed = []
   var left = @visits().filter(visit => visit.outcome is :wasted)
   while left.find_where(visit => left.all(other => @pull(other) <= @pull(visit))) is some(at) {
     wasted = left.remove(at)
     number = @trips.find_where(trip => trip.visits.has(wasted)) else panic("it's on a trip")
     trip = @trips[number]
-    options = @options(trip, wasted.errand, @trips[..number] + @trips[number + 1..])
-    rival = best(options.filter(option => {
-      trip.visits.get(option.leg - 1) == wasted
-        and option.shop != wasted.shop
-        and @town.shops[option.shop].center == @town.shops[wasted.shop].center
-    })) else continue
-
-    @trips[number] = @extended(trip, rival.leg, rival.shop, wasted.errand, :drawn)
+    if @next_door(wasted, trip, @trips[..number] + @trips[number + 1..]) is some(rival) {
+      @trips[number] = @extended(trip, rival.leg, rival.shop, wasted.errand, :drawn)
+    } else if @with_ample_time().next_door(wasted, trip, []) is some(rival) {
+      @missed.push(rival.shop)
+    }
   }
+}
+
+fn Model.next_door(self, wasted: Visit, trip: Trip, others: [Trip]) -> Option? {
+  best(@options(trip, wasted.errand, others).filter(option => {
+    trip.visits.get(option.leg - 1) == wasted
+      and option.shop != wasted.shop
+      and @town.shops[option.shop].center == @town.shops[wasted.shop].center
+  }))
+}
+
+fn Model.with_ample_time(self) -> Model {
+  Model { ..self, household: Household { ..@household, allowance_seconds: 7 * 24 * 3600 } }
 }
 
 fn Model.pull(self, visit: Visit) -> u8 { @town.shop_types[visit.errand.shop_type].pull }

@@ -108,6 +108,7 @@ fn expected_week(shop: Size, models: [Model]) -> ShopWeek {
     drawn_visits: visits.count(visit => visit.reason is :drawn),
     drawn_by,
     wasted_visits: visits.count(visit => visit.outcome is :wasted),
+    missed_second_visits: models.sum(model => model.missed.count(id => id == shop)),
     known_by: models.count(model => model.habits.any(habit => habit.shop == shop)),
     learned_by_travel: models.count(model => model.learned.has((shop, :travel))),
     learned_from_neighbors: models.count(model => model.learned.has((shop, :neighbors))),
@@ -526,4 +527,30 @@ test "no errand goes without a second visit because second visits of less pull t
   }
 
   expect contested > 50
+}
+
+test "each wasted visit with a rival next door gets one second visit, made or counted as missed" {
+  set_time_limit(120s)
+  var missed = 0
+  for seed in 0..1000 {
+    var rng = random.new(u64(seed))
+    town = town_of_rivals(edit rng)
+    behavior = Behavior { ..random_behavior(edit rng), tries_next_door: true }
+    var simulation = Simulation.new(town, behavior, u64(seed))
+    var reported = List<Size>(), unmade = List<Size>()
+    for id, shop in simulation.run_week().shops { reported.grow_by(shop.missed_second_visits, id) }
+    for id, household in town.households {
+      visits = simulation.trips(id).flat_map(trip => trip.visits)
+      unmade += given_up(town, household, visits).map(visit => visit.shop)
+    }
+
+    expect centers_and_types(town, reported) == centers_and_types(town, unmade)
+    missed += reported.size
+  }
+
+  expect missed > 500
+}
+
+fn centers_and_types(town: Town, shops: [Size]) -> List<(Size, Size)> {
+  shops.map(id => (town.shops[id].center, town.shops[id].shop_type)).sorted()
 }
