@@ -28,6 +28,8 @@
     type in the same center. It gets none unless the behavior has `tries_next_door`, and never a third.
 17. A second visit changes none of that week's other visits, or how they're marked.
 18. No errand leads a trip when a side stop on a trip already planned would suit it as well.
+19. With `tries_next_door`, each wasted first visit with an open, known rival next door gets exactly one
+    second visit, made or counted as missed.
 
 ## Other rules
 - Not every side stop is drawn. One is if the household wouldn't have picked that shop for that errand
@@ -118,3 +120,5 @@
   is considered. Each is still made straight after its wasted visit.
 - It always counts as drawn, and is credited to the trip's main shop, even if that's the rival that just
   failed. In all else it's a visit like any other.
+- One that there's no time for is counted as missed, at just the shop that the household would have
+  picked. It isn't a visit, and changes nothing else. With the switch off, none is counted.

@@ -53,7 +53,8 @@ at 95% reliability, and 6,251 at 70%. Less the wasted ones, that's 4,464 and 4,3
 caller leaves off. Take 10,000 households with a habit for one of two grocers in a center, each 80%
 reliable. In a week, about 2,000 of them then go on to the other, and about 400 go home with nothing.
 Those visits are in its `drawn_by`, under each trip's main shop. A household whose allowance has no
-room for a second visit makes none.
+room for a second visit makes none, and the shop that it would have picked counts one in its
+`missed_second_visits`. That tells a weak rival from busy customers.
 
 The last table counts all six shops. The leaflet names them all, goes to every household in time for
 opening day, and is read by 30%. Its vouchers are one for each shop, worth 10 minutes for 4 weeks. Talk
@@ -108,7 +109,7 @@ ids are positions in the town's lists. src/town.stet and src/mail.stet explain e
 | Call | What it does |
 |-|-|
 | `Simulation::new(town, behavior, seed)` | Starts a simulation, or says what's wrong with the town |
-| `run_week()` | Returns each shop's visits: main, own choice and drawn, and who drew them. It counts the households that learned of the shop by travel, from neighbors and by mail, and its vouchers: received, used, lapsed and held. For each shop type, it counts the errands that are waiting, and those held back |
+| `run_week()` | Returns each shop's visits: main, own choice and drawn, and who drew them. It counts its missed second visits, the households that learned of the shop by travel, from neighbors and by mail, and its vouchers: received, used, lapsed and held. For each shop type, it counts the errands that are waiting, and those held back |
 | `open_shop(id)`, `close_shop(id)` | Take effect from the next week |
 | `send_mailing(mailing)` | Arrives at the end of the next week that's run. To announce an opening, send it a week ahead |
 | `fork()` | Makes a copy that meets the same luck, for comparing proposals. It takes along vouchers and undelivered mail |
@@ -200,7 +201,9 @@ sections after them say what they leave out.
 - With the switch on, a wasted first visit gets a second one exactly when the household knows such a
   shop that's open, and the visit fits in the time that's left at its turn. The turns come after the
   plan has had its time, and go by pull, most first, and then by the order of the week's visits.
-- No other such shop scores better for the errand, by appeal, voucher, habit and whim.
+- One that doesn't fit is counted as missed, once, and no other visit is. With the switch off, none is.
+- Whether it's made or missed, no other such shop scores better for the errand, by appeal, voucher,
+  habit and whim.
 - A second visit adds only its time in the shop. The plan's visits are all made, in the same order, and
   each still counts as main, own choice or drawn as it did. That the plan is the same with the switch
   on and off is only tested.
@@ -240,7 +243,7 @@ sections after them say what they leave out.
   households' trips, and the first three add up to its total.
 - `drawn_by` credits each drawn visit to the main shop of its trip, and to no other.
 - `known_by`, `trips` and `waiting_errands` are exact counts over the households. So are each shop's
-  learners of each kind, and its vouchers.
+  missed second visits, its learners of each kind, and its vouchers.
 - For each shop and week, the vouchers received equal those used, plus those lapsed, plus the change in
   those held. Its three counts of learners add up to the rise in the households that know it.
 - Every shop type is listed, in the town's order, with exact counts of its errands that are waiting

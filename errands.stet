@@ -46,7 +46,7 @@ export fn Simulation.new(town: Town, behavior: Behavior, seed: u64) -> Simulatio
 }
 
 // Lets every household live one week, and delivers the mail at its end. Returns each shop's visits,
-// learners and vouchers, and the unmet errands by type.
+// missed second visits, learners and vouchers, and the unmet errands by type.
 export fn Simulation.run_week(edit self) -> Week uses nothing {
   claim @residents.size == (old @residents).size
   claim @world.week == old @world.week + 1 and result.number == old @world.week

@@ -36,11 +36,15 @@ spec fn wasted_in(trips: [Trip]) -> [Visit] {
   trips.flat_map(trip => trip.visits).filter(visit => visit.outcome is :wasted)
 }
 
-// A second visit is missed just if it doesn't fit in the time that those before its turn leave.
+// A second visit is missed just if it doesn't fit in the time that those before its turn leave. It
+// would have been to the best shop next door.
 spec fn Planner.take_turns(self, turns: [Visit], spare_seconds: Int, missed: Missed) -> Bool {
-  (every id in missed {
+  (every id, _ in missed {
     any first in turns { first.errand.id == id }
   })
+    and (every first in turns {
+      if missed.get(first.errand.id) is some(shop) { @is_best_next_door(shop, first) }
+    })
     and every at, first in turns {
       missed.has(first.errand.id)
         == (@calls_for_a_second(first)
@@ -100,8 +104,11 @@ spec fn Planner.is_second_visit(self, first: Visit, second: Visit) -> Bool {
   first.outcome is :wasted
     and second.errand == first.errand
     and second.reason is :drawn
-    and @is_next_door(second.shop, first)
-    and every other: ShopId { @is_no_worse_next_door(second.shop, other, first) }
+    and @is_best_next_door(second.shop, first)
+}
+
+spec fn Planner.is_best_next_door(self, id: ShopId, first: Visit) -> Bool {
+  @is_next_door(id, first) and every other: ShopId { @is_no_worse_next_door(id, other, first) }
 }
 
 // It's another open, known shop for this visit's errand, in the same center.

@@ -2,8 +2,8 @@
 
 part of planner
 
-// The ids of the errands whose second visits there's no time for.
-pub type Missed = Set<Size>
+// The shop of each second visit that there's no time for, by its errand's id.
+pub type Missed = Map<Size, ShopId>
 
 // Adds the second visits to a week that's already planned and marked, so that they change nothing
 // else in it. They get only the time that it leaves.
@@ -50,14 +50,14 @@ fn Planner.find_missed(self, trips: [Trip]) -> Missed {
     prove first.outcome is :wasted and not missed.has(first.errand.id)
     prove @time_next_door(wasted[..at + 1], missed)
       == @time_next_door(wasted[..at], missed) + @time_after(first, missed)
-    if @choose_next_door(first) is none { continue }
+    shop = @choose_next_door(first) else continue
     seconds = @type_of(first.errand).visit_seconds
     prove @calls_for_a_second(first) and seconds == @time_inside(first.errand)
     if seconds <= seconds_left {
       seconds_left -= seconds
     } else {
       spec before = missed
-      missed.add(first.errand.id)
+      missed[first.errand.id] = shop
       proof same_time(self, wasted[..at], before, missed)
       prove @time_next_door(wasted[..at + 1], missed) == @time_next_door(wasted[..at], missed)
     }

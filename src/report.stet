@@ -3,6 +3,7 @@
 import ./awareness { Source }
 import ./backlog { Backlog, WeekNumber }
 import ./habits { Habits }
+import ./planner { Missed }
 import ./resident { Resident }
 import ./rules { has_one_main_purpose }
 import ./town { ShopId, Town }
@@ -112,6 +113,7 @@ pub spec fn counts_visits(shops: [ShopWeek], residents: [Resident]) -> Bool {
 pub spec fn counts_households(week: Week, residents: [Resident]) -> Bool {
   week.trips == residents.sum(resident => resident.trips.size)
     and week.waiting_errands == residents.sum(resident => resident.backlog.waiting.size)
+    and counts_missed(week.shops, residents)
     and counts_knowers(week.shops, residents)
     and counts_learners(week.shops, residents)
     and counts_vouchers(week.shops, residents)
@@ -123,6 +125,12 @@ spec fn counts_errands(shop_types: [ShopTypeWeek], residents: [Resident]) -> Boo
     shop_type.waiting_errands == residents.sum(resident => resident.backlog.waiting_for(id))
       and shop_type.held_back_errands
         == residents.sum(resident => resident.backlog.held_back.get(id) else 0)
+  }
+}
+
+spec fn counts_missed(shops: [ShopWeek], residents: [Resident]) -> Bool {
+  every id, shop in shops {
+    shop.missed_second_visits == residents.sum(resident => resident.missed.values().count_of(id))
   }
 }
 
@@ -188,6 +196,7 @@ pub fn sum_up(number: WeekNumber, town: Town, residents: [Resident]) -> Week {
   var shop_types = List.filled(town.shop_types.size, ShopTypeWeek {})
   for at, resident in residents {
     invariant shops.size == town.shops.size and counts_visits(shops, residents[..at])
+    invariant counts_missed(shops, residents[..at])
     invariant counts_knowers(shops, residents[..at])
     invariant counts_learners(shops, residents[..at])
     invariant counts_vouchers(shops, residents[..at])
@@ -205,6 +214,7 @@ pub fn sum_up(number: WeekNumber, town: Town, residents: [Resident]) -> Week {
       count_visits(edit shops, trip)
     }
 
+    count_missed(edit shops, resident.missed)
     count_known_shops(edit shops, resident.habits)
     count_learners(edit shops, resident.learned)
     count_vouchers(edit shops, resident.wallet)
@@ -229,6 +239,14 @@ fn count_errands(edit shop_types: [ShopTypeWeek], backlog: Backlog) {
 
   for errand in backlog.waiting { shop_types[errand.shop_type].waiting_errands += 1 }
   for id, count in backlog.held_back { shop_types[id].held_back_errands += count }
+}
+
+fn count_missed(edit shops: [ShopWeek], missed: Missed) {
+  claim every id, shop in shops {
+    shop.missed_second_visits == (old shops)[id].missed_second_visits + missed.values().count_of(id)
+  }
+
+  for rival in missed.values() { shops[rival].missed_second_visits += 1 }
 }
 
 fn count_known_shops(edit shops: [ShopWeek], habits: Habits) {

@@ -532,7 +532,7 @@ test "no errand goes without a second visit because second visits of less pull t
 test "each wasted visit with a rival next door gets one second visit, made or counted as missed" {
   set_time_limit(120s)
   var missed = 0
-  for seed in 0..1000 {
+  for seed in 0..3000 {
     var rng = random.new(u64(seed))
     town = town_of_rivals(edit rng)
     behavior = Behavior { ..random_behavior(edit rng), tries_next_door: true }

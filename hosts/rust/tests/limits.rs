@@ -141,6 +141,17 @@ fn a_hundred_thousand_households_try_next_door() {
 }
 
 #[test]
+fn a_hundred_thousand_busy_households_make_or_miss_every_second_visit() {
+    let behavior = Behavior { tries_next_door: true, ..Behavior::with_defaults() };
+    let town = town_of_empty_shelves(100_000);
+    let week = Simulation::new(&town, &behavior, 1).unwrap().run_week().unwrap();
+    let missed: i64 = week.shops.iter().map(|shop| shop.missed_second_visits).sum();
+    let [off, on] = visits_by_switch(&town);
+    assert!(missed >= 10_000);
+    assert_eq!(on + missed, 2 * off);
+}
+
+#[test]
 fn the_most_errands_all_get_a_second_visit() {
     let mut town = town_of_empty_shelves(1);
     town.households[0].allowance_seconds = WEEK;
