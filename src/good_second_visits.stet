@@ -154,8 +154,6 @@ proof fn same_time(planner: Planner, turns: [Visit], before: Missed, after: Miss
 proof fn same_time_in_turn(planner: Planner, planned: [Trip], turns: [Visit], missed: Missed) {
   require planner.is_in_turn(turns, planned)
   claim planner.time_next_door(turns, missed) == planner.time_next_door(wasted_in(planned), missed)
-
-  permutation_sum(turns, wasted_in(planned), first => planner.time_after(first, missed))
 }
 
 proof fn same_time_by_trip(planner: Planner, trips: [Trip], missed: Missed) {

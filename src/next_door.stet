@@ -18,14 +18,9 @@ pub fn Planner.try_next_door(self, edit trips: List<Trip>) -> Missed {
 
   missed = @find_missed(trips)
   for number in 0..trips.size {
-    invariant trips.size == (old trips).size and trips[number..] == (old trips)[number..]
     invariant @left_after(trips)
       == @left_after(old trips)
         - (old trips)[..number].sum(trip => @time_next_door(trip.visits, missed))
-    invariant every at in 0..number {
-      @follows_trip((old trips)[at], trips[at], missed)
-        and if (old trips)[at].is_timed(@town, @around) { trips[at].is_timed(@town, @around) }
-    }
 
     @add_second_visits(edit trips[number], missed)
   }

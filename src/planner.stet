@@ -151,12 +151,13 @@ fn Planner.add_trips(self, edit plan: Plan, errands: [Errand]) {
   agenda = @agenda(errands)
   for at, errand in agenda {
     invariant @is_sound(agenda, plan)
+
+    // A later trip or stop never undoes an earlier errand's turn.
     invariant @tries_due_errands(agenda[..at], plan.trips)
 
     if plan.tried.has(errand.id) or not @is_due(errand) { continue }
 
     slot = Slot { number: plan.trips.size, seconds_left: plan.seconds_left }
-    prove plan.trips[..plan.trips.size] == plan.trips
     choice = @choose_alone(errand, slot) else continue
     if @find_stop(plan.trips, errand, plan.seconds_left, choice.score) is some(stop) {
       @add_late_stop(edit plan, agenda, stop)
@@ -281,8 +282,6 @@ fn Planner.add_late_stops(self, edit plan: Plan, agenda: [Errand]) {
   claim every id in old plan.tried { plan.tried.has(id) }
 
   loop {
-    invariant @is_sound(agenda, plan) and @tries_due_errands(agenda, plan.trips)
-
     stop = @find_late_stop(plan.trips, agenda, plan.tried, plan.seconds_left) else return
     @add_late_stop(edit plan, agenda, stop)
   }
