@@ -180,8 +180,9 @@ fn Planner.add_trips(self, edit plan: Plan, errands: [Errand]) {
 
 // Starts the plan's next trip. Every trip begins here, so none is made where a side stop would do.
 fn Planner.new_trip(self, plan: Plan, errand: Errand, choice: Choice) -> Trip {
+  spec score = @score(@search_alone(errand, plan.trips.size, plan.seconds_left), choice.shop, 0)
   proved require every trip in plan.trips {
-    @has_only_worse_stops(trip, errand, plan.seconds_left, choice.score)
+    @has_only_worse_stops(trip, errand, plan.seconds_left, score)
   }
 
   var trip =
@@ -397,6 +398,8 @@ fn Planner.reason_for_side_stop(self, shop: ShopId, errand: Errand, slot: Slot) 
 fn Planner.choose_alone(self, errand: Errand, slot: Slot) -> Choice? {
   claim if result is some(choice) {
     @is_best_alone(errand, choice.shop, slot.number, slot.seconds_left)
+      and choice.score
+        == @score(@search_alone(errand, slot.number, slot.seconds_left), choice.shop, 0)
   }
 
   claim if result is none and @calls_for_a_trip(errand) {
