@@ -1,5 +1,12 @@
 # Notes
 
+## Open questions
+- **Should a trip be given up if an earlier one later comes to stop at its center?** Rule 18 goes by the
+  trips as they stand at the errand's turn. A later errand may then add that center to an earlier trip,
+  so the finished week goes there twice. The trip stays, since the ticket asks to keep the weeks that its
+  rules don't touch. In half a year, that's none of the caller's trips. With 40 centers, it's about 1 in
+  14,000 if households have 10 hours, and 1 in 1,800 if they have 3.
+
 ## Rules that must always hold
 1. A household visits only shops that are open, and that it knows about. It knows only those that it
    started with, and those that it learned of by travel, a neighbor's good visit or a mailing that it
@@ -55,7 +62,7 @@
   errand is taken on at most one trip in a week.
 - A due errand that has time for a trip of its own sets that against the trips already planned, as they
   stand at its turn. It joins the first whose best side stop is at least as good, by the usual rules for
-  side stops. Stops that are added to those trips afterward don't reopen the choice.
+  side stops.
 - A week is first planned a trip at a time, each with its side stops. That plan stands if it tries
   every due errand for which the household knows an open shop, or at least each one that the week
   would try without its errands of least pull.

@@ -17,24 +17,24 @@ week  know of it  visits
    8         20%     770  #######
   13         26%    1357  ############
   26         34%    2530  #######################
-  39         37%    3127  #############################
+  39         37%    3128  #############################
   52         37%    3594  #################################
-  78         38%    3944  #####################################
- 104         39%    4233  ########################################
+  78         38%    3943  #####################################
+ 104         39%    4232  ########################################
 
 second year            visits  drawn  if no anchor  mostly drawn by
 Millbrook supermarket   81665     0%         -100%  -
-Millbrook hardware      13864     4%           -5%  Millbrook supermarket
-Millbrook barber         9161    42%          -90%  Millbrook supermarket
-Millbrook pharmacy      18647    23%          -98%  Millbrook supermarket
-Millbrook bakery        42353    13%          -89%  Millbrook supermarket
-Millbrook cafe          37304   100%          -97%  Millbrook supermarket
+Millbrook hardware      13865     4%           -5%  Millbrook supermarket
+Millbrook barber         9150    42%          -90%  Millbrook supermarket
+Millbrook pharmacy      18642    23%          -98%  Millbrook supermarket
+Millbrook bakery        42377    13%          -89%  Millbrook supermarket
+Millbrook cafe          37309   100%          -97%  Millbrook supermarket
 
 visits to the center   first 13 weeks  second year
-no launch                        8414       202994
-leaflet                         16476       225510
-leaflet with vouchers           22617       229204
-talk alone                       9733       258827
+no launch                        8414       203008
+leaflet                         16479       225524
+leaflet with vouchers           22613       229219
+talk alone                       9733       258840
 ```
 `drawn` is the share of visits that the shop gained only because another shop drew the trip, with
 households' habits as they are. `if no anchor` is the change in a fork where the supermarket never
@@ -109,7 +109,7 @@ ids are positions in the town's lists. src/town.stet and src/mail.stet explain e
 | Call | What it does |
 |-|-|
 | `Simulation::new(town, behavior, seed)` | Starts a simulation, or says what's wrong with the town |
-| `run_week()` | Returns each shop's visits: main, own choice and drawn, and who drew them. It counts its missed second visits, the households that learned of the shop by travel, from neighbors and by mail, and its vouchers: received, used, lapsed and held. For each shop type, it counts the errands that are waiting, and those held back |
+| `run_week()` | Returns each shop's visits: main, own choice and drawn, and who drew them. It counts the shop's missed second visits, the households that learned of it by travel, from neighbors and by mail, and its vouchers: received, used, lapsed and held. For each shop type, it counts the errands that are waiting, and those held back |
 | `open_shop(id)`, `close_shop(id)` | Take effect from the next week |
 | `send_mailing(mailing)` | Arrives at the end of the next week that's run. To announce an opening, send it a week ahead |
 | `fork()` | Makes a copy that meets the same luck, for comparing proposals. It takes along vouchers and undelivered mail |
@@ -155,6 +155,10 @@ trip's main shop. It's then planned again, up to twice for each different pull a
 and 5 times as long if they have only one. With all 256 pulls, a busy household can take 300 times as
 long, and needs up to 256 KB of its thread's stack.
 
+Each errand that could lead a trip is first set against the week's earlier trips. That only shows in a
+household with very many. With 27 trips a week that can't be combined, it takes about 1.5 times as long
+as it otherwise would, and with 9,000 that one household's week takes over 2 seconds.
+
 Starting searches the whole map for each center and each different workplace. On that map it takes a
 second with 50 workplaces, and 20 seconds with one at every junction. With 16,000 workplaces on 40,000
 junctions it takes 100 seconds, so start once and fork.
@@ -186,7 +190,7 @@ sections after them say what they leave out.
   of its type, and for no other.
 - An errand leads a trip only if that scores more than every side stop for it on the trips already
   planned, as they stand at its turn. That covers the trips with no errand of its type, and the stops
-  within the detour limit and the time left.
+  within the detour limit and the time left. This is proved of the one step that starts a trip.
 - A due errand goes without a visit only if the plan has no room for it. At some point, the time left
   was too short for a trip to any open, known shop. And at the end, no trip without an errand of its
   type could take it as a side stop, within the detour limit and the time left.
@@ -268,11 +272,12 @@ they aren't proved. A bug there would fail the call, and might close the simulat
 - Which side stops count as drawn, and which visits are wasted. The report is proved to add up the
   visits as they're marked, whether or not those marks are right.
 - Which side stops join a trip, at which shops and in what order, and that they keep to the detour
-  limit.
+  limit. That includes which earlier trip an errand joins in place of its own.
 - Which errand goes first, and how ties are broken.
 - That a week keeps its first plan unless that costs a due errand its try, and that errands which
   aren't due get a share of the time that's left.
-- That a voucher counts for side stops, and in the week without a trip's main shop.
+- That a voucher counts for side stops, and in the week without a trip's main shop. Also that one which
+  lapses before its errand is due makes no household pass up a stop, or marks one as its own choice.
 - That a week's new shops, and a household's vouchers, are listed in the town's order.
 - That a good visit builds its shop's habit and fades its rivals', that a wasted one wears it down, and
   by how much.
@@ -286,4 +291,6 @@ only the library's types and random draws. Its drive times are also compared wit
 random maps, which may be cut off or too slow.
 tests/long_runs.tests does without it, and checks whims, awareness and a long closure over three to
 ten years. Random towns are also compared each week with forks whose shops of less pull are closed, and
-their first weeks with and without `tries_next_door`.
+their first weeks with and without `tries_next_door`. Others are searched for a drive back to a shop
+that was passed up, a voucher that moves a stop and wins none, and a second visit that loses its time to
+less pull or goes uncounted.

@@ -166,6 +166,6 @@ pub data Behavior {
   // there. If only a share of them did, it's that share of this. Neighbors have the same `home`.
   talk_chance: PerMille = 0,
   // Whether a wasted visit leads straight to a second one, at another shop of its type in the same
-  // center. Those take only the time which the week's other visits leave, with most pull first.
+  // center. Second visits share the time that the week's others leave, with most pull first.
   tries_next_door: Bool = false,
 }
