@@ -277,7 +277,7 @@ they aren't proved. A bug there would fail the call, and might close the simulat
 - That a week keeps its first plan unless that costs a due errand its try, and that errands which
   aren't due get a share of the time that's left.
 - That a voucher counts for side stops, and in the week without a trip's main shop. Also that one which
-  lapses before its errand is due makes no household pass up a stop, or marks one as its own choice.
+  lapses before its errand is due plays no part in passing up a stop, or in marking one as drawn.
 - That a week's new shops, and a household's vouchers, are listed in the town's order.
 - That a good visit builds its shop's habit and fades its rivals', that a wasted one wears it down, and
   by how much.
