@@ -1,12 +1,5 @@
 # Notes
 
-## Open questions
-- **Should a trip be given up if an earlier one later comes to stop at its center?** Rule 18 goes by the
-  trips as they stand at the errand's turn. A later errand may then add that center to an earlier trip,
-  so the finished week goes there twice. The trip stays, since the ticket asks to keep the weeks that its
-  rules don't touch. In half a year, that's none of the caller's trips. With 40 centers, it's about 1 in
-  14,000 if households have 10 hours, and 1 in 1,800 if they have 3.
-
 ## Rules that must always hold
 1. A household visits only shops that are open, and that it knows about. It knows only those that it
    started with, and those that it learned of by travel, a neighbor's good visit or a mailing that it

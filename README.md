@@ -163,6 +163,29 @@ Starting searches the whole map for each center and each different workplace. On
 second with 50 workplaces, and 20 seconds with one at every junction. With 16,000 workplaces on 40,000
 junctions it takes 100 seconds, so start once and fork.
 
+## Known limits
+These follow from the rules, and the owner has decided to keep them.
+- **A week can go to one center twice.** An errand goes by the trips as they stand at its turn. Its
+  trip isn't given up when an earlier one later comes to stop at its center. In half a year, that's
+  none of the caller's trips. With 40 centers, it's about 1 in 14,000 if households have 10 hours, and
+  1 in 1,800 if they have 3.
+- **A planned stop of less pull can take the time of a second visit.** No time is set aside for second
+  visits, so a stop for coffee can leave a household without its groceries. The report counts that in
+  `missed_second_visits`.
+- **A more appealing shop, or an errand of equal pull, can take the time of a second grocery trip.**
+  Only errands of less pull give way. A household with 84 minutes makes two trips a week to a grocer 5
+  minutes away. If a grocer that it prefers opens a minute farther off, it makes just one.
+- **A household with no trips and no commute notices no shop,** even one at its own junction. If its
+  only shop closes as the new one opens, it may never find the new one. So a study of a move needs an
+  overlap, talk or a mailing.
+- **Weeks get slower as households learn of shops, and closed or unknown shops cost time too.** One
+  large town's week took 2.3 times as long after three years. Listing 20,000 closed shops took a week
+  of 10,000 households from 0.2 seconds to 2.
+- **Rounding skews very small whims and habit gains.** With `whim_seconds` at 1, the first of two equal
+  shops gets 62% of the visits, and at 10 it gets 51%. With `good_visit_gain` at 1, a year of weekly
+  visits takes a rival's habit from 300 to 248, where that share would give 285. Both matter little at
+  the defaults.
+
 ## What's proved
 These hold for every town, and every call that runs to its end, in any week however late. The two
 sections after them say what they leave out.
