@@ -37,18 +37,18 @@ pub fn street(errands_per_week: [u16], known: [Size]) -> Town {
       Road { from: home, to: east_end, seconds: 10 * minute },
       Road { from: east_end, to: office, seconds: 10 * minute },
     ],
-    centers: [center(west_end), center(east_end)],
+    centers: [center_at(west_end), center_at(east_end)],
     shop_types: [
       ShopType { visit_seconds: 30 * minute, pull: 9, patience_weeks: 0 },
       ShopType { visit_seconds: 10 * minute, pull: 5, patience_weeks: 0 },
       ShopType { visit_seconds: 5 * minute, pull: 0, patience_weeks: 0 },
     ],
     shops: [
-      shop(west, groceries),
-      shop(west, medicine),
-      shop(east, groceries),
-      shop(east, medicine),
-      shop(east, coffee),
+      shop_in(west, groceries),
+      shop_in(west, medicine),
+      shop_in(east, groceries),
+      shop_in(east, medicine),
+      shop_in(east, coffee),
     ],
     households: [
       Household {
@@ -62,10 +62,12 @@ pub fn street(errands_per_week: [u16], known: [Size]) -> Town {
   }
 }
 
-fn center(junction: Int) -> Center {
+// It takes 2 minutes to park at, and nobody notices its shops in passing.
+pub fn center_at(junction: Int) -> Center {
   Center { junction, parking_seconds: 2 * minute, sight_seconds: 0, notice_passing: 0 }
 }
 
-fn shop(center_id: Size, shop_type: Size) -> Shop {
-  Shop { center: center_id, shop_type, appeal_seconds: 0, reliability: 1000, is_open: true }
+// It's open and always good, and has no appeal.
+pub fn shop_in(center: Size, shop_type: Size) -> Shop {
+  Shop { center, shop_type, appeal_seconds: 0, reliability: 1000, is_open: true }
 }

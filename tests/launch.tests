@@ -3,9 +3,13 @@
 import /errands { Simulation }
 import /src/mail { Mailing, Offer }
 import /src/report { ShopWeek, Week }
-import /src/samples { minute }
-import /src/town { Behavior, Center, Habit, Household, Road, Shop, ShopType, Town }
+import /src/samples { groceries, home, minute, shop_in }
+import /src/town { Behavior, Habit, Road, ShopType, Town }
 import /src/vouchers { Voucher }
+import ./kit {
+  add_shops, bakeries, first_year, grocers, knows, no_whims, run, start, strengths,
+  town_with_centers, visits, with_households,
+}
 
 const old_grocer = 0
 const new_grocer = 1
@@ -13,34 +17,11 @@ const new_grocer = 1
 // Home is 6 minutes from the old grocer and 5 from the new one, by separate roads. Each household
 // needs groceries once a week, and knows only the old grocer, where it has a settled habit.
 fn two_grocers(household_count: Size = 1) -> Town {
-  Town {
-    roads: [
-      Road { from: 0, to: 1, seconds: 6 * minute },
-      Road { from: 0, to: 2, seconds: 5 * minute },
-    ],
-    centers: [1, 2].map(junction => Center {
-      junction,
-      parking_seconds: 2 * minute,
-      sight_seconds: 0,
-      notice_passing: 0,
-    }),
-    shop_types: [ShopType { visit_seconds: 30 * minute, pull: 9, patience_weeks: 0 }],
-    shops: [shop_in(0), shop_in(1)],
-    households: List.filled(household_count, Household {
-      home: 0,
-      commute: none,
-      allowance_seconds: 600 * minute,
-      errands_per_year: [52],
-      habits: [Habit { shop: old_grocer, strength: 1000 }],
-    }),
-  }
+  var town = town_with_centers([6, 5])
+  add_shops(edit town, grocers, [0, 1])
+  town.households[0].habits = [Habit { shop: old_grocer, strength: 1000 }]
+  with_households(town, household_count)
 }
-
-fn shop_in(center: Size) -> Shop {
-  Shop { center, shop_type: 0, appeal_seconds: 0, reliability: 1000, is_open: true }
-}
-
-fn start(town: Town) -> Simulation { Simulation.new(town, Behavior { whim_seconds: 0 }, 1) }
 
 fn leaflet() -> Mailing {
   Mailing { shop: new_grocer, households: [0], read_chance: 1000 }
@@ -52,38 +33,20 @@ fn mailed(town: Town, mailing: Mailing) -> Simulation {
   simulation
 }
 
-fn run(edit simulation: Simulation, weeks: Size) -> List<Week> {
-  List.filled_by(weeks, _ => simulation.run_week())
-}
-
-fn first_year(town: Town, mailing: Mailing) -> List<Week> {
-  var simulation = mailed(town, mailing)
-  run(edit simulation, 52)
-}
-
-// The visits to the old grocer, and to the new one.
-fn visits(weeks: [Week]) -> List<Int> {
-  [old_grocer, new_grocer].map(id => weeks.sum(week => week.shops[id].visits))
-}
-
 // The households that learned of a shop by travel, from neighbors, and by mail.
 fn learners(shop: ShopWeek) -> List<Int> {
   [shop.learned_by_travel, shop.learned_from_neighbors, shop.learned_by_mail]
 }
 
-fn knows(simulation: Simulation, household: Size, shop: Size) -> Bool {
-  simulation.habits(household).any(habit => habit.shop == shop)
-}
-
 test "a mailing makes a shop known, but doesn't break a habit" {
-  weeks = first_year(two_grocers(), leaflet())
+  weeks = first_year(mailed(two_grocers(), leaflet()))
   expect learners(weeks[0].shops[new_grocer]) == [0, 0, 1]
     and weeks[0].shops[new_grocer].known_by == 1
   expect visits(weeks) == [52, 0]
 
   var town = two_grocers()
   town.households[0].habits[0].strength = 200
-  expect visits(first_year(town, leaflet())) == [52, 0]
+  expect visits(first_year(mailed(town, leaflet()))) == [52, 0]
 }
 
 test "a mailing teaches nobody who knows the shop, and leaves their habit alone" {
@@ -92,7 +55,7 @@ test "a mailing teaches nobody who knows the shop, and leaves their habit alone"
   simulation.send_mailing(leaflet())
   simulation.send_mailing(Mailing { ..leaflet(), shop: old_grocer })
   expect simulation.run_week().shops.map(learners) == [[0, 0, 0], [0, 0, 0]]
-  expect simulation.habits(0).map(habit => habit.strength) == [1000, 0]
+  expect strengths(simulation) == [1000, 0]
 }
 
 test "a mailing arrives after the week's visits, and may announce a shop that's closed" {
@@ -108,8 +71,8 @@ test "a mailing arrives after the week's visits, and may announce a shop that's 
 
 test "shops that are learned in one week are known in the town's order, and travel counts first" {
   var town = two_grocers()
-  town.shops += [shop_in(0), shop_in(0), shop_in(1)]
-  var simulation = Simulation.new(town, Behavior { notice_on_foot: 1000 }, 1)
+  town.shops += [shop_in(0, groceries), shop_in(0, groceries), shop_in(1, groceries)]
+  var simulation = start(town, Behavior { notice_on_foot: 1000 })
   for shop in [4, 3, 1] { simulation.send_mailing(Mailing { ..leaflet(), shop }) }
   expect simulation.run_week().shops.map(learners)
     == [[0, 0, 0], [0, 0, 1], [1, 0, 0], [1, 0, 0], [0, 0, 1]]
@@ -150,7 +113,7 @@ test "a mailing is read as often as it says, and a higher chance never loses a r
 
 test "one week's mailings act as one leaflet, and the next week's find other readers" {
   var town = two_grocers(1000)
-  town.shops.push(shop_in(1))
+  town.shops.push(shop_in(1, groceries))
   var simulation = start(town)
   mailing = Mailing { shop: new_grocer, households: everyone(1000), read_chance: 500 }
   first = readers(simulation, mailing)
@@ -185,7 +148,7 @@ fn year_of(first_weeks: [(Int, Int, Int, Int)]) -> List<(Int, Int, Int, Int)> {
 }
 
 test "a voucher that only ties with a habit lapses at the end of its last week" {
-  weeks = first_year(two_grocers(), with_voucher(8 * minute, 4))
+  weeks = first_year(mailed(two_grocers(), with_voucher(8 * minute, 4)))
   expect visits(weeks) == [52, 0]
   expect vouchers(weeks) == year_of([received, held, held, held, lapsed])
 }
@@ -239,28 +202,28 @@ test "a regular uses one voucher up before the next arrives, even in its last we
 }
 
 test "a voucher that outweighs a settled habit wins one visit" {
-  weeks = first_year(two_grocers(), with_voucher(8 * minute + 1, 4))
+  weeks = first_year(mailed(two_grocers(), with_voucher(8 * minute + 1, 4)))
   expect visits(weeks) == [51, 1] and vouchers(weeks) == year_of([received, used])
 }
 
 test "a small voucher wins a household with a weak habit for good" {
   var town = two_grocers()
   town.households[0].habits[0].strength = 200
-  weeks = first_year(town, with_voucher(minute, 4))
+  weeks = first_year(mailed(town, with_voucher(minute, 4)))
   expect visits(weeks) == [1, 51] and vouchers(weeks) == year_of([received, used])
 }
 
 test "a voucher counts for just the oldest errand" {
   var town = two_grocers()
   town.households[0].errands_per_year = [104]
-  weeks = first_year(town, with_voucher(20 * minute, 3))
+  weeks = first_year(mailed(town, with_voucher(20 * minute, 3)))
   expect visits(weeks[1..2]) == [1, 1] and visits(weeks) == [103, 1]
 }
 
 test "a wasted visit doesn't use a voucher up" {
   var town = two_grocers()
   town.shops[new_grocer].reliability = 0
-  weeks = first_year(town, with_voucher(20 * minute, 3))
+  weeks = first_year(mailed(town, with_voucher(20 * minute, 3)))
   expect weeks.map(week => week.shops[new_grocer].visits) == [0, 1, 1, 1] + List.filled(48, 0)
   expect vouchers(weeks) == year_of([received, held, held, lapsed])
 }
@@ -274,18 +237,19 @@ test "a voucher gives no extra time" {
   var town = two_grocers()
   town.roads[1].seconds = 8 * minute
   town.households[0].allowance_seconds = 48 * minute - 1
-  short = first_year(town, with_voucher(20 * minute, 4))
+  short = first_year(mailed(town, with_voucher(20 * minute, 4)))
   expect visits(short) == [52, 0]
   expect vouchers(short) == year_of([received, held, held, held, lapsed])
 
   town.households[0].allowance_seconds += 1
-  expect vouchers(first_year(town, with_voucher(20 * minute, 4))) == year_of([received, used])
+  expect vouchers(first_year(mailed(town, with_voucher(20 * minute, 4))))
+    == year_of([received, used])
 }
 
 test "a voucher makes no errand due" {
   var town = two_grocers()
   town.shop_types[0].patience_weeks = 3
-  weeks = first_year(town, with_voucher(20 * minute, 4))
+  weeks = first_year(mailed(town, with_voucher(20 * minute, 4)))
   expect visits(weeks[..3]) == [0, 0] and vouchers(weeks) == year_of([received, held, held, used])
 }
 
@@ -303,24 +267,22 @@ test "a good visit for a later errand uses a voucher up, though it didn't count 
 test "a voucher counts for a side stop, and in the week without the main shop" {
   // There's a bakery beside each grocer, and the household knows all four shops.
   var town = two_grocers()
-  old_bakery = 2
-  town.shop_types.push(ShopType { visit_seconds: 5 * minute, pull: 2, patience_weeks: 0 })
-  town.shops += [0, 1].map(center => Shop { ..shop_in(center), shop_type: 1 })
-  town.households[0].errands_per_year = [52, 52]
-  town.households[0].habits += [1, 2, 3].map(shop => Habit { shop, strength: 0 })
+  (old_bakery, new_bakery) = (2, 3)
+  town.households[0].habits.push(Habit { shop: new_grocer, strength: 0 })
+  add_shops(edit town, ShopType { ..bakeries, visit_seconds: 5 * minute }, [0, 1])
   town.shops[old_bakery].appeal_seconds = 3 * minute
-  expect first_year(town, leaflet())[1].shops[old_bakery].drawn_visits == 1
+  expect first_year(mailed(town, leaflet()))[1].shops[old_bakery].drawn_visits == 1
 
   // With the old grocer closed, it would now make a trip for its bread.
-  loyal = first_year(town, Mailing { ..with_voucher(20 * minute, 1), shop: old_bakery })
+  loyal = first_year(mailed(town, Mailing { ..with_voucher(20 * minute, 1), shop: old_bakery }))
   expect loyal[1].shops[old_bakery].own_choice_visits == 1
 
-  lured = first_year(town, Mailing { ..with_voucher(20 * minute, 1), shop: 3 })
+  lured = first_year(mailed(town, Mailing { ..with_voucher(20 * minute, 1), shop: new_bakery }))
   expect lured[1].shops.map(shop => shop.main_visits) == [1, 0, 0, 1]
 }
 
 fn with_talk(town: Town, talk_chance: Int) -> Simulation {
-  Simulation.new(town, Behavior { whim_seconds: 0, talk_chance }, 1)
+  start(town, Behavior { ..no_whims, talk_chance })
 }
 
 // The first households know only the new grocer, with no habit.
@@ -335,7 +297,7 @@ fn with_customers(take town: Town, count: Size) -> Town {
 // Households 0 and 1 are neighbors, and household 2 lives a minute from them.
 fn two_neighbors() -> Town {
   var town = with_customers(two_grocers(3), 1)
-  town.roads.push(Road { from: 0, to: 3, seconds: minute })
+  town.roads.push(Road { from: home, to: 3, seconds: minute })
   town.households[2].home = 3
   town
 }
@@ -396,8 +358,8 @@ test "a share of less than a thousandth still spreads the word" {
 test "a household isn't its own neighbor" {
   // In each of these pairs, the one neighbor is the whole share.
   var town = with_customers(two_grocers(200), 100)
-  for id, edit household in town.households { household.home = 10 + id % 100 }
-  town.roads += List.filled_by(100, pair => Road { from: 0, to: 10 + pair, seconds: minute })
+  for id, edit household in town.households { household.home = 100 + id % 100 }
+  town.roads += List.filled_by(100, pair => Road { from: home, to: 100 + pair, seconds: minute })
   var simulation = with_talk(town, 1000)
   expect simulation.run_week().shops.map(learners) == [[0, 100, 0], [0, 100, 0]]
 }
