@@ -7,6 +7,8 @@ import /src/samples { center_at, home, minute, shop_in }
 import /src/town { Behavior, Habit, Household, Road, ShopType, Town }
 
 pub const grocers = ShopType { visit_seconds: 30 * minute, pull: 9, patience_weeks: 0 }
+pub const barbers = ShopType { visit_seconds: 30 * minute, pull: 6, patience_weeks: 0 }
+pub const pharmacies = ShopType { visit_seconds: 10 * minute, pull: 5, patience_weeks: 0 }
 pub const bakeries = ShopType { visit_seconds: 8 * minute, pull: 2, patience_weeks: 0 }
 pub const cafes = ShopType { visit_seconds: 10 * minute, pull: 0, patience_weeks: 0 }
 
@@ -50,6 +52,11 @@ pub fn add_shops(
   town.households[0].errands_per_year.push(errands_per_year)
 }
 
+// Sets how many errands the household has in a year for shops of this one's type.
+pub fn set_errands(edit town: Town, shop: Size, per_year: u16) {
+  town.households[0].errands_per_year[town.shops[shop].shop_type] = per_year
+}
+
 // The town with this many copies of its household.
 pub fn with_households(take town: Town, count: Size) -> Town {
   town.households = List.filled(count, town.households[0])
@@ -58,6 +65,9 @@ pub fn with_households(take town: Town, count: Size) -> Town {
 
 // Households always take the best shop.
 pub const no_whims = Behavior { whim_seconds: 0 }
+
+// Nor do they notice the other shops in a center where they stop.
+pub const unobservant = Behavior { ..no_whims, notice_on_foot: 0 }
 
 pub fn start(town: Town, behavior: Behavior = no_whims) -> Simulation {
   Simulation.new(town, behavior, 1)
@@ -72,6 +82,23 @@ pub fn first_year(take simulation: Simulation) -> List<Week> { run(edit simulati
 // Each shop's visits in these weeks, in the town's order.
 pub fn visits(weeks: [Week]) -> List<Int> {
   List.filled_by(weeks[0].shops.size, id => weeks.sum(week => week.shops[id].visits))
+}
+
+// A trip's minutes, and its shops in the order that they're visited.
+pub type Route = (Int, List<Size>)
+
+// The first household's latest trips.
+pub fn routes(simulation: Simulation) -> List<Route> {
+  simulation.trips(0).map(trip => {
+    expect trip.seconds % minute == 0
+    (trip.seconds / minute, trip.visits.map(visit => visit.shop))
+  })
+}
+
+pub fn first_routes(town: Town, behavior: Behavior = no_whims) -> List<Route> {
+  var simulation = start(town, behavior)
+  _ = simulation.run_week()
+  routes(simulation)
 }
 
 pub fn knows(simulation: Simulation, household: Size, shop: Size) -> Bool {

@@ -1,80 +1,63 @@
 // Rival shops that stand side by side, in a town that's small enough to work out by hand.
 
-import /errands { Simulation }
 import /src/mail { Mailing, Offer }
 import /src/samples { minute }
-import /src/town { Behavior, Center, Habit, Household, Road, Shop, ShopType, Town }
+import /src/town { Behavior, Center, Habit, Household, Town }
+import ./kit {
+  add_shops, cafes, first_routes, grocers, pharmacies, routes, set_errands, start, strengths,
+  town_with_centers, unobservant, with_households,
+}
 
-// The grocers, and then the pharmacies.
+// Grocers.
 const a = 0
 const b = 1
 const c = 2
+
+// Pharmacies.
 const p = 3
 const q = 4
+
+// Cafes.
+const x = 5
+const y = 6
+
+const switch_off = unobservant
+const switch_on = Behavior { ..switch_off, tries_next_door: true }
 
 // One center is 5 minutes from home. Every visit to grocer A is wasted, and none to B or C. The
 // household needs groceries once a week. It has a settled habit for A, and also knows B.
 fn three_grocers() -> Town {
-  Town {
-    roads: [Road { from: 0, to: 1, seconds: 5 * minute }],
-    centers: [
-      Center { junction: 1, parking_seconds: 2 * minute, sight_seconds: 0, notice_passing: 0 },
-    ],
-    shop_types: [ShopType { visit_seconds: 30 * minute, pull: 9, patience_weeks: 0 }],
-    shops: [shop(0, reliability: 0), shop(0), shop(0)],
-    households: [
-      Household {
-        home: 0,
-        commute: none,
-        allowance_seconds: 600 * minute,
-        errands_per_year: [52],
-        habits: [Habit { shop: a, strength: 1000 }, Habit { shop: b, strength: 0 }],
-      },
-    ],
-  }
-}
-
-// It also needs medicine once a week. Its habit is for P, where every visit is wasted.
-fn with_pharmacies() -> Town {
-  var town = three_grocers()
-  town.shop_types.push(ShopType { visit_seconds: 10 * minute, pull: 5, patience_weeks: 0 })
-  town.shops += [shop(1, reliability: 0), shop(1)]
-  town.households[0].errands_per_year.push(52)
-  town.households[0].habits += [Habit { shop: p, strength: 1000 }, Habit { shop: q, strength: 0 }]
+  var town = town_with_centers([5])
+  add_shops(edit town, grocers, [0, 0, 0])
+  town.shops[a].reliability = 0
+  town.households[0].habits = [Habit { shop: a, strength: 1000 }, Habit { shop: b, strength: 0 }]
   town
 }
 
-fn shop(shop_type: Size, reliability: Int = 1000) -> Shop {
-  Shop { center: 0, shop_type, appeal_seconds: 0, reliability, is_open: true }
+// The center also has the pharmacies and the cafes, and the household has a weekly errand for one
+// of those pairs. Its habit is for the first of the pair, where every visit is wasted.
+fn with_errand_for(usual: Size, rival: Size) -> Town {
+  var town = three_grocers()
+  add_shops(edit town, pharmacies, [0, 0], errands_per_year: 0)
+  add_shops(edit town, cafes, [0, 0], errands_per_year: 0)
+  set_errands(edit town, usual, per_year: 52)
+  town.shops[usual].reliability = 0
+  town.households[0].habits = three_grocers().households[0].habits
+    + [Habit { shop: usual, strength: 1000 }, Habit { shop: rival, strength: 0 }]
+  town
 }
 
-const switch_off = Behavior { whim_seconds: 0, notice_on_foot: 0 }
-const switch_on = Behavior { ..switch_off, tries_next_door: true }
+fn with_medicine() -> Town { with_errand_for(p, q) }
 
-fn start(town: Town, behavior: Behavior = switch_on) -> Simulation {
-  Simulation.new(town, behavior, 1)
-}
-
-// The minutes and the shops of each of the first household's latest trips.
-fn routes(simulation: Simulation) -> List<(Int, List<Size>)> {
-  simulation.trips(0).map(trip => {
-    expect trip.seconds % minute == 0
-    (trip.seconds / minute, trip.visits.map(visit => visit.shop))
-  })
-}
-
-fn first_routes(town: Town) -> List<(Int, List<Size>)> {
-  var simulation = start(town)
-  _ = simulation.run_week()
-  routes(simulation)
-}
-
-fn strengths(simulation: Simulation) -> List<Int> {
-  simulation.habits(0).map(habit => Int(habit.strength))
+// Coffee is never worth a trip.
+fn with_coffee(allowance_minutes: Int) -> Town {
+  var town = with_errand_for(x, y)
+  town.households[0].allowance_seconds = allowance_minutes * minute
+  town
 }
 
 test "a wasted visit leads next door, and the shop that failed gets the credit" {
-  var simulation = start(three_grocers())
+  var simulation = start(three_grocers(), switch_on)
   week = simulation.run_week()
   expect routes(simulation) == [(72, [a, b])]
   expect simulation.trips(0)[0].visits.map(visit => visit.reason) == [:main_purpose, :drawn]
@@ -100,25 +83,25 @@ test "a second visit takes a wasted one, and an open, known rival in the very sa
     }
   }
 
-  expect first_routes(town) == [(42, [a])]
+  expect first_routes(town, switch_on) == [(42, [a])]
 }
 
 test "another center isn't next door, even if it takes no time to get there" {
   var town = three_grocers()
   town.centers.push(Center { ..town.centers[0], parking_seconds: 0 })
   town.shops[b].center = 1
-  expect first_routes(town) == [(42, [a])]
+  expect first_routes(town, switch_on) == [(42, [a])]
 }
 
 test "the best rival gets the visit, or else the one known longest, and there's no third try" {
   var town = three_grocers()
   town.households[0].habits.insert(1, Habit { shop: c, strength: 0 })
-  expect first_routes(town) == [(72, [a, c])]
+  expect first_routes(town, switch_on) == [(72, [a, c])]
   town.shops[b].appeal_seconds = 1
-  expect first_routes(town) == [(72, [a, b])]
+  expect first_routes(town, switch_on) == [(72, [a, b])]
 
   town.shops[b].reliability = 0
-  var simulation = start(town)
+  var simulation = start(town, switch_on)
   week = simulation.run_week()
   expect routes(simulation) == [(72, [a, b])]
   expect week.shops[c].visits == 0 and week.waiting_errands == 1
@@ -126,7 +109,7 @@ test "the best rival gets the visit, or else the one known longest, and there's 
 }
 
 test "a voucher sways the second visit, which uses it" {
-  var simulation = start(three_grocers())
+  var simulation = start(three_grocers(), switch_on)
   voucher = Offer { worth_seconds: 2 * minute, weeks: 4 }
   simulation.send_mailing(Mailing { shop: c, households: [0], read_chance: 1000, voucher })
   _ = simulation.run_week()
@@ -136,9 +119,9 @@ test "a voucher sways the second visit, which uses it" {
 }
 
 test "a wasted side stop leads next door too, and keeps its own mark" {
-  var town = with_pharmacies()
+  var town = with_medicine()
   town.shops[a].reliability = 1000
-  var simulation = start(town), without = start(town, switch_off)
+  var simulation = start(town, switch_on), without = start(town, switch_off)
   shops = simulation.run_week().shops
   expect routes(simulation) == [(62, [p, q, a])]
   expect shops[p].own_choice_visits == 1 and without.run_week().shops[p].own_choice_visits == 1
@@ -148,7 +131,7 @@ test "a wasted side stop leads next door too, and keeps its own mark" {
 test "each of a week's errands gets its own second visit" {
   var town = three_grocers()
   town.households[0].errands_per_year = [104]
-  var simulation = start(town)
+  var simulation = start(town, switch_on)
   rival = simulation.run_week().shops[b]
   expect routes(simulation) == [(72, [a, b]), (72, [a, b])]
   expect rival.visits == 2 and rival.drawn_by == Map.of_pairs([(a, 2)])
@@ -166,8 +149,8 @@ test "a good second visit is talked about" {
 test "of 10,000 households, just those whose visit was wasted go next door" {
   var town = three_grocers()
   for id in [a, b] { town.shops[id].reliability = 800 }
-  town.households = List.filled(10_000, town.households[0])
-  var simulation = start(town), without = start(town, switch_off)
+  town = with_households(town, 10_000)
+  var simulation = start(town, switch_on), without = start(town, switch_off)
   week = simulation.run_week()
   wasted = without.run_week().shops[a].wasted_visits
   expect week.shops[a].visits == 10_000 and week.shops[a].wasted_visits == wasted
@@ -178,82 +161,74 @@ test "of 10,000 households, just those whose visit was wasted go next door" {
 test "a second visit may use the very last second of the allowance, and no more" {
   var town = three_grocers()
   town.households[0].allowance_seconds = 72 * minute
-  expect first_routes(town) == [(72, [a, b])]
+  expect first_routes(town, switch_on) == [(72, [a, b])]
   town.households[0].allowance_seconds -= 1
-  expect first_routes(town) == [(42, [a])]
+  expect first_routes(town, switch_on) == [(42, [a])]
 }
 
 test "a second visit never takes a later trip's time, and an earlier one comes first" {
   var town = three_grocers()
   town.households[0].errands_per_year = [104]
   town.households[0].allowance_seconds = 114 * minute - 1
-  expect first_routes(town) == [(42, [a]), (42, [a])]
+  expect first_routes(town, switch_on) == [(42, [a]), (42, [a])]
   town.households[0].allowance_seconds += 1
-  expect first_routes(town) == [(72, [a, b]), (42, [a])]
+  expect first_routes(town, switch_on) == [(72, [a, b]), (42, [a])]
 }
 
 test "the time that's left goes to the second visits with most pull that fit" {
-  var town = with_pharmacies()
+  var town = with_medicine()
   town.households[0].allowance_seconds = 92 * minute
-  expect first_routes(town) == [(92, [p, q, a, b])]
+  expect first_routes(town, switch_on) == [(92, [p, q, a, b])]
   town.households[0].allowance_seconds -= 1
-  expect first_routes(town) == [(82, [p, a, b])]
+  expect first_routes(town, switch_on) == [(82, [p, a, b])]
 
   // Now groceries are the side stop and come first, but medicine has more pull.
   town.shop_types[1].pull = 10
   town.households[0].allowance_seconds = each(62, 91) * minute
-  expect first_routes(town) == [(62, [a, p, q])]
-}
-
-// P and Q are cafes here, and coffee is never worth a trip.
-fn with_cafes(allowance_minutes: Int) -> Town {
-  var town = with_pharmacies()
-  town.shop_types[1].pull = 0
-  town.households[0].allowance_seconds = allowance_minutes * minute
-  town
+  expect first_routes(town, switch_on) == [(62, [a, p, q])]
 }
 
 test "a second try for groceries comes before one for coffee, which gets any time that it can't use" {
-  expect first_routes(with_cafes(61)) == [(52, [p, a])]
-  expect first_routes(with_cafes(each(62, 81))) == [(62, [p, q, a])]
-  expect first_routes(with_cafes(each(82, 91))) == [(82, [p, a, b])]
-  expect first_routes(with_cafes(92)) == [(92, [p, q, a, b])]
+  expect first_routes(with_coffee(61), switch_on) == [(52, [x, a])]
+  expect first_routes(with_coffee(each(62, 81)), switch_on) == [(62, [x, y, a])]
+  expect first_routes(with_coffee(each(82, 91)), switch_on) == [(82, [x, a, b])]
+  expect first_routes(with_coffee(92), switch_on) == [(92, [x, y, a, b])]
 }
 
 test "between equal pulls, the earlier visit gets its second try" {
-  var town = with_cafes(82)
-  town.shop_types[1].pull = 9
-  expect first_routes(town) == [(62, [p, q, a])]
+  var town = with_coffee(82)
+  town.shop_types[town.shops[x].shop_type].pull = 9
+  expect first_routes(town, switch_on) == [(62, [x, y, a])]
 }
 
 test "a later trip's groceries come before an earlier trip's coffee" {
-  var town = with_cafes(52 + 42 + 2 * 30)
+  var town = with_coffee(52 + 42 + 2 * 30)
   town.households[0].errands_per_year[0] = 104
-  expect first_routes(town) == [(82, [p, a, b]), (72, [a, b])]
+  expect first_routes(town, switch_on) == [(82, [x, a, b]), (72, [a, b])]
 }
 
 // The shop of each second visit that was missed in the first week.
-fn first_missed(town: Town, behavior: Behavior = switch_on) -> List<Size> {
-  var simulation = start(town, behavior), missed = List<Size>()
+fn first_missed(town: Town) -> List<Size> {
+  var simulation = start(town, switch_on), missed = List<Size>()
   for id, each in simulation.run_week().shops { missed.grow_by(each.missed_second_visits, id) }
   missed
 }
 
 test "a second visit that there's no time for is counted as missed" {
-  expect first_missed(with_cafes(61)) == [b, q]
-  expect first_missed(with_cafes(each(62, 81))) == [b]
-  expect first_missed(with_cafes(each(82, 91))) == [q]
-  expect first_missed(with_cafes(92)).is_empty()
+  expect first_missed(with_coffee(61)) == [b, y]
+  expect first_missed(with_coffee(each(62, 81))) == [b]
+  expect first_missed(with_coffee(each(82, 91))) == [y]
+  expect first_missed(with_coffee(92)).is_empty()
 }
 
 test "between equal pulls the later one is missed, and with the switch off none is" {
-  var town = with_cafes(82)
-  town.shop_types[1].pull = 9
+  var town = with_coffee(82)
+  town.shop_types[town.shops[x].shop_type].pull = 9
   expect first_missed(town) == [b]
 
-  var simulation = start(with_cafes(82), switch_off)
+  var simulation = start(with_coffee(82), switch_off)
   expect simulation.run_week().shops.all(each => each.missed_second_visits == 0)
-  expect routes(simulation) == [(52, [p, a])]
+  expect routes(simulation) == [(52, [x, a])]
 }
 
 test "each errand's missed visit counts at just the shop that it would have picked, if any" {
@@ -269,24 +244,24 @@ test "each errand's missed visit counts at just the shop that it would have pick
 }
 
 test "a missed visit changes nothing else, and is counted only in its week" {
-  var simulation = start(with_cafes(61)), without = start(with_cafes(61), switch_off)
+  var simulation = start(with_coffee(61), switch_on), without = start(with_coffee(61), switch_off)
   var week = simulation.run_week()
-  for id in [b, q] { week.shops[id].missed_second_visits -= 1 }
+  for id in [b, y] { week.shops[id].missed_second_visits -= 1 }
   expect week == without.run_week() and simulation.habits(0) == without.habits(0)
 
-  for id in [a, p] { simulation.close_shop(id) }
+  for id in [a, x] { simulation.close_shop(id) }
   expect simulation.run_week().shops.all(each => each.missed_second_visits == 0)
 }
 
 test "of 10,000 households, the report shows those whose coffee left no time to go next door" {
-  var town = with_cafes(72)
+  var town = with_coffee(72)
   for id in [a, b] { town.shops[id].reliability = 800 }
-  town.shops[p].reliability = 1000
-  town.shops.truncate(q)
-  town.households[0].habits = [a, b, p].map(id => Habit { shop: id, strength: 1000 * Int(id == a) })
-  town.households = List.filled(10_000, town.households[0])
-  var simulation = start(town), without_cafe = start(town)
-  without_cafe.close_shop(p)
+  town.shops[x].reliability = 1000
+  town.shops.truncate(y)
+  town.households[0].habits = [a, b, x].map(id => Habit { shop: id, strength: 1000 * Int(id == a) })
+  town = with_households(town, 10_000)
+  var simulation = start(town, switch_on), without_cafe = start(town, switch_on)
+  without_cafe.close_shop(x)
 
   busy = simulation.run_week().shops
   wasted = busy[a].wasted_visits
