@@ -2,11 +2,8 @@
 
 part of planner
 
-// A week's trips so far, the ids of the errands that they try, and the time that they leave.
+// A week's trips so far, the ids of the errands that they try, and the time that they all leave.
 data Plan { trips: List<Trip>, tried: Set<Size>, seconds_left: Int }
-
-// A trip's place in the week: how many came before it, and the time that they left.
-data Slot { number: Size, seconds_left: Int }
 
 // These errands in the order that they get their turns.
 fn Planner.agenda(self, errands: [Errand]) -> List<Errand> {
@@ -25,42 +22,63 @@ fn Planner.add_trips(self, edit plan: Plan, errands: [Errand]) {
   agenda = @agenda(errands)
   for at, errand in agenda {
     invariant @is_sound(agenda, plan)
+    invariant every id in old plan.tried { plan.tried.has(id) }
 
     // A later trip or stop never undoes an earlier errand's turn.
     invariant @tries_due_errands(agenda[..at], plan.trips)
 
     if plan.tried.has(errand.id) or not @is_due(errand) { continue }
 
-    slot = Slot { number: plan.trips.size, seconds_left: plan.seconds_left }
-    choice = @choose_alone(errand, slot) else continue
-    if @find_stop(plan.trips, errand, plan.seconds_left, choice.score) is some(stop) {
-      @add_late_stop(edit plan, agenda, stop)
-      continue
+    number = plan.trips.size
+    own_trip = @choose_own_trip(errand, number, plan.seconds_left) else continue
+    if @find_stop_as_good(plan, errand, own_trip.score) is some(stop) {
+      @add_side_stop(edit plan, stop)
+    } else {
+      @start_trip(edit plan, errand, own_trip)
+      @offer_trip(edit plan, number, agenda)
     }
-
-    var trip = @new_trip(plan, errand, choice)
-    plan.tried.add(errand.id)
-    @add_side_stops(edit trip, edit plan.tried, agenda, slot)
-
-    prove @is_well_led(trip, plan.trips.size, plan.seconds_left)
-    prove @is_seen_to(errand, plan.trips + [trip])
-    proof one_more_trip(self, plan.trips, trip)
-    plan.seconds_left -= trip.seconds
-    plan.trips.push(trip)
   }
 
   @add_late_stops(edit plan, agenda)
 }
 
-// Starts the plan's next trip. Every trip begins here, so none is made where a side stop would do.
-fn Planner.new_trip(self, plan: Plan, errand: Errand, choice: Choice) -> Trip {
-  spec score = @score(@search_alone(errand, plan.trips.size, plan.seconds_left), choice.shop, 0)
+// The errand's best stop on the first trip where that scores at least this much.
+fn Planner.find_stop_as_good(self, plan: Plan, errand: Errand, score: Int) -> SideStop? {
+  claim if result is some(stop) { stop.errand == errand and @can_take(plan, stop) }
+  claim if result is none {
+    every trip in plan.trips {
+      @has_only_worse_stops(trip, errand, plan.seconds_left, score)
+    }
+  }
+
+  for trip_number, trip in plan.trips {
+    if has_errand_of_type(trip, errand.shop_type) { continue }
+    choice = @choose_side_stop(trip, errand, plan.seconds_left) else continue
+    if choice.score >= score { return SideStop { errand, trip_number, choice } }
+  }
+
+  none
+}
+
+// Every trip begins here, so none is made where a side stop would do.
+fn Planner.start_trip(self, edit plan: Plan, errand: Errand, choice: Choice) {
   proved require every trip in plan.trips {
+    score = @score(@search_alone(errand, plan.trips.size, plan.seconds_left), choice.shop, 0)
     @has_only_worse_stops(trip, errand, plan.seconds_left, score)
   }
 
-  var trip =
-    Trip.empty(@start_of(Slot { number: plan.trips.size, seconds_left: plan.seconds_left }))
+  proved require @is_consistent(plan), @calls_for_a_trip(errand), not plan.tried.has(errand.id)
+  proved require @is_best_alone(errand, choice.shop, plan.trips.size, plan.seconds_left)
+  claim @is_consistent(plan), @builds_on(old plan, plan, [errand]), @is_seen_to(errand, plan.trips)
+  claim plan.trips.size == (old plan.trips).size + 1
+
+  var trip = Trip.empty(@start_of(plan.trips.size))
   trip.add(@town, @around, choice.leg, @visit(choice.shop, errand, :main_purpose))
-  trip
+
+  prove @is_well_led(trip, plan.trips.size, plan.seconds_left)
+  prove @is_seen_to(errand, plan.trips + [trip])
+  proof one_more_trip(self, plan.trips, trip)
+  plan.tried.add(errand.id)
+  plan.seconds_left -= trip.seconds
+  plan.trips.push(trip)
 }

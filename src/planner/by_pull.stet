@@ -41,7 +41,7 @@ fn Planner.reconcile(self, errands: [Errand], take first: Plan, take without: Pl
 
   if not @misses_one(errands.filter(errand => without.tried.has(errand.id)), first) { return first }
 
-  @offer_trips(edit without, errands)
+  @offer_trips_to_least(edit without, errands)
   @add_trips(edit without, errands)
   without
 }
@@ -61,7 +61,7 @@ fn Planner.without_least(self, errands: [Errand]) -> List<Errand> {
 }
 
 // Lets the errands of least pull join the trips that were planned without them, as side stops.
-fn Planner.offer_trips(self, edit plan: Plan, errands: [Errand]) {
+fn Planner.offer_trips_to_least(self, edit plan: Plan, errands: [Errand]) {
   proved require @is_sound(errands, plan)
   claim @is_sound(errands, plan)
   claim every id in old plan.tried { plan.tried.has(id) }
@@ -71,11 +71,6 @@ fn Planner.offer_trips(self, edit plan: Plan, errands: [Errand]) {
   for number in 0..plan.trips.size {
     invariant @is_sound(errands, plan)
 
-    spec before = plan.trips
-    edit trip = plan.trips[number]
-    slot = Slot { number, seconds_left: plan.seconds_left + trip.seconds }
-    @add_side_stops(edit trip, edit plan.tried, agenda, slot)
-    plan.seconds_left = slot.seconds_left - trip.seconds
-    proof one_longer_trip(self, before, plan.trips, number)
+    @offer_trip(edit plan, number, agenda)
   }
 }

@@ -3,24 +3,27 @@
 part of planner
 
 // The best shop for a trip that's made for this errand alone, if it's ever worth one.
-fn Planner.choose_alone(self, errand: Errand, slot: Slot) -> Choice? {
+fn Planner.choose_own_trip(self, errand: Errand, trip_number: Size, spare_seconds: Int) -> Choice? {
   claim if result is some(choice) {
-    @is_best_alone(errand, choice.shop, slot.number, slot.seconds_left)
-      and choice.score
-        == @score(@search_alone(errand, slot.number, slot.seconds_left), choice.shop, 0)
+    @is_best_alone(errand, choice.shop, trip_number, spare_seconds)
+      and choice.score == @score(@search_alone(errand, trip_number, spare_seconds), choice.shop, 0)
   }
 
   claim if result is none and @calls_for_a_trip(errand) {
-    @has_nowhere_to_go(errand, slot.number, slot.seconds_left)
+    @has_nowhere_to_go(errand, trip_number, spare_seconds)
   }
 
   if @type_of(errand).pull == 0 { return none }
-  @choose(Trip.empty(@start_of(slot)), errand, slot.seconds_left, slot.seconds_left)
+  @choose(Trip.empty(@start_of(trip_number)), errand, spare_seconds, spare_seconds)
+}
+
+fn Planner.choose_side_stop(self, trip: Trip, errand: Errand, spare_seconds: Int) -> Choice? {
+  @choose(trip, errand, spare_seconds, @behavior.detour_seconds)
 }
 
 // Going on the way home from work is never slower, so the week's first trips do.
-fn Planner.start_of(self, slot: Slot) -> Start {
-  if @household.commute is some(commute) and slot.number < commute.errand_days {
+fn Planner.start_of(self, trip_number: Size) -> Start {
+  if @household.commute is some(commute) and trip_number < commute.errand_days {
     :work
   } else {
     :home

@@ -73,22 +73,41 @@ spec fn Planner.has_only_worse_stops(
 }
 
 // The stop is at an open, known shop, and fits the detour and the time.
-spec fn Planner.can_take(self, trips: [Trip], stop: LateStop, seconds_left: Int) -> Bool {
-  trip = trips.get(stop.trip_number) else return false
-  @allows(@search_beside(trip, stop.errand, seconds_left), stop.choice.shop, stop.choice.leg)
+spec fn Planner.can_take(self, plan: Plan, stop: SideStop) -> Bool {
+  trip = plan.trips.get(stop.trip_number) else return false
+  @allows(@search_beside(trip, stop.errand, plan.seconds_left), stop.choice.shop, stop.choice.leg)
 }
 
-// What holds of a plan for these errands all through its making.
+// It's a consistent plan for some of these errands, and for no others.
 spec fn Planner.is_sound(self, errands: [Errand], plan: Plan) -> Bool {
+  @is_consistent(plan) and every trip in plan.trips {
+    every visit in trip.visits { errands.has(visit.errand) }
+  }
+}
+
+// What holds of a plan all through its making.
+spec fn Planner.is_consistent(self, plan: Plan) -> Bool {
   (every trip in plan.trips {
     rules.is_to_open_known_shops(trip, @town, @habits)
       and rules.has_one_main_purpose(trip)
       and trip.is_timed(@town, @around)
-      and every visit in trip.visits { errands.has(visit.errand) }
   })
     and (every id: Size { rules.tries(plan.trips, id) == Int(plan.tried.has(id)) })
     and 0 <= plan.seconds_left == @left_after(plan.trips)
     and @leads_well(plan.trips)
+}
+
+// The later plan undoes no errand's turn, and its new visits are for these errands.
+spec fn Planner.builds_on(self, before: Plan, after: Plan, errands: [Errand]) -> Bool {
+  (every id in before.tried { after.tried.has(id) })
+    and (every errand: Errand {
+      if @is_seen_to(errand, before.trips) { @is_seen_to(errand, after.trips) }
+    })
+    and every at, trip in after.trips {
+      every visit in trip.visits {
+        errands.has(visit.errand) or (at < before.trips.size and before.trips[at].visits.has(visit))
+      }
+    }
 }
 
 // A trip from work is timed net of a drive home, so too many of them would stretch the allowance.
