@@ -13,9 +13,12 @@ pub data Errand {
   raised_week: WeekNumber,
 }
 
+// The week in which its patience runs out.
+pub fn Errand.due_week(self, shop_type: ShopType) -> Int { @raised_week + shop_type.patience_weeks }
+
 // Whether the errand is worth a trip of its own by this week.
 pub fn Errand.is_due(self, shop_type: ShopType, week: WeekNumber) -> Bool {
-  shop_type.pull > 0 and week - @raised_week >= shop_type.patience_weeks
+  shop_type.pull > 0 and @due_week(shop_type) <= week
 }
 
 pub type Backlog {

@@ -14,7 +14,7 @@ import ./roads { Surroundings }
 import ./rules
 import ./town { Behavior, Household, ShopId, ShopType, ShopTypeId, Strength, Town }
 import ./trips { Reason, Start, Trip, Visit, seconds_inside, visit_seconds }
-import ./vouchers { Wallet }
+import ./vouchers { Voucher, Wallet }
 
 // What a household goes by as it plans a week.
 pub data Planner {

@@ -5,7 +5,7 @@ part of planner
 // A week's trips so far, the ids of the errands that they try, and the time that they all leave.
 data Plan { trips: List<Trip>, tried: Set<Size>, seconds_left: Int }
 
-// These errands in the order that they get their turns.
+// These errands in the order that they get their turns. Those of a type are together, oldest first.
 fn Planner.agenda(self, errands: [Errand]) -> List<Errand> {
   errands.sorted_by(errand => (-Int(@type_of(errand).pull), errand.shop_type))
 }
@@ -44,6 +44,7 @@ fn Planner.add_trips(self, edit plan: Plan, errands: [Errand]) {
 
 // The errand's best stop on the first trip where that scores at least this much.
 fn Planner.find_stop_as_good(self, plan: Plan, errand: Errand, score: Int) -> SideStop? {
+  proved require @is_consistent(plan)
   claim if result is some(stop) { stop.errand == errand and @can_take(plan, stop) }
   claim if result is none {
     every trip in plan.trips {

@@ -17,6 +17,7 @@ fn Planner.add_late_stops(self, edit plan: Plan, agenda: [Errand]) {
 
 // The first untried errand that's due and that some trip can take in, and the first such trip.
 fn Planner.find_late_stop(self, plan: Plan, agenda: [Errand]) -> SideStop? {
+  proved require @is_consistent(plan)
   claim if result is some(stop) {
     agenda.has(stop.errand) and not plan.tried.has(stop.errand.id) and @can_take(plan, stop)
   }
@@ -48,6 +49,7 @@ fn Planner.find_late_stop(self, plan: Plan, agenda: [Errand]) -> SideStop? {
 
 // The errand's best stop on the first trip that can take it in.
 fn Planner.find_any_stop(self, plan: Plan, errand: Errand) -> SideStop? {
+  proved require @is_consistent(plan)
   claim if result is some(stop) { stop.errand == errand and @can_take(plan, stop) }
   claim if result is none { @fits_no_trip(errand, plan.trips, plan.seconds_left) }
 

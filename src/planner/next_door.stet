@@ -117,7 +117,7 @@ fn Planner.choose_next_door(self, first: Visit) -> ShopId? {
     if id == first.shop or @town.shops[id].center != center { continue }
     if not @is_open_for(id, first.errand) { continue }
 
-    score = @attraction(id, strength, first.errand, is_own_trip: false)
+    score = @stop_worth(id, strength, first.errand)
     if best is not none and best_score >= score { continue }
     best = id
     best_score = score

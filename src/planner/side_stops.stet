@@ -16,15 +16,14 @@ fn Planner.offer_trip(self, edit plan: Plan, trip_number: Size, agenda: [Errand]
   claim @is_consistent(plan), @builds_on(old plan, plan, agenda)
   claim plan.trips.size == (old plan.trips).size
 
-  var offered_types = plan.trips[trip_number].visits.map(visit => visit.errand.shop_type)
-  for errand in agenda {
+  for same_type in agenda.chunks_by(errand => errand.shop_type) {
     invariant @is_consistent(plan) and @builds_on(old plan, plan, agenda)
     invariant plan.trips.size == (old plan.trips).size
 
-    if offered_types.has(errand.shop_type) or plan.tried.has(errand.id) { continue }
-    offered_types.push(errand.shop_type)
-
-    choice = @choose_side_stop(plan.trips[trip_number], errand, plan.seconds_left) else continue
+    trip = plan.trips[trip_number]
+    if has_errand_of_type(trip, same_type[0].shop_type) { continue }
+    errand = same_type.first_where(each => not plan.tried.has(each.id)) else continue
+    choice = @choose_side_stop(trip, errand, plan.seconds_left) else continue
     stop = SideStop { errand, trip_number, choice }
     if not @passes_up(plan, stop) { @add_side_stop(edit plan, stop) }
   }
