@@ -63,6 +63,19 @@ spec fn Planner.goes_next_door(self, first: Visit, missed: Missed) -> Bool {
   @calls_for_a_second(first) and not missed.has(first.errand.id)
 }
 
+// A wasted visit has a shop in `made` just if it goes next door, and that's the best one there.
+spec fn Planner.has_right_rival(
+  self,
+  first: Visit,
+  made: Map<Size, ShopId>,
+  missed: Missed,
+) -> Bool {
+  if first.outcome is :wasted {
+    made.has(first.errand.id) == @goes_next_door(first, missed)
+      and if made.get(first.errand.id) is some(shop) { @is_best_next_door(shop, first) }
+  }
+}
+
 // The time of the second visits that are made after these first ones.
 spec fn Planner.time_next_door(self, visits: [Visit], missed: Missed) -> Int {
   visits.sum(first => @time_after(first, missed))
@@ -122,6 +135,15 @@ spec fn Planner.is_next_door(self, id: ShopId, first: Visit) -> Bool {
 spec fn Planner.is_no_worse_next_door(self, best: ShopId?, id: ShopId, first: Visit) -> Bool {
   if @is_next_door(id, first) {
     best is some(shop) and @worth(shop, first.errand) >= @worth(id, first.errand)
+  }
+}
+
+proof fn every_wasted_visit_has_a_turn(planner: Planner, planned: [Trip], turns: [Visit]) {
+  require planner.is_in_turn(turns, planned)
+  claim every trip in planned {
+    every visit in trip.visits {
+      if visit.outcome is :wasted { turns.has(visit) }
+    }
   }
 }
 

@@ -5,6 +5,9 @@ part of planner
 // The shop of each second visit that there's no time for, by its errand's id.
 pub type Missed = Map<Size, ShopId>
 
+// The shop of each second visit that a week calls for, by its errand's id.
+data SecondVisits { made: Map<Size, ShopId>, missed: Missed }
+
 // Adds the second visits to a week that's already planned and marked, so that they change nothing
 // else in it. They get only the time that it leaves.
 pub fn Planner.try_next_door(self, edit trips: List<Trip>) -> Missed {
@@ -16,31 +19,37 @@ pub fn Planner.try_next_door(self, edit trips: List<Trip>) -> Missed {
 
   if not @behavior.tries_next_door { return Missed() }
 
-  missed = @find_missed(trips)
+  second_visits = @hand_out_time(trips)
   for number in 0..trips.size {
     invariant @left_after(trips)
       == @left_after(old trips)
-        - (old trips)[..number].sum(trip => @time_next_door(trip.visits, missed))
+        - (old trips)[..number].sum(trip => @time_next_door(trip.visits, second_visits.missed))
 
-    @add_second_visits(edit trips[number], missed)
+    @add_second_visits(edit trips[number], second_visits)
   }
 
-  missed
+  second_visits.missed
 }
 
-// Hands out the time that these trips leave, and returns the second visits that get none.
-fn Planner.find_missed(self, trips: [Trip]) -> Missed {
+// Gives each wasted visit its turn at the time that these trips leave. Its second visit is to the
+// best shop next door, and is made if it fits.
+fn Planner.hand_out_time(self, trips: [Trip]) -> SecondVisits {
   proved require @left_after(trips) >= 0, every id: Size { rules.tries(trips, id) <= 1 }
-  claim @shares_time(trips, result)
-  claim trips.sum(trip => @time_next_door(trip.visits, result)) <= @left_after(trips)
+  claim @shares_time(trips, result.missed)
+  claim trips.sum(trip => @time_next_door(trip.visits, result.missed)) <= @left_after(trips)
+  claim every trip in trips {
+    every first in trip.visits { @has_right_rival(first, result.made, result.missed) }
+  }
 
   var seconds_left = @household.allowance_seconds - trips.sum(trip => trip.seconds)
-  var missed = Missed()
+  var made = Map<Size, ShopId>(), missed = Missed()
   wasted = @wasted_by_pull(trips)
   proof each_has_one_turn(self, trips, wasted)
   for at, first in wasted {
     invariant @take_turns(wasted[..at], @left_after(trips), missed)
     invariant 0 <= seconds_left == @left_after(trips) - @time_next_door(wasted[..at], missed)
+    invariant every done in wasted[..at] { @has_right_rival(done, made, missed) }
+    invariant every later in wasted[at..] { not made.has(later.errand.id) }
 
     prove first.outcome is :wasted and not missed.has(first.errand.id)
     prove @time_next_door(wasted[..at + 1], missed)
@@ -49,6 +58,7 @@ fn Planner.find_missed(self, trips: [Trip]) -> Missed {
     seconds = @type_of(first.errand).visit_seconds
     prove @calls_for_a_second(first) and seconds == @time_inside(first.errand)
     if seconds <= seconds_left {
+      made[first.errand.id] = shop
       seconds_left -= seconds
     } else {
       spec before = missed
@@ -60,7 +70,8 @@ fn Planner.find_missed(self, trips: [Trip]) -> Missed {
 
   proof same_time_in_turn(self, trips, wasted, missed)
   proof same_time_by_trip(self, trips, missed)
-  missed
+  proof every_wasted_visit_has_a_turn(self, trips, wasted)
+  SecondVisits { made, missed }
 }
 
 fn Planner.wasted_by_pull(self, trips: [Trip]) -> List<Visit> {
@@ -72,7 +83,10 @@ fn Planner.wasted_by_pull(self, trips: [Trip]) -> List<Visit> {
     .sorted_by(visit => -Int(@type_of(visit.errand).pull))
 }
 
-fn Planner.add_second_visits(self, edit trip: Trip, missed: Missed) {
+// Puts each of the trip's second visits straight after its wasted one.
+fn Planner.add_second_visits(self, edit trip: Trip, second_visits: SecondVisits) {
+  spec missed = second_visits.missed
+  proved require every first in trip.visits { @has_right_rival(first, second_visits.made, missed) }
   claim @follows_trip(old trip, trip, missed)
   claim trip.seconds == old trip.seconds + @time_next_door(old trip.visits, missed)
   claim if (old trip).is_timed(@town, @around) { trip.is_timed(@town, @around) }
@@ -85,18 +99,11 @@ fn Planner.add_second_visits(self, edit trip: Trip, missed: Missed) {
     invariant trip.seconds == old trip.seconds + @time_next_door(planned[..at], missed)
 
     leg += 1
-    second = @second_visit(first, missed) else continue
-    trip.add(@town, @around, leg, second)
+    if first.outcome is :good { continue }
+    shop = second_visits.made.get(first.errand.id) else continue
+    trip.add(@town, @around, leg, @visit(shop, first.errand, :drawn))
     leg += 1
   }
-}
-
-fn Planner.second_visit(self, first: Visit, missed: Missed) -> Visit? {
-  claim (result is not none) == @goes_next_door(first, missed)
-  claim if result is some(second) { @is_second_visit(first, second) }
-
-  if first.outcome is :good or missed.has(first.errand.id) { return none }
-  @visit(try @choose_next_door(first), first.errand, :drawn)
 }
 
 // The best other shop for a visit's errand in the same center. A tie goes to the one that the
