@@ -4,8 +4,11 @@
 part planner/by_pull, planner/building, planner/side_stops, planner/late_stops, planner/choosing
 part planner/next_door
 
-// The terms of its claims, and their proofs.
-part planner/good_plans, planner/good_second_visits, planner/most_pull_first
+// The terms of its claims.
+part planner/plan_terms, planner/second_visit_terms
+
+// Their proofs.
+part planner/plan_proofs, planner/second_visit_proofs, planner/most_pull_first
 
 import ./backlog { Backlog, Errand, WeekNumber }
 import ./habits { Habits }

@@ -44,7 +44,7 @@ fn Planner.hand_out_time(self, trips: [Trip]) -> SecondVisits {
   var seconds_left = @household.allowance_seconds - trips.sum(trip => trip.seconds)
   var made = Map<Size, ShopId>(), missed = Missed()
   wasted = @wasted_by_pull(trips)
-  proof each_has_one_turn(self, trips, wasted)
+  proof no_errand_has_two_turns(self, trips, wasted)
   for at, first in wasted {
     invariant @take_turns(wasted[..at], @left_after(trips), missed)
     invariant 0 <= seconds_left == @left_after(trips) - @time_next_door(wasted[..at], missed)
@@ -63,13 +63,13 @@ fn Planner.hand_out_time(self, trips: [Trip]) -> SecondVisits {
     } else {
       spec before = missed
       missed[first.errand.id] = shop
-      proof same_time(self, wasted[..at], before, missed)
+      proof a_miss_changes_no_earlier_turn(self, wasted[..at], before, missed)
       prove @time_next_door(wasted[..at + 1], missed) == @time_next_door(wasted[..at], missed)
     }
   }
 
-  proof same_time_in_turn(self, trips, wasted, missed)
-  proof same_time_by_trip(self, trips, missed)
+  proof order_of_turns_changes_no_total(self, trips, wasted, missed)
+  proof time_next_door_adds_up_by_trip(self, trips, missed)
   proof every_wasted_visit_has_a_turn(self, trips, wasted)
   SecondVisits { made, missed }
 }
