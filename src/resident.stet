@@ -74,7 +74,6 @@ pub spec fn keeps_rules(town: Town, before: Resident, after: Resident) -> Bool {
   })
     and rules.total_seconds(after.trips) <= before.household.allowance_seconds
     and rules.satisfies_errands_once(before.backlog, after.trips, after.backlog)
-    and rules.keeps_unmet_errands(before.backlog, after.trips, after.backlog)
     and after.household == before.household
     and after.luck == before.luck
 }

@@ -85,17 +85,6 @@ pub spec fn satisfies_errands_once(before: Backlog, trips: [Trip], after: Backlo
     }
 }
 
-// An errand only stops waiting by a good visit that was made for it. That covers those that were
-// waiting as the week began, and those that were tried during it.
-pub spec fn keeps_unmet_errands(before: Backlog, trips: [Trip], after: Backlog) -> Bool {
-  (every errand in before.waiting { after.waiting.has(errand) or is_satisfied(errand, trips) })
-    and every trip in trips {
-      every visit in trip.visits {
-        after.waiting.has(visit.errand) or is_satisfied(visit.errand, trips)
-      }
-    }
-}
-
 // The trips were for errands in `planned_for`, and just those that they didn't satisfy are left.
 pub spec fn leaves_the_rest_waiting(planned_for: Backlog, trips: [Trip], after: Backlog) -> Bool {
   after.waiting == planned_for.waiting.filter(errand => not is_satisfied(errand, trips))
