@@ -8,11 +8,11 @@ import ./src/mail { Mailing }
 import ./src/neighbors { end_week, hears_from_neighbors }
 import ./src/report { Week, counts_households, counts_visits, sum_up }
 import ./src/resident {
-  Resident, World, accounts_for_errands, balances_errands, ending_undoes_nothing, is_sent,
-  keeps_rules, keeps_vouchers, learns_of, plans_well,
+  Resident, World, ending_undoes_nothing, errand_counts_add_up, errands_come_up_and_wait,
+  is_same_household, is_sent, keeps_vouchers, learns_of, makes_lawful_trips, plans_well,
 }
 import ./src/roads { DriveTimes }
-import ./src/rules { tries_again_only_next_door }
+import ./src/rules { satisfies_errands_once, tries_again_only_next_door }
 import ./src/town { BadTown, Behavior, Habit, HouseholdId, Shop, ShopId, Town }
 import ./src/trips { Trip }
 import ./src/vouchers { Voucher }
@@ -51,8 +51,13 @@ export fn Simulation.run_week(edit self) -> Week uses nothing {
   claim @residents.size == (old @residents).size
   claim @world.week == old @world.week + 1 and result.number == old @world.week
   claim identical(@world, World { ..old @world, week: @world.week })
+  claim every id, resident in @residents { is_same_household((old @residents)[id], resident) }
   claim every id, resident in @residents {
-    keeps_rules(@world.town, (old @residents)[id], resident)
+    makes_lawful_trips(@world.town, (old @residents)[id], resident)
+  }
+
+  claim every id, resident in @residents {
+    satisfies_errands_once((old @residents)[id].backlog, resident.trips, resident.backlog)
   }
 
   claim every resident in @residents {
@@ -60,11 +65,11 @@ export fn Simulation.run_week(edit self) -> Week uses nothing {
   }
 
   claim every id, resident in @residents {
-    accounts_for_errands(old @world, (old @residents)[id], resident)
+    errands_come_up_and_wait(old @world, (old @residents)[id], resident)
   }
 
   claim every id, resident in @residents {
-    balances_errands(old @world.week, (old @residents)[id], resident)
+    errand_counts_add_up(old @world.week, (old @residents)[id], resident)
   }
 
   claim every id, resident in @residents {

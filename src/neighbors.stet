@@ -1,6 +1,8 @@
 // Ends a week for all the households at once, since each may learn from its neighbors' visits.
 
-import ./resident { Resident, World, balances_launch, keeps_its_week, keeps_vouchers, learns_of }
+import ./resident {
+  Resident, World, balances_launch, changes_only_news_and_vouchers, keeps_vouchers, learns_of,
+}
 import ./rules { is_customer }
 import ./talk { Talk }
 import ./town { Behavior, HouseholdId, Junction, ShopId }
@@ -50,7 +52,10 @@ pub fn end_week(edit residents: [Resident], world: World) {
     keeps_vouchers(world.week, (old residents)[id], resident)
   }
 
-  claim every id, resident in residents { keeps_its_week((old residents)[id], resident) }
+  claim every id, resident in residents {
+    changes_only_news_and_vouchers((old residents)[id], resident)
+  }
+
   claim every id, resident in residents {
     every shop: ShopId {
       is_told = hears_from_neighbors(resident, shop, world, residents)
