@@ -1,11 +1,11 @@
 // Simulates how households combine errands and form habits across shopping centers.
 
 import ./src/backlog { Errand }
+import ./src/end_of_week { end_week }
 import ./src/habits { follow_visits }
 import ./src/launch_balance { launch_adds_up, totals_add_up }
 import ./src/luck { Luck }
 import ./src/mail { Mailing }
-import ./src/neighbors { end_week, hears_from_neighbors }
 import ./src/report { Week, counts_households, counts_visits, sum_up }
 import ./src/resident {
   Resident, World, ending_undoes_nothing, errand_counts_add_up, errands_come_up_and_wait,
@@ -13,6 +13,7 @@ import ./src/resident {
 }
 import ./src/roads { DriveTimes }
 import ./src/rules { satisfies_errands_once, tries_again_only_next_door }
+import ./src/talk { hears_from_neighbors }
 import ./src/town { BadTown, Behavior, Habit, HouseholdId, Shop, ShopId, Town }
 import ./src/trips { Trip }
 import ./src/vouchers { Voucher }

@@ -1,9 +1,12 @@
 // How a household learns of shops from its neighbors, who are the others at its home junction.
 
+part talk_terms
+
 import ./backlog { WeekNumber }
 import ./luck { Luck }
+import ./resident { Resident, World }
 import ./rules { is_customer }
-import ./town { Junction, PerMille, ShopId }
+import ./town { Behavior, HouseholdId, Junction, PerMille, ShopId }
 import ./trips { Trip }
 
 // The households at one junction, and how many of them made a good visit to each shop this week.
@@ -12,35 +15,25 @@ data Neighborhood { households: Size = 0, customers: Map<ShopId, Size> = Map() }
 // What there is to talk about in one week.
 pub type Talk { neighborhoods: Map<Junction, Neighborhood> }
 
-pub spec fn Talk.households_at(self, home: Junction) -> Int {
-  @neighborhoods.get(home)?.households else 0
+// What these households have to talk about, after their latest trips.
+pub fn talk_among(residents: [Resident], behavior: Behavior) -> Talk {
+  claim behavior.talk_chance == 0 or counts(result, residents)
+
+  var talk = Talk.new()
+  if behavior.talk_chance == 0 { return talk }
+  for at, resident in residents {
+    invariant counts(talk, residents[..at])
+
+    talk.add(resident.household.home, resident.trips)
+  }
+
+  talk
 }
 
-pub spec fn Talk.customers_at(self, home: Junction, shop: ShopId) -> Int {
-  neighborhood = @neighborhoods.get(home) else return 0
-  neighborhood.customers.get(shop) else 0
-}
-
-// This week's two draws for the shop come up: one at the chance of talk, and one at the share of
-// the neighbors who are its customers.
-pub spec fn word_spreads(
-  neighbors: Int,
-  customers: Int,
-  shop: ShopId,
-  chance: PerMille,
-  week: WeekNumber,
-  luck: Luck,
-) -> Bool {
-  Size.of(neighbors) is some(count)
-    and count > 0
-    and luck.about(:talk).of(week).of(shop).happens(chance)
-    and luck.about(:neighbor).of(week).of(shop).below(count) < customers
-}
-
-pub fn Talk.new() -> Talk { Talk { neighborhoods: Map() } }
+fn Talk.new() -> Talk { Talk { neighborhoods: Map() } }
 
 // Counts one household, with its week's trips.
-pub fn Talk.add(edit self, home: Junction, trips: [Trip]) {
+fn Talk.add(edit self, home: Junction, trips: [Trip]) {
   claim every at: Junction {
     @households_at(at) == (old self).households_at(at) + Int(at == home)
   }
