@@ -1,7 +1,8 @@
 //! Asks what a launch would win for a proposed center, and whether it lasts.
-use crate::{run, shops_in, visits, SEED, YEAR};
+use crate::proposal::Proposal;
+use crate::{run, visits, QUARTER, YEAR};
 use std::error::Error;
-use stet_errands::{Behavior, Mailing, Offer, Simulation, Town};
+use stet_errands::{Behavior, Offer, Town};
 
 /// The chance that a household reads the leaflet, in thousandths.
 const READ_CHANCE: i64 = 300;
@@ -16,49 +17,27 @@ pub struct Launch {
 }
 
 pub fn launches(town: &Town, center: usize) -> Result<[Launch; 4], Box<dyn Error>> {
-    let shops = shops_in(town, center);
-    let quiet = week_before_opening(town, &Behavior::with_defaults())?;
-    let behavior = Behavior { talk_chance: TALK_CHANCE, ..Behavior::with_defaults() };
-    let talkative = week_before_opening(town, &behavior)?;
+    let mut quiet = Proposal::new(town, center, &Behavior::with_defaults())?;
+    quiet.run_to_last_week()?;
+    let (mut leaflet, mut vouchers) = (quiet.fork()?, quiet.fork()?);
+    leaflet.send_leaflet(READ_CHANCE, None)?;
+    vouchers.send_leaflet(READ_CHANCE, Some(VOUCHER))?;
 
-    // A week's mailings at one chance have the same readers, so these make one leaflet.
-    let with_leaflet = |voucher: Option<Offer>| -> Result<Simulation, Box<dyn Error>> {
-        let mut fork = quiet.fork()?;
-        for &shop in &shops {
-            let households = (0..town.households.len()).collect();
-            fork.send_mailing(&Mailing { shop, households, read_chance: READ_CHANCE, voucher })?;
-        }
-        Ok(fork)
-    };
-
+    let talkative = Behavior { talk_chance: TALK_CHANCE, ..Behavior::with_defaults() };
     Ok([
-        open("no launch", quiet.fork()?, &shops)?,
-        open("leaflet", with_leaflet(None)?, &shops)?,
-        open("leaflet with vouchers", with_leaflet(Some(VOUCHER))?, &shops)?,
-        open("talk alone", talkative, &shops)?,
+        launch("no launch", quiet)?,
+        launch("leaflet", leaflet)?,
+        launch("leaflet with vouchers", vouchers)?,
+        launch("talk alone", Proposal::new(town, center, &talkative)?)?,
     ])
 }
 
-/// Habits form for a year, as in the study. What's mailed in its last week arrives for opening day.
-fn week_before_opening(town: &Town, behavior: &Behavior) -> Result<Simulation, Box<dyn Error>> {
-    let mut simulation = Simulation::new(town, behavior, SEED)?;
-    run(&mut simulation, YEAR - 1)?;
-    Ok(simulation)
-}
-
-fn open(
-    name: &'static str,
-    mut simulation: Simulation,
-    shops: &[usize],
-) -> Result<Launch, Box<dyn Error>> {
-    simulation.run_week()?;
-    for &shop in shops {
-        simulation.open_shop(shop)?;
-    }
-    let weeks = run(&mut simulation, 2 * YEAR)?;
+fn launch(name: &'static str, proposal: Proposal) -> Result<Launch, Box<dyn Error>> {
+    let shops = proposal.shops.clone();
+    let weeks = run(&mut proposal.open()?, 2 * YEAR)?;
     Ok(Launch {
         name,
-        first_13_weeks: visits(&weeks[..13], shops),
-        second_year: visits(&weeks[YEAR..], shops),
+        first_13_weeks: visits(&weeks[..QUARTER], &shops),
+        second_year: visits(&weeks[YEAR..], &shops),
     })
 }

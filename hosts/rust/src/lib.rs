@@ -1,12 +1,15 @@
 //! A site team's caller of the library, which asks how a proposed center would fare.
 pub mod launch;
 pub mod map;
+pub mod proposal;
 
+use proposal::Proposal;
 use std::error::Error;
 use stet_errands::{Behavior, Simulation, Town, Week};
 
-const SEED: u64 = 1;
-const YEAR: usize = 52;
+/// Lengths of time, in weeks.
+pub const YEAR: usize = 52;
+pub const QUARTER: usize = YEAR / 4;
 
 pub struct Study {
     /// The proposed center's shops. The first is its anchor.
@@ -18,16 +21,11 @@ pub struct Study {
 }
 
 pub fn study(town: &Town, center: usize) -> Result<Study, Box<dyn Error>> {
-    let new_shops = shops_in(town, center);
+    let proposal = Proposal::new(town, center, &Behavior::with_defaults())?;
+    let new_shops = proposal.shops.clone();
     let anchor = *new_shops.first().ok_or("the center has no shops")?;
 
-    // Habits have to form before there are any to break.
-    let mut simulation = Simulation::new(town, &Behavior::with_defaults(), SEED)?;
-    run(&mut simulation, YEAR)?;
-
-    for &shop in &new_shops {
-        simulation.open_shop(shop)?;
-    }
+    let mut simulation = proposal.open()?;
     let mut fork = simulation.fork()?;
     fork.close_shop(anchor)?;
 
@@ -38,11 +36,7 @@ pub fn study(town: &Town, center: usize) -> Result<Study, Box<dyn Error>> {
     })
 }
 
-fn shops_in(town: &Town, center: usize) -> Vec<usize> {
-    (0..town.shops.len()).filter(|&shop| town.shops[shop].center == center).collect()
-}
-
-fn run(simulation: &mut Simulation, weeks: usize) -> Result<Vec<Week>, Box<dyn Error>> {
+pub fn run(simulation: &mut Simulation, weeks: usize) -> Result<Vec<Week>, Box<dyn Error>> {
     (0..weeks).map(|_| Ok(simulation.run_week()?)).collect()
 }
 

@@ -1,7 +1,7 @@
 //! Prints how slowly the proposed center wins its visits, which of its shops depend on others, and
 //! what a launch would win.
 use site_study::launch::{launches, Launch};
-use site_study::{drawn_visits, map, study, visits, Study};
+use site_study::{drawn_visits, map, study, visits, Study, QUARTER, YEAR};
 use std::error::Error;
 use stet_errands::Town;
 
@@ -31,7 +31,7 @@ fn print_growth(town: &Town, study: &Study) {
     let weekly: Vec<i64> = study.opened.chunks(1).map(|w| visits(w, &study.new_shops)).collect();
     let busiest = weekly.iter().copied().fold(1, i64::max);
     println!("week  know of it  visits");
-    for week in [1, 2, 4, 8, 13, 26, 39, 52, 78, 104] {
+    for week in [1, 2, 4, 8, QUARTER, 2 * QUARTER, 3 * QUARTER, YEAR, 6 * QUARTER, 2 * YEAR] {
         let known_by = study.opened[week - 1].shops[study.new_shops[0]].known_by;
         let aware = percent(known_by, town.households.len() as i64);
         let bar = "#".repeat((40 * weekly[week - 1] / busiest) as usize);
@@ -40,7 +40,7 @@ fn print_growth(town: &Town, study: &Study) {
 }
 
 fn print_dependence(town: &Town, study: &Study) {
-    let (year, bare_year) = (&study.opened[52..], &study.without_anchor[52..]);
+    let (year, bare_year) = (&study.opened[YEAR..], &study.without_anchor[YEAR..]);
     println!("{:21}  visits  drawn  if no anchor  mostly drawn by", "second year");
     for &shop in &study.new_shops {
         let total = visits(year, &[shop]);

@@ -1,14 +1,16 @@
 //! The study's findings are the ones that the model is meant to show.
 use site_study::launch::launches;
-use site_study::{drawn_visits, map, study, visits};
-use stet_errands::{Behavior, Mailing, Simulation};
+use site_study::proposal::Proposal;
+use site_study::{drawn_visits, map, run, study, visits, QUARTER, YEAR};
+use stet_errands::Behavior;
 
 #[test]
 fn a_new_center_wins_its_visits_slowly() {
     let study = study(&map::town(1000), map::PROPOSED).unwrap();
     assert_eq!(visits(&study.opened[..1], &study.new_shops), 0);
 
-    let quarters: Vec<i64> = study.opened.chunks(13).map(|w| visits(w, &study.new_shops)).collect();
+    let quarters: Vec<i64> =
+        study.opened.chunks(QUARTER).map(|w| visits(w, &study.new_shops)).collect();
     assert!(quarters[..5].windows(2).all(|pair| pair[0] < pair[1]), "{quarters:?}");
     assert!(quarters[0] * 4 < quarters[7], "{quarters:?}");
 }
@@ -40,8 +42,8 @@ fn each_launch_wins_visits_and_no_launch_is_the_study() {
     let town = map::town(500);
     let study = study(&town, map::PROPOSED).unwrap();
     let [none, leaflet, vouchers, talk] = launches(&town, map::PROPOSED).unwrap();
-    assert_eq!(none.first_13_weeks, visits(&study.opened[..13], &study.new_shops));
-    assert_eq!(none.second_year, visits(&study.opened[52..], &study.new_shops));
+    assert_eq!(none.first_13_weeks, visits(&study.opened[..QUARTER], &study.new_shops));
+    assert_eq!(none.second_year, visits(&study.opened[YEAR..], &study.new_shops));
 
     for (less, more) in [(&none, &leaflet), (&leaflet, &vouchers), (&none, &talk)] {
         assert!(less.first_13_weeks < more.first_13_weeks, "{}", more.name);
@@ -49,25 +51,17 @@ fn each_launch_wins_visits_and_no_launch_is_the_study() {
     }
 }
 
-/// The new supermarket's first 13 weeks, if the center's opening is announced with this chance.
+/// The new supermarket's first quarter, if a leaflet a year ahead is read with this chance.
 fn supermarket_visits(read_chance: i64) -> i64 {
     let town = map::town(3380);
-    let shops: Vec<usize> = (0..town.shops.len()).filter(|&id| !town.shops[id].is_open).collect();
-    let mut simulation = Simulation::new(&town, &Behavior::with_defaults(), 1).unwrap();
-    for &shop in &shops {
-        let mailing = Mailing::with_defaults(shop, (0..3380).collect(), read_chance);
-        simulation.send_mailing(&mailing).unwrap();
-    }
-    for _ in 0..52 {
-        simulation.run_week().unwrap();
-    }
-    for &shop in &shops {
-        simulation.open_shop(shop).unwrap();
-    }
-    (0..13).map(|_| simulation.run_week().unwrap().shops[shops[0]].visits).sum()
+    let mut proposal = Proposal::new(&town, map::PROPOSED, &Behavior::with_defaults()).unwrap();
+    let supermarket = proposal.shops[0];
+    proposal.send_leaflet(read_chance, None).unwrap();
+    visits(&run(&mut proposal.open().unwrap(), QUARTER).unwrap(), &[supermarket])
 }
 
-/// The site team worked out both figures before there were mailings.
+/// A leaflet that nobody reads leaves the supermarket with the 2,562 visits of those who notice it.
+/// One that everyone reads brings the 9,644 that it would have if the whole town knew of it.
 #[test]
 fn a_mailing_that_everyone_reads_closes_the_gap_in_awareness() {
     assert_eq!([0, 1000].map(supermarket_visits), [2562, 9644]);
