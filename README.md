@@ -1,14 +1,38 @@
 # errands
-A library for Rust programs. It lets invented households combine errands and form habits across
-shopping centers, to show how slowly a new site wins visits, which shops depend on their neighbors,
-and what a launch would win. The default behavior is plausible, but isn't fitted to any survey.
+This library helps a developer's site team to judge a proposed shopping center. Your Rust program
+describes a town, with its roads, centers, shops and invented households. The library then runs the
+town a week at a time, as the households combine errands into trips, form habits and learn of new
+shops. Its reports show how slowly a new site wins visits, which shops depend on their neighbors, and
+what a launch would win. The default behavior is plausible, but isn't fitted to any survey.
 
-## Build it and run the caller
+## The words that it uses
+- An **errand** is one need for a type of shop, such as groceries. A household has so many of each type
+  in a year, and a weekly **allowance** of time for them.
+- **Pull** is how strongly a type of errand draws a household out, from 0 to 255. Errands with more pull
+  are planned first, and come first when time is short. One with no pull, such as coffee, is never
+  worth a trip, and can only join another's.
+- **Patience** is how many weeks an errand waits for a trip to join. After that it's **due**, and worth
+  a trip of its own, if it has any pull.
+- A trip is made for one errand, at its **main** shop, and ends at home. Its other visits are **side
+  stops**. A side stop is **drawn** if the shop gained it only because the main shop drew the trip.
+  Otherwise it's the household's **own choice**.
+- A visit is **good** if it satisfies its errand. It's **wasted** if the shop was open but didn't have
+  what was wanted. A shop's `reliability` is the chance of a good visit.
+- A household scores a shop by its **appeal**, by the **habit** that it has for it, and by a random
+  **whim**, less the travel. Each of those is put as the extra travel time that it's worth.
+
+## Run the sample study
+You need Stet and Cargo. From this folder, build the library as a crate, and run the small caller that's
+in hosts/rust.
 ```sh
 stet release --lib rust errands.stet -o dist/rust
 cargo run --release --manifest-path hosts/rust/Cargo.toml
 ```
-The caller in hosts/rust opens a fourth center in a town of 5,000 households, and prints:
+The caller gives a town of 5,000 households a year to form its habits. It then opens a fourth center,
+Millbrook, and prints three tables.
+
+The first shows how slowly the center wins its visits. For some of the weeks after it opens, it has the
+share of households that know of its supermarket, and that week's visits to all six of its shops.
 ```text
 week  know of it  visits
    1          3%       0
@@ -21,7 +45,11 @@ week  know of it  visits
   52         37%    3594  #################################
   78         38%    3943  #####################################
  104         39%    4232  ########################################
-
+```
+The second shows which shops depend on their neighbors. `drawn` is the share of a shop's visits that it
+gained only because another shop drew the trip. `if no anchor` is the change in its visits if the
+supermarket never opens. The hardware shop draws trips of its own, and hardly needs the supermarket.
+```text
 second year            visits  drawn  if no anchor  mostly drawn by
 Millbrook supermarket   81665     0%         -100%  -
 Millbrook hardware      13865     4%           -5%  Millbrook supermarket
@@ -29,39 +57,26 @@ Millbrook barber         9150    42%          -90%  Millbrook supermarket
 Millbrook pharmacy      18642    23%          -98%  Millbrook supermarket
 Millbrook bakery        42377    13%          -89%  Millbrook supermarket
 Millbrook cafe          37309   100%          -97%  Millbrook supermarket
-
+```
+The third shows what a launch would win for all six shops. The leaflet names them all, goes to every
+household in time for opening day, and is read by 30%. It may have a voucher for each shop, worth 10
+minutes for 4 weeks. In the last row there's no leaflet, but neighbors talk, with a chance of 20%. Those
+numbers are invented, and are at the top of hosts/rust/src/launch.rs.
+```text
 visits to the center   first 13 weeks  second year
 no launch                        8414       203008
 leaflet                         16479       225524
 leaflet with vouchers           22613       229219
 talk alone                       9733       258840
 ```
-`drawn` is the share of visits that the shop gained only because another shop drew the trip, with
-households' habits as they are. `if no anchor` is the change in a fork where the supermarket never
-opens. It can be far larger, since the supermarket's trips also made its neighbors known, and built
-their habits. The hardware shop draws trips of its own, and hardly needs it.
 
-`drawn` isn't what a shop would lose if its neighbor closed, since other trips may then bring the
-same customers. To measure that, fork the simulation and close the neighbor.
+## Write a study of your own
+A study describes a town with its proposed shops closed, opens them, and reads each week's report. To
+compare proposals, fork the simulation and change the copy. Both then meet the same luck.
 
-**Compare shops by `visits` less `wasted_visits`.** A household doesn't give up on the only shop of a
-type that it knows, and a wasted visit leaves its errand to be tried again. So a worse shop can get
-more visits. In the caller's town with 1,690 households, the new hardware shop's second year has 4,676
-at 95% reliability, and 6,251 at 70%. Less the wasted ones, that's 4,464 and 4,336.
-
-**To see what a shop gains by opening beside a rival,** set the behavior's `tries_next_door`, which the
-caller leaves off. Take 10,000 households with a habit for one of two grocers in a center, each 80%
-reliable. In a week, about 2,000 of them then go on to the other, and about 400 go home with nothing.
-Those visits are in its `drawn_by`, under each trip's main shop. A household whose allowance has no
-room for a second visit makes none, and the shop that it would have picked counts one in its
-`missed_second_visits`. That tells a weak rival from busy customers.
-
-The last table counts all six shops. The leaflet names them all, goes to every household in time for
-opening day, and is read by 30%. Its vouchers are one for each shop, worth 10 minutes for 4 weeks. Talk
-is at 20%. Those numbers are invented, and are at the top of hosts/rust/src/launch.rs.
-
-## Call it
-Add `stet_errands = { path = "dist/rust" }` to your dependencies.
+Build the crate as above, and add `stet_errands = { path = "dist/rust" }` to your dependencies, with the
+path from your Cargo.toml to that folder. This program opens a cafe beside a grocer, and announces it by
+mail.
 ```rust
 use stet_errands::*;
 
@@ -95,30 +110,44 @@ fn main() -> Result<(), Box<dyn std::error::Error>> {
         voucher: Some(Offer { worth_seconds: 300, weeks: 4 }), // Or None.
     })?;
     simulation.open_shop(1)?;
-    for _ in 0..8 {
+    for week in 0..6 {
         let cafe = &simulation.run_week()?.shops[1];
-        println!("{} visits, drawn by {:?}", cafe.visits, cafe.drawn_by);
+        let (known_by, visits, drawn) = (cafe.known_by, cafe.visits, cafe.drawn_visits);
+        println!("week {week}: {known_by} know of the cafe, {visits} visits, {drawn} drawn");
     }
     Ok(())
 }
 ```
+It prints these lines. Coffee has no pull, so the grocer draws every visit to the cafe.
+```text
+week 0: 51 know of the cafe, 0 visits, 0 drawn
+week 1: 64 know of the cafe, 51 visits, 51 drawn
+week 2: 74 know of the cafe, 39 visits, 39 drawn
+week 3: 80 know of the cafe, 49 visits, 49 drawn
+week 4: 90 know of the cafe, 38 visits, 38 drawn
+week 5: 92 know of the cafe, 56 visits, 56 drawn
+```
 Times are in seconds, and chances in thousandths. Junctions are any numbers that you like, and other
-ids are positions in the town's lists. src/town.stet and src/mail.stet explain each field, as does
-`cargo doc`.
+ids are positions in the town's lists. src/town.stet, src/mail.stet and src/report.stet explain each
+field, as does `cargo doc`.
 
 | Call | What it does |
 |-|-|
-| `Simulation::new(town, behavior, seed)` | Starts a simulation, or says what's wrong with the town |
-| `run_week()` | Returns each shop's visits: main, own choice and drawn, and who drew them. It counts the shop's missed second visits, the households that learned of it by travel, from neighbors and by mail, and its vouchers: received, used, lapsed and held. For each shop type, it counts the errands that are waiting, and those held back |
-| `open_shop(id)`, `close_shop(id)` | Take effect from the next week |
-| `send_mailing(mailing)` | Arrives at the end of the next week that's run. To announce an opening, send it a week ahead |
-| `fork()` | Makes a copy that meets the same luck, for comparing proposals. It takes along vouchers and undelivered mail |
-| `trips(id)`, `waiting_errands(id)`, `habits(id)`, `vouchers(id)` | Show one household |
+| `Simulation::new(town, behavior, seed)` | It starts a simulation, or says what's wrong with the town. |
+| `run_week()` | It runs a week, and returns the report. |
+| `open_shop(id)`, `close_shop(id)` | They take effect from the next week. |
+| `send_mailing(mailing)` | The mailing arrives at the end of the next week that's run. To announce an opening, send it a week ahead. |
+| `fork()` | It makes a copy that meets the same luck, and takes along vouchers and undelivered mail. |
+| `trips(id)`, `waiting_errands(id)`, `habits(id)`, `vouchers(id)` | They show one household. |
+
+For each shop, the report counts its main, own-choice and drawn visits, and says which shops drew them.
+It also counts the shop's wasted visits and missed second visits, the households that learned of it by
+travel, from neighbors and by mail, and its vouchers that were received, used, lapsed and held. For each
+shop type, it counts the errands that are waiting, and those that were held back.
 
 ## A household's week
-1. **Errands build up** at their yearly rates. One is due when its type's patience runs out. Once a
-   household has as many of a type waiting as its patience and two more weeks bring, any more are held
-   back. They never come up, so add up each week's `held_back_errands` to see the demand that was lost.
+1. **Errands build up** at their yearly rates. Once a household has as many of a type waiting as its
+   patience and two more weeks bring, any more are **held back**, and never come up.
 2. **Each due errand leads a trip,** those with most pull first. It goes to the best open, known shop
    that there's time for, going by appeal, habit, travel and a random whim. A voucher adds to its
    shop's appeal, for just the oldest errand of that type. It counts toward a trip of that errand's own
@@ -141,27 +170,31 @@ ids are positions in the town's lists. src/town.stet and src/mail.stet explain e
    unused in its last week lapses. Then the readers of each mailing know its shop, and hold its voucher
    in place of any older one for that shop.
 
-On one core, a week of 100,000 households takes about 3 seconds and 1 GB, with 400 shops of 12 types
-in 40 centers on 10,000 junctions, if each household starts out knowing 40 of the shops. If each knows
-all 400, it takes 18 seconds and 4 GB. Forks can run on separate threads.
+## Reading the results
+### A drawn visit isn't a visit that would be lost
+`drawn` takes households' habits as they are, so it doesn't say what a shop would lose without its
+neighbor. The loss can be far larger, as `if no anchor` shows, since the supermarket's trips also made
+its neighbors known, and built their habits. It can be smaller too, since other trips may then bring
+the same customers. To measure it, fork the simulation and close the neighbor.
 
-In the first of those towns, talk at 20% makes a week about a fifth slower. With a voucher for each of
-10 shops in every household too, it takes about 1.4 times as long, and 1.4 GB. With one for each of all
-400, it takes about 5 times as long, and 8.5 GB.
+### Compare shops by their good visits
+Take `wasted_visits` away from `visits` before you compare two shops. A household doesn't give up on
+the only shop of a type that it knows, and a wasted visit leaves its errand to be tried again. So a
+worse shop can get more visits. In the caller's town with 1,690 households, the new hardware shop's
+second year has 4,676 at 95% reliability, and 6,251 at 70%. Less the wasted ones, that's 4,464 and
+4,336.
 
-A household's week takes longer to work out if it has no time for a due errand, as it is or without a
-trip's main shop. It's then planned again, up to twice for each different pull among its errands. With
-12 different pulls, that town's week takes about 1.5 times as long if households have 3 hours each,
-and 5 times as long if they have only one. With all 256 pulls, a busy household can take 300 times as
-long, and needs up to 256 KB of its thread's stack.
+### Lost demand is in the errands that are held back
+An errand that's held back never comes up, and is counted only in its own week. Add up each week's
+`held_back_errands` to see the demand that was lost.
 
-Each errand that could lead a trip is first set against the week's earlier trips. That only shows in a
-household with very many. With 27 trips a week that can't be combined, it takes about 1.5 times as long
-as it otherwise would, and with 9,000 that one household's week takes over 2 seconds.
-
-Starting searches the whole map for each center and each different workplace. On that map it takes a
-second with 50 workplaces, and 20 seconds with one at every junction. With 16,000 workplaces on 40,000
-junctions it takes 100 seconds, so start once and fork.
+### What a shop gains by opening beside a rival
+To see this, set the behavior's `tries_next_door`, which the caller leaves off. Take 10,000 households
+with a habit for one of two grocers in a center, each 80% reliable. In a week, about 2,000 of them then
+go on to the other, and about 400 of those still go home with nothing. The other grocer has those 2,000
+visits in its `drawn_by`, under each trip's main shop. A household whose allowance has no room for a
+second visit makes none, and the shop that it would have picked counts one in its
+`missed_second_visits`. That tells a weak rival from busy customers.
 
 ## Known limits
 These follow from the rules, and the owner has decided to keep them.
@@ -185,6 +218,33 @@ These follow from the rules, and the owner has decided to keep them.
   shops gets 62% of the visits, and at 10 it gets 51%. With `good_visit_gain` at 1, a year of weekly
   visits takes a rival's habit from 300 to 248, where that share would give 285. Both matter little at
   the defaults.
+
+## Speed and memory
+### A large town
+On one core, a week of 100,000 households takes about 3 seconds and 1 GB, with 400 shops of 12 types in
+40 centers on 10,000 junctions, if each household starts out knowing 40 of the shops. If each knows all
+400, it takes 18 seconds and 4 GB. Forks can run on separate threads.
+
+### Talk and vouchers
+In that town with 40 known shops, talk at 20% makes a week about a fifth slower. With a voucher for
+each of 10 shops in every household too, it takes about 1.4 times as long, and 1.4 GB. With one for
+each of all 400, it takes about 5 times as long, and 8.5 GB.
+
+### Busy households
+A household's week takes longer to work out if it has no time for a due errand, as it is or without a
+trip's main shop. It's then planned again, up to twice for each different pull among its errands. With
+12 different pulls, that town's week takes about 1.5 times as long if households have 3 hours each, and
+5 times as long if they have only one. With all 256 pulls, a busy household can take 300 times as long,
+and needs up to 256 KB of its thread's stack.
+
+Each errand that could lead a trip is first set against the week's earlier trips. That only shows in a
+household with very many. With 27 trips a week that can't be combined, it takes about 1.5 times as long
+as it otherwise would, and with 9,000 that one household's week takes over 2 seconds.
+
+### Starting a simulation
+Starting searches the whole map for each center and each different workplace. On that map it takes a
+second with 50 workplaces, and 20 seconds with one at every junction. With 16,000 workplaces on 40,000
+junctions it takes 100 seconds, so start once and fork.
 
 ## What's proved
 These hold for every town, and every call that runs to its end, in any week however late. The two
@@ -308,12 +368,27 @@ they aren't proved. A bug there would fail the call, and might close the simulat
   other outside source.
 - Which id a refusal names, that a refused mailing sends nothing, and the Rust caller.
 
-Worked examples cover these, and random towns are compared week by week with a plain model in tests/,
-some of them for five years, and some with mailings, vouchers, talk and second visits. The model shares
-only the library's types and random draws. Its drive times are also compared with the library's on
-random maps, which may be cut off or too slow.
-tests/long_runs.tests does without it, and checks whims, awareness and a long closure over three to
-ten years. Random towns are also compared each week with forks whose shops of less pull are closed, and
-their first weeks with and without `tries_next_door`. Others are searched for a drive back to a shop
-that was passed up, a voucher that moves a stop and wins none, and a second visit that loses its time to
-less pull or goes uncounted.
+These are the tests that cover them.
+- **Worked examples** are towns that are small enough to work out by hand. Those in tests/ share
+  tests/kit.tests, and tests/surprises.tests shows several of the known limits.
+- **tests/against_model.tests** compares random towns week by week with a plain model. Some run for five
+  years, and some have mailings, vouchers, talk and second visits. The model shares only the library's
+  types and random draws.
+- **tests/random_maps.tests** compares the model's drive times with the library's, on random maps that
+  may be cut off or too slow.
+- **tests/random_rules.tests** does without the model. It compares random towns each week with forks
+  whose shops of less pull are closed, and their first weeks with and without `tries_next_door`. It
+  searches others for a drive back to a shop that was passed up, a voucher that moves a stop and wins
+  none, and a second visit that loses its time to less pull or goes uncounted.
+- **tests/long_runs.tests** checks whims, awareness and a long closure over three to ten years.
+- **test/hosts.sh** runs the Rust caller and its tests, and the program on this page.
+
+## Changing the library
+The calls are in errands.stet. One household's week is in src/resident.stet, and its trips are planned
+by src/planner.stet and the parts in src/planner/. A file whose name ends in `_terms` defines the words
+that claims use, and never runs. NOTES.md has the rules that must always hold, and the finer rules that
+this page leaves out. A change has to pass both of these commands.
+```sh
+stet prove --thorough
+stet test --thorough --scripts
+```

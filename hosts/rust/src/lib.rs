@@ -7,6 +7,11 @@ use proposal::Proposal;
 use std::error::Error;
 use stet_errands::{Behavior, Simulation, Town, Week};
 
+/// Has `cargo test` run the program in README.md.
+#[cfg(doctest)]
+#[doc = include_str!("../../../README.md")]
+struct Readme;
+
 /// Lengths of time, in weeks.
 pub const YEAR: usize = 52;
 pub const QUARTER: usize = YEAR / 4;
