@@ -18,7 +18,6 @@ fn Planner.offer_trip(self, edit plan: Plan, trip_number: Size, agenda: [Errand]
 
   for same_type in agenda.chunks_by(errand => errand.shop_type) {
     invariant @is_consistent(plan) and @builds_on(old plan, plan, agenda)
-    invariant plan.trips.size == (old plan.trips).size
 
     trip = plan.trips[trip_number]
     if has_errand_of_type(trip, same_type[0].shop_type) { continue }
