@@ -35,6 +35,9 @@ fn Planner.add_trips(self, edit plan: Plan, errands: [Errand]) {
       @add_side_stop(edit plan, stop)
     } else {
       @start_trip(edit plan, errand, own_trip)
+
+      // The new trip is for an errand on the agenda, as those that join it will be.
+      prove @is_sound(agenda, plan)
       @offer_trip(edit plan, number, agenda)
     }
   }
